@@ -1,0 +1,91 @@
+// These tests run the real main on a simulated network and clock.
+import json
+import tasks
+import server/scenarios { checkpoint, send_sigterm, write_bytes }
+
+// Two spans of 4 m, in a bar that weighs 2,418.5 N for each meter.
+const two_spans = `{"segments":[{"length_mm":8000,"diameter_mm":200}],"bearings":[`
+  + `{"name":"aft","at_mm":0},{"name":"middle","at_mm":4000},{"name":"forward","at_mm":8000}]}`
+
+fn with_server(scenario: fn()) {
+  scenarios.run(main, settings: ["--listen", "127.0.0.1:8090"], scenario)
+}
+
+fn request(id: Int, call: Str, params: Str) -> Text {
+  "\{\"id\":{id},\"call\":\"{call}\",\"params\":{params}}\n"
+}
+
+// Sends text on the named connection, which stays open, and returns what arrives within a second.
+fn send(connection: Str, text: Str) -> Text {
+  write_bytes(connection, text, 1s).bytes().utf8_lossy()
+}
+
+fn call(connection: Str, name: Str, params: Str) -> json.Doc {
+  json.parse(send(connection, request(1, name, params)))
+}
+
+fn error_of(reply: json.Doc) -> Text {
+  "{reply.at("error").at("code").text()}: {reply.at("error").at("message").text()}"
+}
+
+test "a shaft's id depends on what it is, and not on how it's written" with scenarios {
+  with_server(() => {
+    first = call("a", "define", two_spans)
+    expect first.at("result").at("weight_n").int() == 19_348
+    id = first.at("result").at("shaft").text()
+
+    same = call("b", "define", two_spans.replace(":200", `: 200.0, "bore_mm": 0`))
+    expect same.at("result").at("shaft").text() == id
+
+    other = call("b", "define", two_spans.replace(":200", ":201"))
+    expect other.at("result").at("shaft").text() != id
+  })
+}
+
+test "of the clients that define a shaft at once, only one finds it new" with scenarios {
+  with_server(() => {
+    replies = simulate(only: [], () => {
+      tasks.map_index(3, i => send("client-{i}", request(1, "define", two_spans)))
+    })
+
+    expect replies.count(reply => reply.contains(`"is_new":true`)) == 1
+    expect replies.count(reply => reply.contains(`"is_new":false`)) == 2
+  })
+}
+
+test "a bad call is refused, and the connection carries on" with scenarios {
+  with_server(() => {
+    expect error_of(call("a", "polish", "\{}")) == "invalid: there's no such call"
+    expect error_of(call("a", "define", two_spans.replace(":4000", ":9000")))
+      == "invalid: bearings[1] is past the end of the shaft"
+
+    for bad in [`:0`, `:1e999`, `:"NaN"`] {
+      reply = call("a", "define", two_spans.replace(":200", bad))
+      expect error_of(reply).starts_with(`invalid: "segments[0].diameter_mm"`)
+    }
+
+    misspelled = call("a", "define", two_spans.replace(":200", `:200,"bore":5`))
+    expect error_of(misspelled).contains("Did you mean bore_mm?")
+    expect call("a", "define", two_spans).at("result").at("is_new").bool()
+  })
+}
+
+test "a line that isn't a request closes the connection" with scenarios {
+  with_server(() => {
+    reply = write_bytes("a", "hello\n" + request(1, "define", two_spans), 1s)
+    expect reply.bytes().starts_with(`{"id":null,"error":{"code":"invalid",`)
+    expect reply.bytes().count(byte => byte == '\n') == 1
+    expect reply.is_closed()
+  })
+}
+
+test "a shutdown doesn't wait for an idle client" with scenarios {
+  with_server(() => {
+    _ = call("a", "define", two_spans)
+    since = checkpoint()
+    send_sigterm()
+    expect since.exit_codes() == [0]
+    expect checkpoint().at - since.at < 1000
+    expect error_of(json.parse(send("a", ""))) == "shutting_down: the server is shutting down"
+  })
+}

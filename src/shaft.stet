@@ -1,0 +1,78 @@
+// A shaft as an engineer describes it. Positions are in millimeters from its aft end, and heights
+// are in micrometers above a straight reference line.
+import json { Json }
+import math { pi }
+import ./refusal { invalid }
+
+const gravity_m_s2 = 9.80665
+
+// These ranges are far wider than any ship needs. They keep every sum finite.
+pub const max_bearings = 32
+pub type Position = Int where 0 <= it <= 1_000_000
+pub type Height = Int where -1_000_000 <= it <= 1_000_000
+pub type Force = F64 where -1e9 <= it <= 1e9
+pub type Spring = F64 where 0.001 <= it <= 1e9
+
+// A length of round bar or tube. Its material is steel, unless it says otherwise.
+pub data Segment is Json {
+  length_mm: Int where 1 <= it <= 1_000_000,
+  diameter_mm: F64 where 1.0 <= it <= 10_000.0,
+  bore_mm: F64 where 0.0 <= it <= 10_000.0 = 0.0,
+  modulus_gpa: F64 where 0.1 <= it <= 10_000.0 = 206.0,
+  density_kg_m3: F64 where 0.0 <= it <= 100_000.0 = 7850.0,
+}
+
+// A force and a moment at one point. A positive moment tips the forward end of the shaft up.
+pub data Load is Json { at_mm: Position, down_n: Force = 0.0, moment_nm: Force = 0.0 }
+
+pub data Bearing is Json {
+  name: Text where 1 <= it.size <= 100,
+  at_mm: Position,
+  height_um: Height = 0,               // with no shims, and a straight hull
+  stiffness_n_per_um: Spring? = none,  // A bearing with none is rigid.
+}
+
+pub data Shaft is Json {
+  segments: List<Segment> where 1 <= it.size <= 500,
+  bearings: List<Bearing> where 2 <= it.size <= max_bearings,
+  weights: List<Load> where it.size <= 500 = [],
+}
+
+pub fn Segment.weight_n_per_mm(self) -> F64 {
+  area_mm2 = pi / 4.0 * (@diameter_mm.powi(2) - @bore_mm.powi(2))
+  area_mm2 * 1e-9 * @density_kg_m3 * gravity_m_s2
+}
+
+pub fn Shaft.length_mm(self) -> Int { @segments.sum(segment => segment.length_mm) }
+
+// The weight of the shaft and of all that's fixed to it.
+pub fn Shaft.weight_n(self) -> F64 {
+  @segments.sum(segment => segment.weight_n_per_mm() * F64(segment.length_mm))
+    + @weights.sum(weight => weight.down_n)
+}
+
+// Refuses a shaft whose parts don't fit together.
+pub fn Shaft.validate(self) {
+  for i, segment in @segments {
+    if segment.bore_mm >= segment.diameter_mm {
+      fail invalid("segments[{i}] has a bore that isn't smaller than its diameter")
+    }
+  }
+
+  for i, bearing in @bearings {
+    @validate_position(bearing.at_mm, "bearings[{i}]")
+    if i > 0 and bearing.at_mm <= @bearings[i - 1].at_mm {
+      fail invalid("bearings[{i}] isn't forward of the one before it")
+    }
+
+    if @bearings[..i].any(earlier => earlier.name == bearing.name) {
+      fail invalid("bearings[{i}] has the name of an earlier one")
+    }
+  }
+
+  for i, weight in @weights { @validate_position(weight.at_mm, "weights[{i}]") }
+}
+
+pub fn Shaft.validate_position(self, at_mm: Position, what: Str) {
+  if at_mm > @length_mm() { fail invalid("{what} is past the end of the shaft") }
+}
