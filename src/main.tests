@@ -32,6 +32,8 @@ test "a shaft's id depends on what it is, and not on how it's written" with scen
   with_server(() => {
     first = call("a", "define", two_spans)
     expect first.at("result").at("weight_n").int() == 19_348
+    middle = first.at("result").at("influence_n_per_um").item(1).item(1).float()
+    expect (middle - 1.5168).abs() < 1e-4
     id = first.at("result").at("shaft").text()
 
     same = call("b", "define", two_spans.replace(":200", `: 200.0, "bore_mm": 0`))

@@ -43,6 +43,11 @@ pub fn Segment.weight_n_per_mm(self) -> F64 {
   area_mm2 * 1e-9 * @density_kg_m3 * gravity_m_s2
 }
 
+// The modulus times the second moment of area, EI.
+pub fn Segment.rigidity_nmm2(self) -> F64 {
+  @modulus_gpa * 1000.0 * pi / 64.0 * (@diameter_mm.powi(4) - @bore_mm.powi(4))
+}
+
 pub fn Shaft.length_mm(self) -> Int { @segments.sum(segment => segment.length_mm) }
 
 // The weight of the shaft and of all that's fixed to it.

@@ -5,28 +5,30 @@ import json
 import lru { Lru }
 import sha256
 import ./shaft { Shaft }
+import ./stiffness { Stiffness }
 
 const max_shafts = 1000
 
 pub shared port Shafts = Recent { get, put }
 
-pub type Recent { shafts: Lru<Text, Frozen<Shaft>> }
+pub type Recent { shafts: Lru<Text, Frozen<Stiffness>> }
 
 pub fn new(capacity: Size = max_shafts) -> Recent { Recent { shafts: Lru.new(capacity, capacity) } }
 
-fn Recent.get(edit self, id: Str) -> Frozen<Shaft>? { @shafts.get(id) }
+fn Recent.get(edit self, id: Str) -> Frozen<Stiffness>? { @shafts.get(id) }
 
-fn Recent.put(edit self, id: Str, take shaft: Frozen<Shaft>) { _ = @shafts.put(id, shaft, 1) }
+fn Recent.put(edit self, id: Str, take stiffness: Frozen<Stiffness>) {
+  _ = @shafts.put(id, stiffness, 1)
+}
 
-pub data Defined { id: Text, shaft: Frozen<Shaft>, is_new: Bool }
+pub data Defined { id: Text, stiffness: Frozen<Stiffness>, is_new: Bool }
 
-// Nothing here waits, so of several clients that define the same shaft, only one finds it new.
+// Nothing here waits, so however many clients define a shaft, its stiffness is worked out once.
 pub fn define(take shaft: Shaft) -> Defined {
   id = codec.hex(sha256.sha256(json.encode(shaft))[..16])
-  if Shafts.get(id) is some(known) { return Defined { id, shaft: known, is_new: false } }
+  if Shafts.get(id) is some(known) { return Defined { id, stiffness: known, is_new: false } }
 
-  shaft.validate()
-  kept = Frozen.of(shaft)
-  Shafts.put(id, kept)
-  Defined { id, shaft: kept, is_new: true }
+  stiffness = Frozen.of(Stiffness(shaft))
+  Shafts.put(id, stiffness)
+  Defined { id, stiffness, is_new: true }
 }

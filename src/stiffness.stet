@@ -1,0 +1,85 @@
+// A shaft's stiffness, which is worked out once and then shared by every call about that shaft.
+//
+// This is the three-moment method, for stepped sections and elastic bearings. Imagine a hinge over
+// each inner bearing, so that statics alone gives the loads. Then find the moments that close all
+// the hinges again. Each of those only moves load among three bearings, so the total is kept.
+import ./beam
+import ./cholesky { Factor, dot }
+import ./refusal { Refusal }
+import ./shaft { Shaft }
+
+const mm_per_um = 0.001
+
+pub type Stiffness {
+  pub readonly shaft: Shaft,
+  // `influence[i][j]` is the load that bearing i gains when bearing j is raised, in N per µm.
+  pub readonly influence: List<List<F64>>,
+  hinges: Hinges,
+}
+
+// Hinge h is over bearing h + 1. `transfers[h]` is the load that a unit moment there puts on each
+// bearing. By reciprocity, it's also how far the hinge opens when each bearing rises by one unit.
+type Hinges { transfers: List<List<F64>>, flexibility: Factor }
+
+pub fn Stiffness.new(take shaft: Shaft) -> Stiffness {
+  shaft.validate()
+  hinges = Hinges(shaft)
+
+  // The matrix is symmetric, so the effect of raising a bearing is also its row.
+  influence = List.filled_by(shaft.bearings.size, raised => {
+    hinges.closing_loads(hinges.transfers.map(transfer => transfer[raised] * mm_per_um))
+  })
+
+  Stiffness { shaft, influence, hinges }
+}
+
+fn Hinges.new(shaft: Shaft) -> Hinges {
+  pieces = beam.pieces(shaft, [])
+  transfers = List.filled_by(shaft.bearings.size - 2, hinge => transfer(shaft, hinge + 1))
+  matrix = List.filled_by(transfers.size, hinge => {
+    moments = pieces.map(piece => piece.sample(at => unit_moment(shaft, hinge + 1, at)))
+    bent = beam.hinge_angles(shaft, pieces, moments)
+    sunk = sinking_mm(shaft, transfers[hinge])
+    List.filled_by(transfers.size, other => bent[other + 1] + dot(transfers[other], sunk))
+  })
+
+  flexibility = cholesky.factor(matrix) else fail Refusal {
+    code: :imprecise,
+    message: "parts of the shaft differ too much in stiffness for its loads to be accurate",
+  }
+
+  Hinges { transfers, flexibility }
+}
+
+// Returns the change in each bearing's load when hinges that are open by `angles` are closed.
+fn Hinges.closing_loads(self, angles: [F64]) -> List<F64> {
+  var loads = List.filled(@transfers.size + 2, 0.0)
+  for hinge, moment in @flexibility.solve(angles) {
+    for bearing, share in @transfers[hinge] { loads[bearing] += moment * share }
+  }
+
+  loads
+}
+
+// A unit moment over an inner bearing fades to nothing at the bearings on each side.
+fn unit_moment(shaft: Shaft, bearing: Size, at_mm: F64) -> F64 {
+  rising = beam.span(shaft, bearing - 1).fraction(at_mm)
+  falling = 1.0 - beam.span(shaft, bearing).fraction(at_mm)
+  max(min(rising, falling), 0.0)
+}
+
+fn transfer(shaft: Shaft, bearing: Size) -> List<F64> {
+  var loads = List.filled(shaft.bearings.size, 0.0)
+  loads[bearing - 1] = 1.0 / beam.span(shaft, bearing - 1).length_mm
+  loads[bearing + 1] = 1.0 / beam.span(shaft, bearing).length_mm
+  loads[bearing] = -loads[bearing - 1] - loads[bearing + 1]
+  loads
+}
+
+// Returns how far each bearing gives way under its load.
+fn sinking_mm(shaft: Shaft, loads: [F64]) -> List<F64> {
+  List.filled_by(loads.size, i => match shaft.bearings[i].stiffness_n_per_um {
+    some(stiffness) => loads[i] / stiffness * mm_per_um
+    none => 0.0
+  })
+}
