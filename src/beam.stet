@@ -1,6 +1,8 @@
 // The shaft as an Euler-Bernoulli beam, in newtons and millimeters. A bending moment is positive
 // where the beam sags.
-import ./shaft { Shaft }
+import ./shaft { Load, Shaft }
+
+const mm_per_m = 1000.0
 
 // A length of shaft with one section, and with no bearing or point load inside it. Its bending
 // moment is a parabola, so Simpson's rule integrates it exactly, and no mesh has to be refined.
@@ -80,4 +82,58 @@ pub fn hinge_angles(shaft: Shaft, pieces: [Piece], moments: [Moments]) -> List<F
   }
 
   angles
+}
+
+// Returns the bearing loads that a shaft would have with a hinge over each inner bearing.
+pub fn hinged_loads(shaft: Shaft, pieces: [Piece], point_loads: [Load]) -> List<F64> {
+  var loads = List.filled(shaft.bearings.size, 0.0)
+  for piece in pieces {
+    share(edit loads, shaft, piece.middle_mm(), piece.weight_n_per_mm * piece.length_mm(), 0.0)
+  }
+
+  for load in point_loads {
+    share(edit loads, shaft, F64(load.at_mm), load.down_n, load.moment_nm * mm_per_m)
+  }
+
+  loads
+}
+
+// Divides a force and a moment between the two bearings of a span, as on a lever.
+fn share(edit loads: [F64], shaft: Shaft, at_mm: F64, down_n: F64, moment_nmm: F64) {
+  around = span_at(shaft, at_mm)
+  forward_n = down_n * around.fraction(at_mm) - moment_nmm / around.length_mm
+  loads[around.aft] += down_n - forward_n
+  loads[around.aft + 1] += forward_n
+}
+
+// Returns the bending moments in each piece. The pieces have to be cut at every point load, and
+// `bearing_loads` have to hold the shaft in balance.
+pub fn moments(
+  shaft: Shaft,
+  pieces: [Piece],
+  point_loads: [Load],
+  bearing_loads: [F64],
+) -> List<Moments> {
+  var up_n = Map<Int, F64>(), turning_nmm = Map<Int, F64>()
+  for i, bearing in shaft.bearings { up_n[bearing.at_mm] = bearing_loads[i] }
+  for load in point_loads {
+    up_n.get_or_insert(load.at_mm, 0.0) -= load.down_n
+    turning_nmm.get_or_insert(load.at_mm, 0.0) += load.moment_nm * mm_per_m
+  }
+
+  var result = List<Moments>(), shear = 0.0, moment = 0.0
+  for piece in pieces {
+    shear += up_n.get(piece.from_mm) else 0.0
+    moment -= turning_nmm.get(piece.from_mm) else 0.0
+    along = piece.sample(at_mm => {
+      run = at_mm - F64(piece.from_mm)
+      moment + shear * run - piece.weight_n_per_mm * run * run / 2.0
+    })
+
+    result.push(along)
+    shear -= piece.weight_n_per_mm * piece.length_mm()
+    moment = along.forward
+  }
+
+  result
 }

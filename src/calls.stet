@@ -1,6 +1,8 @@
 // The parameters and the result of each call.
 import json { Json }
-import ./shaft { Shaft }
+import ./loading { Conditions }
+import ./report { LoadReport }
+import ./shaft { Height, Shaft }
 import ./shafts
 
 pub data DefineResult is Json {
@@ -20,4 +22,16 @@ pub fn define(take shaft: Shaft) -> DefineResult {
     weight_n: defined.stiffness.shaft.weight_n().round(),
     influence_n_per_um: defined.stiffness.influence,
   }
+}
+
+pub data SolveParams is Json { shaft: Text, conditions: Conditions, shims_um: List<Height>? = none }
+
+pub data SolveResult is Json { conditions: List<LoadReport> }
+
+pub fn solve(params: SolveParams) -> SolveResult {
+  stiffness = shafts.find(params.shaft)
+  shims_um = params.shims_um?.map(um => Int(um)) else List.filled(stiffness.shaft.bearings.size, 0)
+  stiffness.shaft.validate_count(shims_um.size, "shims_um")
+  loadings = loading.in_conditions(stiffness, params.conditions)
+  SolveResult { conditions: loadings.map(each => each.report(shims_um)) }
 }

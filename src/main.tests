@@ -55,6 +55,51 @@ test "of the clients that define a shaft at once, only one finds it new" with sc
   })
 }
 
+fn define(connection: Str, shaft: Str) -> Text {
+  call(connection, "define", shaft).at("result").at("shaft").text()
+}
+
+fn solve_params(shaft_id: Str, middle_um: Int) -> Text {
+  conditions = `[{"name":"cold","hull_um":[0,0,0]},{"name":"loaded","hull_um":[0,2000,0]}]`
+  "\{\"shaft\":\"{shaft_id}\",\"conditions\":{conditions},\"shims_um\":[0,{middle_um},0]}"
+}
+
+fn loads_in(report: json.Node) -> List<Int> {
+  report.at("bearings").items().map(bearing => bearing.at("load_n").int())
+}
+
+test "solve reports each condition, and flags a bearing that would pull down" with scenarios {
+  with_server(() => {
+    reply = call("b", "solve", solve_params(define("a", two_spans), 3000))
+    [cold, loaded] = reply.at("result").at("conditions").items().list() else panic("not two")
+    expect cold.at("condition").text() == "cold"
+    expect cold.at("total_weight_n").int() == 19_348 and cold.at("tolerance_n").int() == 3
+    expect loads_in(cold) == [1353, 16_643, 1353]
+    expect loads_in(loaded) == [-164, 19_676, -164]
+    expect loaded.at("bearings").items().map(each => each.at("pulls_down").bool())
+      == [true, false, true]
+  })
+}
+
+test "clients that solve one shaft at once get what each would get alone" with scenarios {
+  with_server(() => {
+    id = define("a", two_spans)
+    requests = List.filled_by(3, i => request(i, "solve", solve_params(id, 500 * i)))
+    alone = requests.map(each => send("a", each))
+    together = simulate(only: [], () => tasks.map_index(3, i => send("client-{i}", requests[i])))
+    expect together == alone
+  })
+}
+
+test "solve needs a known shaft, and a height for each bearing" with scenarios {
+  with_server(() => {
+    expect error_of(call("a", "solve", solve_params("f00d", 0))).starts_with("unknown_shaft: ")
+    too_many = solve_params(define("a", two_spans), 7).replace(",7,", ",7,7,")
+    expect error_of(call("a", "solve", too_many))
+      == "invalid: shims_um needs one item for each of the 3 bearings"
+  })
+}
+
 test "a bad call is refused, and the connection carries on" with scenarios {
   with_server(() => {
     expect error_of(call("a", "polish", "\{}")) == "invalid: there's no such call"

@@ -81,3 +81,9 @@ pub fn Shaft.validate(self) {
 pub fn Shaft.validate_position(self, at_mm: Position, what: Str) {
   if at_mm > @length_mm() { fail invalid("{what} is past the end of the shaft") }
 }
+
+pub fn Shaft.validate_count(self, count: Int, what: Str) {
+  if count != @bearings.size {
+    fail invalid("{what} needs one item for each of the {@bearings.size} bearings")
+  }
+}

@@ -4,6 +4,7 @@ import codec
 import json
 import lru { Lru }
 import sha256
+import ./refusal { Refusal }
 import ./shaft { Shaft }
 import ./stiffness { Stiffness }
 
@@ -31,4 +32,9 @@ pub fn define(take shaft: Shaft) -> Defined {
   stiffness = Frozen.of(Stiffness(shaft))
   Shafts.put(id, stiffness)
   Defined { id, stiffness, is_new: true }
+}
+
+pub fn find(id: Str) -> Frozen<Stiffness> {
+  Shafts.get(id)
+    else fail Refusal { code: :unknown_shaft, message: "no shaft has that id, so define it again" }
 }

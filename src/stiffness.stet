@@ -6,7 +6,7 @@
 import ./beam
 import ./cholesky { Factor, dot }
 import ./refusal { Refusal }
-import ./shaft { Shaft }
+import ./shaft { Load, Shaft }
 
 const mm_per_um = 0.001
 
@@ -31,6 +31,25 @@ pub fn Stiffness.new(take shaft: Shaft) -> Stiffness {
   })
 
   Stiffness { shaft, influence, hinges }
+}
+
+// Returns the load on each bearing, from the shaft's segments and `point_loads`.
+pub fn Stiffness.bearing_loads(self, point_loads: [Load], heights_um: [F64]) -> List<F64> {
+  pieces = beam.pieces(@shaft, point_loads.map(load => Int(load.at_mm)))
+  hinged = beam.hinged_loads(@shaft, pieces, point_loads)
+  bent = beam.hinge_angles(@shaft, pieces, beam.moments(@shaft, pieces, point_loads, hinged))
+  settled = @settled_heights_mm(heights_um, hinged)
+  closing = @hinges.closing_loads(List.filled_by(@hinges.transfers.size, hinge => {
+    dot(@hinges.transfers[hinge], settled) - bent[hinge + 1]
+  }))
+
+  List.filled_by(hinged.size, i => hinged[i] + closing[i])
+}
+
+// Returns where each bearing holds the shaft, once it has given way under its load.
+fn Stiffness.settled_heights_mm(self, heights_um: [F64], loads: [F64]) -> List<F64> {
+  sunk = sinking_mm(@shaft, loads)
+  List.filled_by(sunk.size, i => heights_um[i] * mm_per_um - sunk[i])
 }
 
 fn Hinges.new(shaft: Shaft) -> Hinges {

@@ -35,6 +35,7 @@ pub fn handle_connection(edit connection: listener.Connection) {
 fn answer(request: Request) -> Text {
   match request.call {
     "define" => wire.result_line(request.id, calls.define(request.read<Shaft>()))
+    "solve" => wire.result_line(request.id, calls.solve(request.read<calls.SolveParams>()))
     else => fail invalid("there's no such call")
   }
 }

@@ -1,0 +1,67 @@
+// A shaft in one operating condition.
+import json { Json }
+import ./cholesky { dot }
+import ./refusal { invalid }
+import ./report { LoadReport }
+import ./shaft { Bearing, Height, Load }
+import ./stiffness { Stiffness }
+
+pub data Condition is Json {
+  name: Text where 1 <= it.size <= 100,
+  hull_um: List<Height>,  // how far the hull's bending and warmth raise each bearing
+  loads: List<Load> where it.size <= 100 = [],  // these add to the shaft's own weights
+}
+
+pub type Conditions = List<Condition> where 1 <= it.size <= 32
+
+pub type Loading {
+  pub readonly stiffness: Frozen<Stiffness>,
+  pub readonly condition: Condition,
+  pub readonly unshimmed_loads_n: List<F64>,
+  weight_n: F64,
+}
+
+// Returns the shaft in each of `conditions`, or refuses those if they don't suit it.
+pub fn in_conditions(stiffness: Frozen<Stiffness>, conditions: [Condition]) -> List<Loading> {
+  for i, condition in conditions {
+    stiffness.shaft.validate_count(condition.hull_um.size, "conditions[{i}].hull_um")
+    for j, load in condition.loads {
+      stiffness.shaft.validate_position(load.at_mm, "conditions[{i}].loads[{j}]")
+    }
+
+    if conditions[..i].any(earlier => earlier.name == condition.name) {
+      fail invalid("conditions[{i}] has the name of an earlier one")
+    }
+  }
+
+  conditions.map(condition => Loading(stiffness, condition))
+}
+
+fn Loading.new(stiffness: Frozen<Stiffness>, condition: Condition) -> Loading {
+  shaft = stiffness.shaft
+  point_loads = shaft.weights + condition.loads
+  heights_um = seat_heights_um(shaft.bearings, condition)
+  Loading {
+    stiffness,
+    condition,
+    unshimmed_loads_n: stiffness.bearing_loads(point_loads, heights_um),
+    // This comes from the description and not from the beam, so the balance tests the beam.
+    weight_n: shaft.weight_n() + condition.loads.sum(load => load.down_n),
+  }
+}
+
+fn seat_heights_um(bearings: [Bearing], condition: Condition) -> List<F64> {
+  List.filled_by(bearings.size, i => F64(bearings[i].height_um + condition.hull_um[i]))
+}
+
+// Reports the loads when `shims_um` is the thickness of the shims under each bearing.
+pub fn Loading.report(self, shims_um: [Int]) -> LoadReport {
+  LoadReport(@condition.name, @weight_n, @stiffness.shaft.bearings, @loads_n(shims_um))
+}
+
+fn Loading.loads_n(self, shims_um: [Int]) -> List<F64> {
+  raised_um = shims_um.map(um => F64(um))
+  List.filled_by(@unshimmed_loads_n.size, i => {
+    @unshimmed_loads_n[i] + dot(@stiffness.influence[i], raised_um)
+  })
+}

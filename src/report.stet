@@ -1,0 +1,59 @@
+// The bearing loads that a client is given for one condition. Every load that leaves the server is
+// in a LoadReport, so the claims here cover them all.
+import json { Json }
+import ./refusal { Refusal }
+import ./shaft { Bearing, max_bearings }
+
+// Past this, a float's rounding could begin to show in a whole number of newtons.
+const max_newtons = 1_000_000_000_000
+
+pub type Newtons = Int where -max_newtons <= it <= max_newtons
+
+pub data BearingLoad { name: Text, load_n: Newtons, pulls_down: Bool }
+
+pub type LoadReport {
+  pub readonly condition: Text,
+  pub readonly total_weight_n: Newtons,
+  pub readonly tolerance_n: Size,
+  pub readonly bearings: List<BearingLoad> where it.size <= max_bearings,
+}
+  // The loads add up to the total weight, within 1 N for each bearing.
+  claim @tolerance_n == @bearings.size
+  claim -@tolerance_n <= @bearings.sum(bearing => bearing.load_n) - @total_weight_n <= @tolerance_n
+
+  // A bearing is flagged exactly when it would have to pull downward.
+  claim every bearing in @bearings { bearing.pulls_down == (bearing.load_n < 0) }
+
+pub LoadReport is Json
+
+// Rounds the loads to whole newtons. It fails if they don't balance, and never adjusts them.
+pub fn LoadReport.new(
+  condition: Str,
+  weight_n: F64,
+  bearings: [Bearing],
+  loads_n: [F64],
+) -> LoadReport {
+  require loads_n.size == bearings.size <= max_bearings
+  claim if succeeds {
+    result.condition == condition and result.bearings.size == bearings.size
+  }
+
+  var rows = List<BearingLoad>()
+  for i, bearing in bearings {
+    load_n = whole_newtons(loads_n[i])
+    rows.push(BearingLoad { name: bearing.name, load_n, pulls_down: load_n < 0 })
+  }
+
+  total_weight_n = whole_newtons(weight_n)
+  tolerance_n = rows.size
+  if (rows.sum(row => Int(row.load_n)) - total_weight_n).abs() > tolerance_n {
+    fail Refusal { code: :imprecise, message: "the loads don't balance within {tolerance_n} N" }
+  }
+
+  LoadReport { condition, total_weight_n, tolerance_n, bearings: rows }
+}
+
+fn whole_newtons(force_n: F64) -> Newtons {
+  force_n.round().to_int(-max_newtons, max_newtons)
+    else fail Refusal { code: :imprecise, message: "a load is over {max_newtons} N" }
+}
