@@ -137,3 +137,32 @@ pub fn moments(
 
   result
 }
+
+// Returns the shaft's height at each cut, given the moments in it and the height of each bearing.
+pub fn heights_mm(
+  shaft: Shaft,
+  pieces: [Piece],
+  moments: [Moments],
+  bearing_heights_mm: [F64],
+) -> Map<Int, F64> {
+  // First bend a shaft whose aft end is level, at height 0.
+  var heights = Map.of_pairs([(0, 0.0)]), height = 0.0, slope = 0.0
+  for i, piece in pieces {
+    height += slope * piece.length_mm() + piece.integrate(moments[i], at => F64(piece.to_mm) - at)
+    slope += piece.integrate(moments[i], _ => 1.0)
+    heights[piece.to_mm] = height
+  }
+
+  // Then lift and tilt it onto its bearings. Doing that by spans keeps rounding from building up.
+  lifts = List.filled_by(shaft.bearings.size, i => {
+    bearing_heights_mm[i] - heights[shaft.bearings[i].at_mm]
+  })
+
+  for at_mm, edit value in heights {
+    around = span_at(shaft, F64(at_mm))
+    forward = around.fraction(F64(at_mm))
+    value += lifts[around.aft] * (1.0 - forward) + lifts[around.aft + 1] * forward
+  }
+
+  heights
+}

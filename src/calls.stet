@@ -1,8 +1,9 @@
 // The parameters and the result of each call.
+import format
 import json { Json }
-import ./loading { Conditions }
+import ./loading { Conditions, SagPoint }
 import ./report { LoadReport }
-import ./shaft { Height, Shaft }
+import ./shaft { Height, Position, Shaft }
 import ./shafts
 
 pub data DefineResult is Json {
@@ -24,14 +25,30 @@ pub fn define(take shaft: Shaft) -> DefineResult {
   }
 }
 
-pub data SolveParams is Json { shaft: Text, conditions: Conditions, shims_um: List<Height>? = none }
+type Positions = List<Position> where it.size <= 1000
 
-pub data SolveResult is Json { conditions: List<LoadReport> }
+pub data SolveParams is Json {
+  shaft: Text,
+  conditions: Conditions,
+  shims_um: List<Height>? = none,
+  sag_at_mm: Positions? = none,
+}
+
+pub data Solution { loads: format.Flat<LoadReport>, sag: List<SagPoint> }
+pub data SolveResult is Json { conditions: List<Solution> }
 
 pub fn solve(params: SolveParams) -> SolveResult {
   stiffness = shafts.find(params.shaft)
-  shims_um = params.shims_um?.map(um => Int(um)) else List.filled(stiffness.shaft.bearings.size, 0)
-  stiffness.shaft.validate_count(shims_um.size, "shims_um")
-  loadings = loading.in_conditions(stiffness, params.conditions)
-  SolveResult { conditions: loadings.map(each => each.report(shims_um)) }
+  shaft = stiffness.shaft
+  shims_um = params.shims_um?.map(um => Int(um)) else List.filled(shaft.bearings.size, 0)
+  shaft.validate_count(shims_um.size, "shims_um")
+  positions_mm = params.sag_at_mm?.map(at_mm => Int(at_mm)) else shaft.stations_mm()
+  for i, at_mm in positions_mm { shaft.validate_position(at_mm, "sag_at_mm[{i}]") }
+
+  solutions = loading.in_conditions(stiffness, params.conditions).map(loaded => Solution {
+    loads: format.Flat(loaded.report(shims_um)),
+    sag: loaded.sag(shims_um, positions_mm),
+  })
+
+  SolveResult { conditions: solutions }
 }

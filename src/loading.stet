@@ -14,6 +14,8 @@ pub data Condition is Json {
 
 pub type Conditions = List<Condition> where 1 <= it.size <= 32
 
+pub data SagPoint is Json { at_mm: Int, sag_um: F64 }
+
 pub type Loading {
   pub readonly stiffness: Frozen<Stiffness>,
   pub readonly condition: Condition,
@@ -63,5 +65,22 @@ fn Loading.loads_n(self, shims_um: [Int]) -> List<F64> {
   raised_um = shims_um.map(um => F64(um))
   List.filled_by(@unshimmed_loads_n.size, i => {
     @unshimmed_loads_n[i] + dot(@stiffness.influence[i], raised_um)
+  })
+}
+
+// Returns how far below the reference line the shaft is at each position, to a tenth of a µm.
+pub fn Loading.sag(self, shims_um: [Int], positions_mm: [Int]) -> List<SagPoint> {
+  shaft = @stiffness.shaft
+  seats_um = seat_heights_um(shaft.bearings, @condition)
+  heights_um = @stiffness.shaft_heights_um(
+    shaft.weights + @condition.loads,
+    List.filled_by(seats_um.size, i => seats_um[i] + F64(shims_um[i])),
+    positions_mm,
+  )
+
+  // Subtracting from 0, unlike negating, never gives a -0.
+  List.filled_by(positions_mm.size, i => SagPoint {
+    at_mm: positions_mm[i],
+    sag_um: 0.0 - (heights_um[i] * 10.0).round() / 10.0,
   })
 }

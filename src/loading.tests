@@ -53,3 +53,15 @@ test "conditions that don't suit the shaft are refused" {
     ..,
   }
 }
+
+test "a simple span and an overhang sag as the handbook says" {
+  middle_um = 5.0 * bar_weight_n_per_mm * 4096e12 / (384.0 * bar_rigidity_nmm2) * 1000.0
+  span = loaded(bar(8000, [0, 8000]), [0, 0]).sag([0, 100], [4000, 0, 8000, 4000])
+  expected_um = [middle_um - 50.0, 0.0, -100.0, middle_um - 50.0]
+  expect are_close(span.map(point => point.sag_um), expected_um, 0.05)
+
+  // The tip of an overhang a, beside a span l, drops by P a² (l + a) / 3 EI.
+  propeller = Load { at_mm: 0, down_n: 10_000.0 }
+  tip = loaded(weightless(bar(5000, [1000, 5000])), [0, 0], [propeller]).sag([0, 0], [0])[0]
+  expect (tip.sag_um - 1e4 * 1e6 * 5000.0 / (3.0 * bar_rigidity_nmm2) * 1000.0).abs() <= 0.05
+}

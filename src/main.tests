@@ -81,6 +81,22 @@ test "solve reports each condition, and flags a bearing that would pull down" wi
   })
 }
 
+test "solve gives the sag along the whole shaft, or where it's asked for" with scenarios {
+  with_server(() => {
+    params = solve_params(define("a", two_spans), 100)
+    whole = call("a", "solve", params).at("result").at("conditions").item(1).at("sag").json()
+    expect whole.starts_with(`[{"at_mm":0,"sag_um":0},{"at_mm":500,`)
+    expect whole.contains(`{"at_mm":4000,"sag_um":-2100}`)
+
+    asked = call("a", "solve", params.replace(`"shims_um"`, `"sag_at_mm":[4000],"shims_um"`))
+    expect asked.at("result").at("conditions").item(0).at("sag").json()
+      == `[{"at_mm":4000,"sag_um":-100}]`
+
+    past = call("a", "solve", params.replace(`"shims_um"`, `"sag_at_mm":[8001],"shims_um"`))
+    expect error_of(past) == "invalid: sag_at_mm[0] is past the end of the shaft"
+  })
+}
+
 test "clients that solve one shaft at once get what each would get alone" with scenarios {
   with_server(() => {
     id = define("a", two_spans)

@@ -56,8 +56,23 @@ pub fn Shaft.weight_n(self) -> F64 {
     + @weights.sum(weight => weight.down_n)
 }
 
+// Returns enough positions to draw the shaft by: each span and overhang, in eighths.
+pub fn Shaft.stations_mm(self) -> List<Int> {
+  ends = [0] + @bearings.map(bearing => Int(bearing.at_mm)) + [@length_mm()]
+  var stations = List<Int>()
+  for i in 1..ends.size {
+    for eighth in 0..=8 {
+      stations.push(ends[i - 1] + (ends[i] - ends[i - 1]) * eighth / 8)
+    }
+  }
+
+  stations.dedup()
+  stations
+}
+
 // Refuses a shaft whose parts don't fit together.
 pub fn Shaft.validate(self) {
+  if Position.of(@length_mm()) is none { fail invalid("the shaft is over a kilometer long") }
   for i, segment in @segments {
     if segment.bore_mm >= segment.diameter_mm {
       fail invalid("segments[{i}] has a bore that isn't smaller than its diameter")
@@ -78,7 +93,7 @@ pub fn Shaft.validate(self) {
   for i, weight in @weights { @validate_position(weight.at_mm, "weights[{i}]") }
 }
 
-pub fn Shaft.validate_position(self, at_mm: Position, what: Str) {
+pub fn Shaft.validate_position(self, at_mm: Int, what: Str) {
   if at_mm > @length_mm() { fail invalid("{what} is past the end of the shaft") }
 }
 

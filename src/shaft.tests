@@ -22,6 +22,8 @@ test "parts that don't fit together are refused" {
   expect complaint(tube()) == "none"
 
   var hollow = tube(), long = tube(), stacked = tube(), twins = tube(), adrift = tube()
+  var endless = tube()
+  endless.segments.push(Segment { length_mm: 998_001, diameter_mm: 200.0 })
   hollow.segments[0].bore_mm = 200.0
   long.bearings[1].at_mm = 2001
   stacked.bearings[1].at_mm = 0
@@ -32,5 +34,14 @@ test "parts that don't fit together are refused" {
   expect complaint(long) == "bearings[1] is past the end of the shaft"
   expect complaint(stacked) == "bearings[1] isn't forward of the one before it"
   expect complaint(twins) == "bearings[1] has the name of an earlier one"
+  expect complaint(endless) == "the shaft is over a kilometer long"
   expect complaint(adrift) == "weights[0] is past the end of the shaft"
+}
+
+test "stations divide each overhang and span into eighths, with none repeated" {
+  var shaft = tube()
+  shaft.bearings[0].at_mm = 2
+  shaft.bearings[1].at_mm = 802
+  shaft.segments[0].length_mm = 802
+  expect shaft.stations_mm() == [0, 1, 2, 102, 202, 302, 402, 502, 602, 702, 802]
 }

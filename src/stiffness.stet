@@ -46,6 +46,20 @@ pub fn Stiffness.bearing_loads(self, point_loads: [Load], heights_um: [F64]) -> 
   List.filled_by(hinged.size, i => hinged[i] + closing[i])
 }
 
+// Returns the height of the shaft at each of `positions_mm`.
+pub fn Stiffness.shaft_heights_um(
+  self,
+  point_loads: [Load],
+  heights_um: [F64],
+  positions_mm: [Int],
+) -> List<F64> {
+  loads = @bearing_loads(point_loads, heights_um)
+  pieces = beam.pieces(@shaft, point_loads.map(load => Int(load.at_mm)) + positions_mm)
+  moments = beam.moments(@shaft, pieces, point_loads, loads)
+  heights_mm = beam.heights_mm(@shaft, pieces, moments, @settled_heights_mm(heights_um, loads))
+  positions_mm.map(at_mm => heights_mm[at_mm] / mm_per_um)
+}
+
 // Returns where each bearing holds the shaft, once it has given way under its load.
 fn Stiffness.settled_heights_mm(self, heights_um: [F64], loads: [F64]) -> List<F64> {
   sunk = sinking_mm(@shaft, loads)
