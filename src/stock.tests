@@ -1,0 +1,65 @@
+fn stock_of(kinds: [(Int, Int)]) -> Stock {
+  Stock(kinds.map(((thickness_um, count)) => Shim { thickness_um, count }), 3000)
+}
+
+fn share(stock: Stock, heights_um: [Int], budget: Int = 1_000_000) -> Sharing {
+  var steps = budget
+  stock.share_out(heights_um, edit steps)
+}
+
+test "a bearing's heights are those that whole shims make" {
+  expect stock_of([(300, 2), (500, 1), (50, 0)]).heights_um(1000) == [0, 300, 500, 600, 800]
+  expect stock_of([]).heights_um(1000) == [0]
+}
+
+test "with plenty in stock, a stack has as few shims as it can" {
+  expect share(stock_of([(100, 50), (300, 9), (400, 20)]), [600, 0, 500])
+    == :shared([[0, 2, 0], [0, 0, 0], [1, 0, 1]])
+}
+
+test "one bearing gives up its best stack if another needs those shims" {
+  stock = stock_of([(200, 3), (300, 2)])
+  expect share(stock, [600, 300]) == :shared([[3, 0], [0, 1]])
+  expect share(stock, [300, 300, 300]) == :impossible
+}
+
+test "a shortage of thin shims is found at once, however many thick ones there are" {
+  stock = stock_of([(50, 1), (100, 500), (200, 500), (250, 1), (500, 500)])
+  expect share(stock, [2050, 2950, 1850, 3000, 2500], 2000) == :impossible
+}
+
+test "running out of steps isn't taken for impossible" {
+  expect share(stock_of([(200, 3), (300, 2)]), [600, 300], each(0..6)) == :undecided
+}
+
+type Few = Int where 0 <= it <= 3
+type Thin = Int where 1 <= it <= 6
+type Low = Int where 0 <= it <= 12
+
+// Tries each shim under each bearing, and under none.
+fn can_make(plates_um: [Int], heights_um: [Int]) -> Bool {
+  plate_um = plates_um.first() else return heights_um.all(um => um == 0)
+  for bearing, um in heights_um {
+    var rest = copy heights_um
+    rest[bearing] -= plate_um
+    if um >= plate_um and can_make(plates_um[1..], rest) { return true }
+  }
+
+  can_make(plates_um[1..], heights_um)
+}
+
+test "shims are shared out whenever they can be" (kinds: [(Thin, Few); 3], wanted: [Low; 3]) {
+  stock = stock_of(kinds.map(((um, count)) => (Int(um), Int(count))))
+  heights_um = wanted.map(um => Int(um))
+  plates_um = kinds.flat_map(((um, count)) => List.filled(count, Int(um)))
+  sharing = share(stock, heights_um)
+  if not can_make(plates_um, heights_um) {
+    expect sharing == :impossible
+    return
+  }
+
+  :shared(stacks) = sharing else panic("a way was missed")
+  expect stacks.map(stack => stack[0] * kinds[0].0 + stack[1] * kinds[1].0 + stack[2] * kinds[2].0)
+    == heights_um
+  for kind, (_, count) in kinds { expect stacks.sum(stack => Int(stack[kind])) <= count }
+}
