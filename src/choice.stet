@@ -1,0 +1,141 @@
+// What a choice of shims has to meet. Only `judge` makes a Choice, so however a search comes by its
+// stacks, a client is never sent one that breaks these rules.
+import json { Json }
+import ./loading { Loading }
+import ./refusal { invalid }
+import ./report { LoadReport, Newtons }
+import ./stock { Shim, Stack, StackHeight }
+
+// A limit can't be negative, so a bearing that meets its limits never pulls down.
+pub type LoadLimit = Int where 0 <= it <= 1_000_000_000
+
+pub data Limits is Json {
+  min_load_n: LoadLimit = 0,
+  max_load_n: LoadLimit,
+  max_shims_um: StackHeight = 0,  // With 0, the bearing stays where it is.
+}
+
+// `loadings` has the shaft in each condition, and `limits` has an item for each bearing.
+pub data Goal { loadings: List<Loading> where it.size > 0, limits: List<Limits>, shims: List<Shim> }
+
+pub type Choice {
+  pub readonly margin_n: Int,  // how near any load, in any condition, comes to one of its limits
+  pub readonly shims_um: List<Int>,
+  pub readonly shim_counts: List<Stack>,
+  pub readonly conditions: List<LoadReport>,
+}
+
+pub Choice is Json
+
+pub fn Goal.validate(self) {
+  @loadings[0].stiffness.shaft.validate_count(@limits.size, "limits")
+  for i, limits in @limits {
+    if limits.min_load_n > limits.max_load_n {
+      fail invalid("limits[{i}] has a min_load_n that's over its max_load_n")
+    }
+  }
+}
+
+spec fn thickness_um(shims: [Shim], stack: [Int]) -> Int {
+  range_list(0, shims.size).sum(kind => (stack.get(kind) else 0) * shims[kind].thickness_um)
+}
+
+// Returns the choice that these stacks make, or none if it breaks a limit or overdraws the stock.
+pub fn Goal.judge(self, stacks: [Stack]) -> Choice? {
+  require stacks.size == @limits.size, every stack in stacks { stack.size == @shims.size }
+
+  // Each bearing's height is that of its whole shims, and isn't over its limit.
+  claim if succeeds and result is some(choice) {
+    choice.shim_counts == stacks
+      and choice.shims_um.size == @limits.size
+      and every i, stack in stacks {
+        choice.shims_um[i] == thickness_um(@shims, stack)
+          and choice.shims_um[i] <= @limits[i].max_shims_um
+      }
+  }
+
+  // Together, the bearings use no more of any shim than there is.
+  claim if succeeds and result is some(choice) {
+    every kind, shim in @shims {
+      choice.shim_counts.sum(stack => stack.get(kind) else 0) <= shim.count
+    }
+  }
+
+  // The loads are those that `solve` gives at these heights, and no condition is left out.
+  claim if succeeds and result is some(choice) {
+    choice.conditions.size == @loadings.size
+      and every c, loading in @loadings { choice.conditions[c] == loading.report(choice.shims_um) }
+  }
+
+  // Every load is within its limits, with at least the stated margin.
+  claim if succeeds and result is some(choice) {
+    choice.margin_n >= 0 and has_margin(@limits, choice.conditions, choice.margin_n)
+  }
+
+  // No bearing is left hanging from the shaft.
+  claim if succeeds and result is some(choice) {
+    every report in choice.conditions {
+      every bearing in report.bearings { not bearing.pulls_down }
+    }
+  }
+
+  // Stacks are only refused for one of those reasons.
+  claim if succeeds and result is none {
+    (any i, stack in stacks { thickness_um(@shims, stack) > @limits[i].max_shims_um })
+      or (any kind, shim in @shims { stacks.sum(stack => stack.get(kind) else 0) > shim.count })
+      or not has_margin(@limits, @reports(stacks.map(stack => stack_height_um(@shims, stack))), 0)
+  }
+
+  shims_um = stacks.map(stack => stack_height_um(@shims, stack))
+  for i, limits in @limits {
+    if shims_um[i] > limits.max_shims_um { return none }
+  }
+
+  for kind, shim in @shims {
+    if stacks.sum(stack => Int(stack[kind])) > shim.count { return none }
+  }
+
+  conditions = @reports(shims_um)
+  margin_n = least_margin_n(@limits, conditions)
+  if margin_n < 0 { return none }
+  Choice { margin_n, shims_um, shim_counts: stacks, conditions }
+}
+
+// Returns the margin that these heights would have, which is negative if a load breaks a limit.
+pub fn Goal.margin_n(self, shims_um: [Int]) -> Int { least_margin_n(@limits, @reports(shims_um)) }
+
+fn Goal.reports(self, shims_um: [Int]) -> List<LoadReport> {
+  @loadings.map(loading => loading.report(shims_um))
+}
+
+fn stack_height_um(shims: [Shim], stack: Stack) -> Int {
+  claim result == thickness_um(shims, stack)
+
+  var total_um = 0
+  for kind, shim in shims { total_um += stack[kind] * shim.thickness_um }
+  total_um
+}
+
+spec fn has_margin(limits: [Limits], reports: [LoadReport], margin_n: Int) -> Bool {
+  every report in reports {
+    report.bearings.size == limits.size and every i, bearing in report.bearings {
+      limits[i].min_load_n + margin_n <= bearing.load_n <= limits[i].max_load_n - margin_n
+    }
+  }
+}
+
+fn least_margin_n(limits: [Limits], reports: [LoadReport]) -> Int {
+  require every report in reports { report.bearings.size == limits.size }
+  claim has_margin(limits, reports, result)
+  claim result == Int.max_value() or not has_margin(limits, reports, result + 1)
+
+  var least_n = Int.max_value()
+  for report in reports {
+    for i, bearing in report.bearings {
+      least_n = min(least_n, bearing.load_n - limits[i].min_load_n)
+      least_n = min(least_n, limits[i].max_load_n - bearing.load_n)
+    }
+  }
+
+  least_n
+}
