@@ -1,0 +1,164 @@
+// Puts a ceiling on the margin that any heights in a box could have, by linear programming.
+//
+// The simplex method only proposes how to weigh the constraints. The ceiling is worked out from
+// those weights afterward, and is sound for any that aren't negative. So if the method stalls or
+// loses digits, a search is slower, but it misses nothing.
+import ./cholesky { dot }
+
+// The room that's left under a limit, as a linear function of the heights.
+pub data Slack { offset: F64, slopes: List<F64> }
+
+// The margin is the least of `margins`. The `others` only have to stay at 0 or above.
+pub data Constraints { margins: List<Slack> where it.size > 0, others: List<Slack> = [] }
+
+pub data Range { low: F64, high: F64 }
+
+// No heights in the box have more than `margin`, and `heights` is a guess at the best of them.
+pub data Ceiling { margin: F64, heights: List<F64> }
+
+// This may stop early, with a looser ceiling, once that's under `wanted`.
+pub fn Constraints.ceiling(self, box: [Range], wanted: F64) -> Ceiling {
+  var tableau = Tableau(self, box)
+  for _ in 0..pivots_per_column * tableau.tight.size {
+    if tableau.margin.offset < wanted or not tableau.improve() { break }
+  }
+
+  first_height = @margins.size + @others.size
+  Ceiling {
+    margin: @weighted_ceiling(box, tableau.weights()),
+    heights: List.filled_by(box.size, j => box[j].low + tableau.rows[first_height + 2 * j].offset),
+  }
+}
+
+// A weighted mean of the margins is at least their least, and adding others can only raise it.
+fn Constraints.weighted_ceiling(self, box: [Range], weights: [F64]) -> F64 {
+  var blend = Slack { offset: 0.0, slopes: List.filled(box.size, 0.0) }, magnitude = 0.0
+  for i in 0..@margins.size + @others.size {
+    if weights[i] == 0.0 { continue }
+    slack = if i < @margins.size { @margins[i] } else { @others[i - @margins.size] }
+    blend.add(slack, weights[i])
+    magnitude += weights[i] * slack.magnitude(box)
+  }
+
+  ceiling = (blend.most(box) + rounding_allowance * magnitude) / weights[..@margins.size].sum()
+  if ceiling.is_nan() { F64.infinity() } else { ceiling }
+}
+
+// This is far more than the relative error of the sums here, or of those that give the loads.
+const rounding_allowance = 1e-12
+
+const pivots_per_column = 10
+const least_pivot = 1e-9
+const least_violation = 1e-7
+
+fn Slack.most(self, box: [Range]) -> F64 {
+  var total = @offset
+  for j, slope in @slopes { total += max(slope * box[j].low, slope * box[j].high) }
+  total
+}
+
+fn Slack.magnitude(self, box: [Range]) -> F64 {
+  var total = @offset.abs()
+  for j, slope in @slopes {
+    total += slope.abs() * max(box[j].low.abs(), box[j].high.abs())
+  }
+
+  total
+}
+
+fn Slack.add(edit self, other: Slack, times: F64) {
+  @offset += times * other.offset
+  for j, edit slope in @slopes { slope += times * other.slopes[j] }
+}
+
+// The dual simplex method. The rows are the margins' excess over the margin, the others, and then
+// each height's distance from its low end and from its high end. Each is a function of the `tight`
+// rows, which are 0 at the present corner. Loosening any of those can only lower the margin.
+type Tableau { rows: List<Slack>, scales: List<F64>, tight: List<Int>, margin: Slack }
+
+// Starts at the corner that's best for the margin that has the least to gain.
+fn Tableau.new(constraints: Constraints, box: [Range]) -> Tableau {
+  first = constraints.margins.find_min_by(slack => slack.most(box)) else panic("there's a margin")
+  leader = constraints.margins[first]
+  signs = leader.slopes.map(slope => if slope > 0.0 { -1.0 } else { 1.0 })
+  corner = List.filled_by(box.size, j => if signs[j] < 0.0 { box[j].high } else { box[j].low })
+
+  var margin = leader.seen_from(corner, signs), rows = List<Slack>(), scales = List<F64>()
+  margin.slopes[box.size] = -1.0
+  for slack in constraints.margins {
+    var row = slack.seen_from(corner, signs)
+    row.add(margin, -1.0)
+    rows.push(row)
+  }
+
+  for slack in constraints.others { rows.push(slack.seen_from(corner, signs)) }
+  var tight = List<Int>()
+  for j, range in box {
+    tight.push(rows.size + if signs[j] < 0.0 { 1 } else { 0 })
+    rows.push(along_axis(box.size + 1, j, corner[j] - range.low, signs[j]))
+    rows.push(along_axis(box.size + 1, j, range.high - corner[j], -signs[j]))
+  }
+
+  tight.push(first)
+  for row in rows { scales.push(1.0 + dot(row.slopes, row.slopes).sqrt()) }
+  Tableau { rows, scales, tight, margin }
+}
+
+// Rewrites a slack in terms of the distances from a corner, and adds a column that it doesn't use.
+fn Slack.seen_from(self, corner: [F64], signs: [F64]) -> Slack {
+  Slack {
+    offset: @offset + dot(@slopes, corner),
+    slopes: List.filled_by(corner.size + 1, j => {
+      if j < corner.size { @slopes[j] * signs[j] } else { 0.0 }
+    }),
+  }
+}
+
+fn along_axis(columns: Size, axis: Size, offset: F64, slope: F64) -> Slack {
+  Slack { offset, slopes: List.filled_by(columns, j => if j == axis { slope } else { 0.0 }) }
+}
+
+// Makes the most violated row tight. Returns false if there's none, or if nothing can mend it.
+fn Tableau.improve(edit self) -> Bool {
+  var violated: Int? = none, worst = -least_violation
+  for i, row in @rows {
+    if row.offset < worst * @scales[i] {
+      violated = i
+      worst = row.offset / @scales[i]
+    }
+  }
+
+  entering = violated else return false
+  pivot = copy @rows[entering]
+  var cheapest: Int? = none, least_cost = F64.infinity()
+  for j, slope in pivot.slopes {
+    if slope > least_pivot and -@margin.slopes[j] < least_cost * slope {
+      cheapest = j
+      least_cost = -@margin.slopes[j] / slope
+    }
+  }
+
+  column = cheapest else return false
+  for edit row in @rows { row.substitute(pivot, column) }
+  @margin.substitute(pivot, column)
+  @tight[column] = entering
+  true
+}
+
+// Rewrites a row so that `column` stands for the value of `pivot`.
+fn Slack.substitute(edit self, pivot: Slack, column: Size) {
+  times = @slopes[column] / pivot.slopes[column]
+  if times == 0.0 { return }
+  @add(pivot, -times)
+  @slopes[column] = times
+}
+
+// Returns how much margin each row costs, which is never negative.
+fn Tableau.weights(self) -> List<F64> {
+  var weights = List.filled(@rows.size, 0.0)
+  for column, row in @tight {
+    if @margin.slopes[column] < 0.0 { weights[row] = -@margin.slopes[column] }
+  }
+
+  weights
+}

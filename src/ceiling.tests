@@ -1,0 +1,57 @@
+import ./samples { are_close }
+
+const square = [Range { low: 0.0, high: 10.0 }; 2]
+
+// The margin is the least of x, y and 12 - x - y.
+fn triangle() -> Constraints {
+  Constraints {
+    margins: [
+      Slack { offset: 0.0, slopes: [1.0, 0.0] },
+      Slack { offset: 0.0, slopes: [0.0, 1.0] },
+      Slack { offset: 12.0, slopes: [-1.0, -1.0] },
+    ],
+  }
+}
+
+fn has_peak(ceiling: Ceiling, margin: F64, heights: [F64]) -> Bool {
+  (ceiling.margin - margin).abs() < 1e-6 and are_close(ceiling.heights, heights, 1e-6)
+}
+
+test "the ceiling is the best margin, wherever the box and the other constraints put it" {
+  expect has_peak(triangle().ceiling(square, 0.0), 4.0, [4.0, 4.0])
+
+  narrow = [Range { low: 6.0, high: 10.0 }, square[1]]
+  expect has_peak(triangle().ceiling(narrow, 0.0), 3.0, [6.0, 3.0])
+
+  limited = Constraints { ..triangle(), others: [Slack { offset: 6.0, slopes: [-1.0, -2.0] }] }
+  expect has_peak(limited.ceiling(square, 0.0), 2.0, [2.0, 2.0])
+}
+
+test "with no weight on any margin, nothing is ruled out" {
+  expect triangle().weighted_ceiling(square, [0.0, 0.0, 0.0]) == F64.infinity()
+}
+
+type Small = Int where -9 <= it <= 9
+type Rows = List<[Small; 3]> where 1 <= it.size <= 6
+
+fn Slack.at(self, heights: [F64]) -> F64 { @offset + dot(@slopes, heights) }
+
+fn Constraints.margin_at(self, heights: [F64]) -> F64 {
+  @margins.map(slack => slack.at(heights)).min() else panic("no margins")
+}
+
+test "no point is over the ceiling, and the guess reaches it" (rows: Rows, wanted: Small) {
+  constraints = Constraints {
+    margins: rows.map(row => Slack { offset: F64(row[0]), slopes: [F64(row[1]), F64(row[2])] }),
+    others: [Slack { offset: 14.0, slopes: [-1.0, -1.0] }],
+  }
+
+  hasty = constraints.ceiling(square, F64(wanted))
+  exact = constraints.ceiling(square, -F64.infinity())
+  expect (constraints.margin_at(exact.heights) - exact.margin).abs() < 1e-5
+  for x in 0..=10 {
+    for y in 0..=min(10, 14 - x) {
+      expect constraints.margin_at([F64(x), F64(y)]) <= min(hasty.margin, exact.margin)
+    }
+  }
+}
