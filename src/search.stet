@@ -1,0 +1,163 @@
+// Searches for the shims that keep the loads furthest from their limits, by branch and bound. It
+// works in short batches, so that its caller can stream what it finds and stop it at any time.
+import ./ceiling { Constraints, Range, Slack }
+import ./choice { Choice, Goal }
+import ./stock { StackHeight, Stock }
+
+// A step is a small fraction of a microsecond of work.
+const steps_per_batch = 100_000
+const steps_per_region = 500
+const steps_per_sharing = 200_000
+
+// A load is rounded to whole newtons before it's judged, which can add this much to a margin. The
+// last digit covers the error in a Slack's offset.
+const rounding_n = 0.501
+
+// How a search that ran to its end came out. It's `inconclusive` if some promising heights were
+// passed over, because it took too long to tell whether the stock could make them.
+pub type Verdict = best | impossible | inconclusive
+
+// `ladders` has the heights that each bearing could have, lowest first.
+type Problem { goal: Goal, stock: Stock, ladders: List<List<Int>>, constraints: Constraints }
+
+// A region has a run of each bearing's ladder, from `first` to `last` inclusive.
+data Rungs { first: Size, last: Size }
+type Region = List<Rungs>
+
+pub type Search {
+  problem: Frozen<Problem>,
+  pending: List<Region>,
+  sharing_steps: Int,
+  best_n: Int? = none,
+  best_passed_over_n: Int = -1,
+}
+
+pub fn Search.new(take goal: Goal, sharing_steps: Int = steps_per_sharing) -> Search {
+  goal.validate()
+  tallest_um: StackHeight =
+    goal.limits.map(limits => limits.max_shims_um).max() else panic("a shaft has bearings")
+  stock = Stock(goal.shims, tallest_um)
+  ladders = goal.limits.map(limits => stock.heights_um(limits.max_shims_um))
+
+  // The shaft is tried as it stands first, so that its owner hears if that would do.
+  everything = ladders.map(ladder => Rungs { first: 0, last: ladder.size - 1 })
+  unshimmed = List.filled(ladders.size, Rungs { first: 0, last: 0 })
+  constraints = constraints_of(goal, stock)
+  problem = Frozen.of(Problem { goal, stock, ladders, constraints })
+  Search { problem, pending: [everything, unshimmed], sharing_steps }
+}
+
+// Shims change a bearing's load by the same amount in every condition. So only the conditions that
+// load it least and most can matter.
+fn constraints_of(goal: Goal, stock: Stock) -> Constraints {
+  var margins = List<Slack>()
+  for i, gains in goal.loadings[0].stiffness.influence {
+    loads_n = goal.loadings.map(loading => loading.unshimmed_loads_n[i]).sorted_by(n => n)
+    limits = goal.limits[i]
+    margins.push(Slack { offset: loads_n[0] - F64(limits.min_load_n), slopes: gains })
+    margins.push(Slack {
+      offset: F64(limits.max_load_n) - loads_n[loads_n.size - 1],
+      slopes: gains.map(gain => -gain),
+    })
+  }
+
+  unused = Slack { offset: F64(stock.total_um()), slopes: List.filled(goal.limits.size, -1.0) }
+  Constraints { margins, others: [unused] }
+}
+
+// Returns none while there's more to try.
+pub fn Search.verdict(self) -> Verdict? {
+  if not @pending.is_empty() { return none }
+  if @best_passed_over_n >= @wanted_n() { return :inconclusive }
+  if @best_n is none { :impossible } else { :best }
+}
+
+// A new choice has to beat the last one's margin by over 1%. Smaller gains would mean nothing on a
+// real shaft, and ruling them out would be most of the work.
+fn Search.wanted_n(self) -> Int {
+  best_n = @best_n else return 0
+  best_n + best_n / 100 + 1
+}
+
+// Does a batch of work, which ends early if it finds a better choice.
+pub fn Search.advance(edit self) -> Choice? {
+  var steps = steps_per_batch
+  while steps > 0 {
+    region = @pending.pop() else break
+    steps -= steps_per_region
+    if region.any(rungs => rungs.first < rungs.last) {
+      @divide(region)
+    } else if @consider(@problem.lowest_um(region), edit steps) is some(choice) {
+      return choice
+    }
+  }
+
+  none
+}
+
+fn Search.consider(edit self, heights_um: [Int], edit steps: Int) -> Choice? {
+  margin_n = @problem.goal.margin_n(heights_um)
+  if margin_n < @wanted_n() { return none }
+
+  var allowed = @sharing_steps
+  sharing = @problem.stock.share_out(heights_um, edit allowed)
+  steps -= @sharing_steps - allowed
+  match sharing {
+    :shared(stacks) => {
+      choice = @problem.goal.judge(stacks) else panic("the stacks don't make their heights")
+      @best_n = choice.margin_n
+      return choice
+    }
+    :undecided => @best_passed_over_n = max(@best_passed_over_n, margin_n)
+    :impossible => {}
+  }
+
+  none
+}
+
+// Drops a region that can't hold a better choice, or else splits it in two.
+fn Search.divide(edit self, region: Region) {
+  if @problem.lowest_um(region).sum() > @problem.stock.total_um() { return }
+  wanted_n = F64(@wanted_n()) - rounding_n
+  ceiling = @problem.constraints.ceiling(@problem.ranges(region), wanted_n)
+  if ceiling.margin < wanted_n { return }
+
+  split = @problem.best_split(region, ceiling.heights)
+  var lower = copy region, upper = copy region
+  lower[split.bearing].last = split.rung
+  upper[split.bearing].first = split.rung + 1
+
+  // The half that's nearer to the ideal heights goes on top.
+  @pending.append(if split.is_lower_nearer { [upper, lower] } else { [lower, upper] })
+}
+
+// A cut just above one rung of a bearing's ladder. `shift_n` is how far the load on that bearing
+// moves, when its ideal height is rounded to a rung.
+data Split { bearing: Size, rung: Size, is_lower_nearer: Bool, shift_n: F64 }
+
+// Splits where rounding costs the most, since that lowers the ceiling soonest.
+fn Problem.best_split(self, region: Region, ideal_um: [F64]) -> Split {
+  var best: Split? = none
+  for bearing, rungs in region {
+    if rungs.first == rungs.last { continue }
+    ladder = @ladders[bearing]
+    ideal = ideal_um[bearing]
+    rung = rungs.first + ladder[rungs.first + 1..rungs.last].partition_point(um => F64(um) <= ideal)
+    (down_um, up_um) = (ideal - F64(ladder[rung]), F64(ladder[rung + 1]) - ideal)
+    shift_n = min(down_um, up_um) * @goal.loadings[0].stiffness.influence[bearing][bearing]
+    if best is some(earlier) and earlier.shift_n >= shift_n { continue }
+    best = Split { bearing, rung, is_lower_nearer: down_um <= up_um, shift_n }
+  }
+
+  best else panic("a region with one point isn't split")
+}
+
+fn Problem.lowest_um(self, region: Region) -> List<Int> {
+  List.filled_by(region.size, i => @ladders[i][region[i].first])
+}
+
+fn Problem.ranges(self, region: Region) -> List<Range> {
+  List.filled_by(region.size, i => {
+    Range { low: F64(@ladders[i][region[i].first]), high: F64(@ladders[i][region[i].last]) }
+  })
+}

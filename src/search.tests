@@ -1,0 +1,118 @@
+import ./choice { Limits }
+import ./loading { Condition }
+import ./samples { bar }
+import ./stiffness { Stiffness }
+import ./stock { Shim }
+
+fn run(take search: Search) -> (List<Choice>, Verdict) {
+  var choices = List<Choice>()
+  loop {
+    if search.verdict() is some(verdict) { return (choices, verdict) }
+    if search.advance() is some(choice) { choices.push(choice) }
+  }
+}
+
+// The middle bearing carries 6,046 N, and gains 12.1 N for each µm that it's raised.
+fn two_spans(min_load_n: Int, max_load_n: Int, shims: List<Shim>) -> Goal {
+  stiffness = Frozen.of(Stiffness(bar(4000, [0, 2000, 4000])))
+  end = Limits { max_load_n: 10_000 }
+  Goal {
+    loadings: loading.in_conditions(stiffness, [Condition { name: "cold", hull_um: [0, 0, 0] }]),
+    limits: [end, Limits { min_load_n, max_load_n, max_shims_um: 1000 }, end],
+    shims,
+  }
+}
+
+test "a window between two whole shims can't be met" {
+  (choices, verdict) = run(Search(two_spans(6500, 7000, [Shim { thickness_um: 100, count: 9 }])))
+  expect choices.is_empty() and verdict == :impossible
+
+  (thinner, _) = run(Search(two_spans(6500, 7000, [Shim { thickness_um: 50, count: 9 }])))
+  expect thinner.map(choice => choice.shims_um) == [[0, 50, 0]]
+}
+
+test "a limit that's only met after rounding is still found" {
+  // With 100 µm of shims, the load is 7,259.6 N.
+  (choices, _) = run(Search(two_spans(7260, 7260, [Shim { thickness_um: 10, count: 10 }])))
+  expect choices.map(choice => (choice.shims_um[1], choice.margin_n)) == [(100, 0)]
+}
+
+test "the shaft as it stands comes first, if that will do" {
+  (choices, verdict) = run(Search(two_spans(6000, 7300, [Shim { thickness_um: 50, count: 9 }])))
+  expect choices.map(choice => choice.shims_um[1]) == [0, 50] and verdict == :best
+}
+
+test "heights that were passed over make a search inconclusive" {
+  goal = two_spans(6500, 7000, [Shim { thickness_um: 50, count: 9 }])
+  expect run(Search(goal, sharing_steps: 1)).1 == :inconclusive
+}
+
+type Dial = Int where 0 <= it <= 9
+type Few = Int where 0 <= it <= 2
+data Seat { span: Dial, hull: Dial, warmth: Few, room: Dial, below: Dial, above: Dial, aim: Few }
+
+// Tries each shim under each bearing, and under none. Returns the best margin, which may be
+// negative.
+fn best_by_brute_force(goal: Goal, plates_um: [Int], heights_um: [Int]) -> Int {
+  plate_um = plates_um.first() else {
+    margins = goal.loadings.flat_map(loading => {
+      bearings = loading.report(heights_um).bearings
+      List.filled_by(bearings.size, i => {
+        min(
+          bearings[i].load_n - goal.limits[i].min_load_n,
+          goal.limits[i].max_load_n - bearings[i].load_n,
+        )
+      })
+    })
+
+    return margins.min() else panic("no bearings")
+  }
+
+  var best_n = best_by_brute_force(goal, plates_um[1..], heights_um)
+  for bearing, limits in goal.limits {
+    var raised = copy heights_um
+    raised[bearing] += plate_um
+    if raised[bearing] > limits.max_shims_um { continue }
+    best_n = max(best_n, best_by_brute_force(goal, plates_um[1..], raised))
+  }
+
+  best_n
+}
+
+// The limits are set around the loads at some heights, so that many goals are only just possible.
+fn generated_goal(seats: [Seat], kinds: [(Dial, Few)]) -> Goal {
+  positions = List.filled_by(seats.size, i => seats[..=i].sum(seat => 2500 + 200 * seat.span))
+  stiffness = Frozen.of(Stiffness(bar(positions[seats.size - 1] + 1000, positions)))
+  conditions = [
+    Condition { name: "cold", hull_um: seats.map(seat => 10 * seat.hull) },
+    Condition { name: "warm", hull_um: seats.map(seat => 10 * (seat.hull + seat.warmth)) },
+  ]
+  loadings = loading.in_conditions(stiffness, conditions)
+  aimed = loadings[0].report(seats.map(seat => 40 * seat.aim)).bearings
+  limits = List.filled_by(seats.size, i => Limits {
+    min_load_n: max(aimed[i].load_n - 100 * (seats[i].below + 1), 0),
+    max_load_n: max(aimed[i].load_n + 100 * (seats[i].above + 1), 0),
+    max_shims_um: 20 * (9 - seats[i].room),
+  })
+
+  shims = kinds.map(((size, few)) => Shim { thickness_um: 20 + 7 * size, count: 2 - few })
+  Goal { loadings, limits, shims }
+}
+
+test "a search agrees with trying everything" (seats: [Seat; 4], kinds: [(Dial, Few); 3]) {
+  set_time_limit(120s)
+  goal = generated_goal(seats, kinds)
+  plates_um = goal.shims.flat_map(shim => List.filled(shim.count, Int(shim.thickness_um)))
+  best_n = best_by_brute_force(goal, plates_um, [0, 0, 0, 0])
+
+  (choices, verdict) = run(Search(goal))
+  expect verdict == if best_n < 0 { :impossible } else { :best }
+  expect choices.is_empty() == (best_n < 0)
+  for i in 1..choices.size {
+    expect 100 * choices[i].margin_n > 101 * choices[i - 1].margin_n
+  }
+
+  if choices.last() is some(last) {
+    expect 100 * last.margin_n <= 100 * best_n <= 101 * last.margin_n
+  }
+}
