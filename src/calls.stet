@@ -1,10 +1,12 @@
 // The parameters and the result of each call.
 import format
 import json { Json }
+import ./choice { Goal, Limits }
 import ./loading { Conditions, SagPoint }
 import ./report { LoadReport }
 import ./shaft { Height, Position, Shaft }
 import ./shafts
+import ./stock { Shim }
 
 pub data DefineResult is Json {
   shaft: Text,
@@ -52,3 +54,19 @@ pub fn solve(params: SolveParams) -> SolveResult {
 
   SolveResult { conditions: solutions }
 }
+
+pub data SearchParams is Json {
+  shaft: Text,
+  conditions: Conditions,
+  limits: List<Limits>,
+  shims: List<Shim> where it.size <= 12,
+  time_limit_s: Int where 1 <= it <= 3600 = 60,
+}
+
+pub fn SearchParams.goal(self) -> Goal {
+  loadings = loading.in_conditions(shafts.find(@shaft), @conditions)
+  Goal { loadings, limits: @limits, shims: @shims }
+}
+
+pub data CancelParams is Json { search: Int }
+pub data CancelResult is Json { was_running: Bool }

@@ -116,6 +116,83 @@ test "solve needs a known shaft, and a height for each bearing" with scenarios {
   })
 }
 
+// With no shims, the middle bearing has 12,092 N when cold and 15,126 N when loaded.
+fn search_params(shaft_id: Str, middle_min_n: Int) -> Text {
+  end = `{"max_load_n":9000}`
+  middle = "\{\"min_load_n\":{middle_min_n},\"max_load_n\":16500,\"max_shims_um\":2000}"
+  json.object()
+    .put("shaft", shaft_id)
+    .raw("conditions", `[{"name":"cold","hull_um":[0,0,0]},{"name":"loaded","hull_um":[0,2000,0]}]`)
+    .raw("limits", "[{end},{middle},{end}]")
+    .raw("shims", `[{"thickness_um":100,"count":2},{"thickness_um":250,"count":4}]`)
+    .finish()
+}
+
+fn ending(id: Int, outcome: Str, choices: Int) -> Text {
+  "\{\"id\":{id},\"result\":\{\"outcome\":\"{outcome}\",\"choices\":{choices}}}\n"
+}
+
+test "a search streams better and better choices, and solve agrees with them" with scenarios {
+  with_server(() => {
+    id = define("a", two_spans)
+    reply = send("a", request(7, "search", search_params(id, 12_000)))
+    expect reply.ends_with(ending(7, "best", 2))
+    [first, second, _] = reply.lines() else panic("not three lines")
+    expect first.starts_with(`{"id":7,"choice":{"margin_n":92,"shims_um":[0,0,0],`)
+    expect second.contains(`"margin_n":692,"shims_um":[0,450,0],"shim_counts":[[0,0],[2,1],[0,0]]`)
+
+    solved = call("b", "solve", solve_params(id, 450))
+    expect json.parse(second).at("choice").at("conditions").items().map(each => loads_in(each))
+      == solved.at("result").at("conditions").items().map(each => loads_in(each))
+  })
+}
+
+test "limits that each condition could meet alone may be impossible together" with scenarios {
+  with_server(() => {
+    params = search_params(define("a", two_spans), 13_500)
+    expect send("a", request(7, "search", params)) == ending(7, "impossible", 0)
+  })
+}
+
+test "a canceled search sends nothing after its last line" with scenarios {
+  with_server(() => {
+    search = request(7, "search", search_params(define("a", two_spans), 12_000))
+    cancel = request(8, "cancel", `{"search":7}`)
+    reply = send("a", search + cancel)
+    expect reply.ends_with(
+      ending(7, "canceled", 1) + `{"id":8,"result":{"was_running":true}}` + "\n"
+    )
+    expect send("a", "") == ""
+    expect send("a", cancel) == `{"id":8,"result":{"was_running":false}}` + "\n"
+  })
+}
+
+test "clients that search at once with one id can't disturb each other" with scenarios {
+  with_server(() => {
+    search = request(7, "search", search_params(define("a", two_spans), 12_000))
+    alone = send("a", search)
+    scripts = [search, search + request(8, "cancel", `{"search":7}`), search]
+    replies = simulate(only: [], () => tasks.map_index(3, i => send("client-{i}", scripts[i])))
+    expect replies[0] == alone and replies[2] == alone
+    expect replies[1].count(`"outcome"`) == 1
+  })
+}
+
+test "reusing a running search's id closes the connection" with scenarios {
+  with_server(() => {
+    search = request(7, "search", search_params(define("a", two_spans), 12_000))
+    reply = write_bytes("a", search + search, 1s)
+    expect reply.bytes().contains("id 7 belongs to a running search") and reply.is_closed()
+  })
+}
+
+test "a search with bad limits is refused" with scenarios {
+  with_server(() => {
+    expect error_of(call("a", "search", search_params(define("a", two_spans), 17_000)))
+      == "invalid: limits[1] has a min_load_n that's over its max_load_n"
+  })
+}
+
 test "a bad call is refused, and the connection carries on" with scenarios {
   with_server(() => {
     expect error_of(call("a", "polish", "\{}")) == "invalid: there's no such call"

@@ -1,13 +1,15 @@
-// Handles one connection: it reads each request, and sends the reply.
+// Handles one connection: it answers each request, and runs its searches between them.
 import net
 import tasks
 import server/listener
 import ./calls
 import ./refusal { Refusal, invalid }
+import ./searches { Searches }
 import ./shaft { Shaft }
 import ./wire { Request }
 
 const max_line_size = 1 << 20
+const never_woken = tasks.Notify.new()
 
 pub const options: listener.Options = listener.Options {
   idle_timeout: 10m,
@@ -18,24 +20,66 @@ pub const options: listener.Options = listener.Options {
   limits: tasks.Limits { cpu: :per_slice(10s), memory: 128 << 20 },
 }
 
+// This one task does all the writing, so no choice can follow the line that ends its search. While
+// the client isn't reading, its searches wait too.
 pub fn handle_connection(edit connection: listener.Connection) {
+  var searches = Searches()
   loop {
-    connection.mark_idle()  // A shutdown doesn't wait for a connection that is between requests.
-    line = connection.read_line(max_line_size)
+    connection.mark_idle()  // A shutdown doesn't wait for a connection that is between messages.
+    if next_line(edit connection, searches) is some(line) {
+      // A bad line closes the connection, since the client may be speaking some other protocol.
+      request = read_request(line, searches) catch refusal {
+        return connection.send(wire.error_line(none, refusal))
+      }
 
-    // A bad line closes the connection, since the client may be speaking some other protocol.
-    request = wire.parse_request(line) catch refusal {
-      return connection.send(wire.error_line(none, refusal))
+      reply = answer(request, edit searches) catch Refusal(refusal) {
+        wire.error_line(request.id, refusal)
+      }
+
+      connection.send(reply)
     }
 
-    connection.send(answer(request) catch refusal { wire.error_line(request.id, refusal) })
+    if not searches.is_empty() {
+      connection.flush()
+      connection.send(searches.advance())
+    }
   }
 }
 
-fn answer(request: Request) -> Text {
+// Waits for a line, unless there's a search to get on with.
+fn next_line(edit connection: listener.Connection, searches: Searches) -> List<u8>? {
+  if searches.is_empty() {
+    connection.idle_timeout = options.idle_timeout
+    return connection.read_line(max_line_size)
+  }
+
+  connection.idle_timeout = forever
+  connection.read_line_or(max_line_size, never_woken, () => true)
+}
+
+fn read_request(line: [u8], searches: Searches) -> Request {
+  request = wire.parse_request(line)
+
+  // Any reply with this id would look like the end of that search.
+  if searches.has(request.id) { fail invalid("id {request.id} belongs to a running search") }
+  request
+}
+
+// Returns the lines that can be sent at once.
+fn answer(request: Request, edit searches: Searches) -> Text {
   match request.call {
     "define" => wire.result_line(request.id, calls.define(request.read<Shaft>()))
     "solve" => wire.result_line(request.id, calls.solve(request.read<calls.SolveParams>()))
+    "search" => {
+      params = request.read<calls.SearchParams>()
+      searches.start(request.id, params.goal(), Duration.from_seconds(params.time_limit_s))
+      ""
+    }
+    "cancel" => {
+      last_line = searches.cancel(request.read<calls.CancelParams>().search)
+      result = calls.CancelResult { was_running: last_line is not none }
+      (last_line else "") + wire.result_line(request.id, result)
+    }
     else => fail invalid("there's no such call")
   }
 }

@@ -1,5 +1,6 @@
 // The envelope of each message, which is one line of JSON.
 import json { Json, RawJson }
+import ./choice { Choice }
 import ./refusal { Refusal, invalid }
 
 // The client picks `id`, and every message about that call carries it.
@@ -15,6 +16,8 @@ fn parse<T: Json + Owned>(source: [u8]) -> T {
 }
 
 pub fn result_line<T: Json>(id: Int, value: T) -> Text { line(id, "result", value) }
+
+pub fn choice_line(id: Int, choice: Choice) -> Text { line(id, "choice", choice) }
 
 // With no id, the error is about the whole connection, which then closes.
 pub fn error_line(id: Int?, refusal: Refusal) -> Text { line(id, "error", refusal) }
