@@ -2,11 +2,12 @@
 // works in short batches, so that its caller can stream what it finds and stop it at any time.
 import ./ceiling { Constraints, Range, Slack }
 import ./choice { Choice, Goal }
-import ./stock { StackHeight, Stock }
+import ./stock { Sharing, StackHeight, Stock }
 
 // A step is a small fraction of a microsecond of work.
 const steps_per_batch = 100_000
 const steps_per_region = 500
+const steps_per_preview = 2000
 const steps_per_sharing = 200_000
 
 // A load is rounded to whole newtons before it's judged, which can add this much to a margin. The
@@ -23,6 +24,8 @@ type Problem { goal: Goal, stock: Stock, ladders: List<List<Int>>, constraints: 
 // A region has a run of each bearing's ladder, from `first` to `last` inclusive.
 data Rungs { first: Size, last: Size }
 type Region = List<Rungs>
+
+const unshimmed = Rungs { first: 0, last: 0 }
 
 pub type Search {
   problem: Frozen<Problem>,
@@ -41,10 +44,9 @@ pub fn Search.new(take goal: Goal, sharing_steps: Int = steps_per_sharing) -> Se
 
   // The shaft is tried as it stands first, so that its owner hears if that would do.
   everything = ladders.map(ladder => Rungs { first: 0, last: ladder.size - 1 })
-  unshimmed = List.filled(ladders.size, Rungs { first: 0, last: 0 })
   constraints = constraints_of(goal, stock)
   problem = Frozen.of(Problem { goal, stock, ladders, constraints })
-  Search { problem, pending: [everything, unshimmed], sharing_steps }
+  Search { problem, pending: [everything, everything.map(_ => unshimmed)], sharing_steps }
 }
 
 // Shims change a bearing's load by the same amount in every condition. So only the conditions that
@@ -86,7 +88,7 @@ pub fn Search.advance(edit self) -> Choice? {
     region = @pending.pop() else break
     steps -= steps_per_region
     if region.any(rungs => rungs.first < rungs.last) {
-      @divide(region)
+      @divide(region, edit steps)
     } else if @consider(@problem.lowest_um(region), edit steps) is some(choice) {
       return choice
     }
@@ -99,10 +101,7 @@ fn Search.consider(edit self, heights_um: [Int], edit steps: Int) -> Choice? {
   margin_n = @problem.goal.margin_n(heights_um)
   if margin_n < @wanted_n() { return none }
 
-  var allowed = @sharing_steps
-  sharing = @problem.stock.share_out(heights_um, edit allowed)
-  steps -= @sharing_steps - allowed
-  match sharing {
+  match @problem.share_out(heights_um, @sharing_steps, edit steps) {
     :shared(stacks) => {
       choice = @problem.goal.judge(stacks) else panic("the stacks don't make their heights")
       @best_n = choice.margin_n
@@ -115,25 +114,35 @@ fn Search.consider(edit self, heights_um: [Int], edit steps: Int) -> Choice? {
   none
 }
 
-// Drops a region that can't hold a better choice, or else splits it in two.
-fn Search.divide(edit self, region: Region) {
+// Drops a region that can't hold a better choice, or else splits it.
+fn Search.divide(edit self, region: Region, edit steps: Int) {
   if @problem.lowest_um(region).sum() > @problem.stock.total_um() { return }
   wanted_n = F64(@wanted_n()) - rounding_n
   ceiling = @problem.constraints.ceiling(@problem.ranges(region), wanted_n)
   if ceiling.margin < wanted_n { return }
 
-  split = @problem.best_split(region, ceiling.heights)
-  var lower = copy region, upper = copy region
-  lower[split.bearing].last = split.rung
-  upper[split.bearing].first = split.rung + 1
+  // The ceiling only knows the stock's total, and not whether its shims make the settled heights.
+  settled = region.map(rungs => if rungs.first == rungs.last { rungs } else { unshimmed })
+  if @problem.share_out(@problem.lowest_um(settled), steps_per_preview, edit steps) is :impossible {
+    return
+  }
 
-  // The half that's nearer to the ideal heights goes on top.
-  @pending.append(if split.is_lower_nearer { [upper, lower] } else { [lower, upper] })
+  // The last part is tried first, so the search settles one bearing after another near its ideal.
+  Split { bearing, rung, is_ideal_lower, .. } = @problem.best_split(region, ceiling.heights)
+  below = (region[bearing].first, rung - 1)
+  above = (rung + 1, region[bearing].last)
+  sides = if is_ideal_lower { [above, below] } else { [below, above] }
+  for (first, last) in [sides[0], sides[1], (rung, rung)] {
+    if first > last { continue }
+    var part = copy region
+    part[bearing] = Rungs { first, last }
+    @pending.push(part)
+  }
 }
 
-// A cut just above one rung of a bearing's ladder. `shift_n` is how far the load on that bearing
-// moves, when its ideal height is rounded to a rung.
-data Split { bearing: Size, rung: Size, is_lower_nearer: Bool, shift_n: F64 }
+// The rung that's nearest to a bearing's ideal height. `shift_n` is how far the load on that
+// bearing moves when it's rounded to there.
+data Split { bearing: Size, rung: Int, is_ideal_lower: Bool, shift_n: F64 }
 
 // Splits where rounding costs the most, since that lowers the ceiling soonest.
 fn Problem.best_split(self, region: Region, ideal_um: [F64]) -> Split {
@@ -142,14 +151,24 @@ fn Problem.best_split(self, region: Region, ideal_um: [F64]) -> Split {
     if rungs.first == rungs.last { continue }
     ladder = @ladders[bearing]
     ideal = ideal_um[bearing]
-    rung = rungs.first + ladder[rungs.first + 1..rungs.last].partition_point(um => F64(um) <= ideal)
-    (down_um, up_um) = (ideal - F64(ladder[rung]), F64(ladder[rung + 1]) - ideal)
-    shift_n = min(down_um, up_um) * @goal.loadings[0].stiffness.influence[bearing][bearing]
+    under =
+      rungs.first + ladder[rungs.first + 1..rungs.last].partition_point(um => F64(um) <= ideal)
+    rung = if 2.0 * ideal <= F64(ladder[under] + ladder[under + 1]) { under } else { under + 1 }
+    rise_um = F64(ladder[rung]) - ideal
+    shift_n = rise_um.abs() * @goal.loadings[0].stiffness.influence[bearing][bearing]
     if best is some(earlier) and earlier.shift_n >= shift_n { continue }
-    best = Split { bearing, rung, is_lower_nearer: down_um <= up_um, shift_n }
+    best = Split { bearing, rung, is_ideal_lower: rise_um >= 0.0, shift_n }
   }
 
   best else panic("a region with one point isn't split")
+}
+
+// Lets the sharing out take up to `budget` steps, and takes those that it used off `steps`.
+fn Problem.share_out(self, heights_um: [Int], budget: Int, edit steps: Int) -> Sharing {
+  var left = budget
+  sharing = @stock.share_out(heights_um, edit left)
+  steps -= budget - left
+  sharing
 }
 
 fn Problem.lowest_um(self, region: Region) -> List<Int> {
