@@ -9,7 +9,13 @@ import ./cholesky { dot }
 pub data Slack { offset: F64, slopes: List<F64> }
 
 // The margin is the least of `margins`. The `others` only have to stay at 0 or above.
-pub data Constraints { margins: List<Slack> where it.size > 0, others: List<Slack> = [] }
+pub data Constraints {
+  margins: List<Slack> where it.size > 0,
+  others: List<Slack> = [],
+  // The guess would give up this much margin for each unit of height that it saves. The ceiling is
+  // looser by at most this times the box's total width.
+  lowering_bonus: F64 = 0.0,
+}
 
 pub data Range { low: F64, high: F64 }
 
@@ -80,7 +86,7 @@ type Tableau { rows: List<Slack>, scales: List<F64>, tight: List<Int>, margin: S
 fn Tableau.new(constraints: Constraints, box: [Range]) -> Tableau {
   first = constraints.margins.find_min_by(slack => slack.most(box)) else panic("there's a margin")
   leader = constraints.margins[first]
-  signs = leader.slopes.map(slope => if slope > 0.0 { -1.0 } else { 1.0 })
+  signs = leader.slopes.map(slope => if slope > constraints.lowering_bonus { -1.0 } else { 1.0 })
   corner = List.filled_by(box.size, j => if signs[j] < 0.0 { box[j].high } else { box[j].low })
 
   var margin = leader.seen_from(corner, signs), rows = List<Slack>(), scales = List<F64>()
@@ -94,9 +100,11 @@ fn Tableau.new(constraints: Constraints, box: [Range]) -> Tableau {
   for slack in constraints.others { rows.push(slack.seen_from(corner, signs)) }
   var tight = List<Int>()
   for j, range in box {
+    headroom = along_axis(box.size + 1, j, range.high - corner[j], -signs[j])
+    margin.add(headroom, constraints.lowering_bonus)
     tight.push(rows.size + if signs[j] < 0.0 { 1 } else { 0 })
     rows.push(along_axis(box.size + 1, j, corner[j] - range.low, signs[j]))
-    rows.push(along_axis(box.size + 1, j, range.high - corner[j], -signs[j]))
+    rows.push(headroom)
   }
 
   tight.push(first)

@@ -27,6 +27,18 @@ test "the ceiling is the best margin, wherever the box and the other constraints
   expect has_peak(limited.ceiling(square, 0.0), 2.0, [2.0, 2.0])
 }
 
+test "a bonus for lowering breaks a tie" {
+  ridge = Constraints {
+    margins: [
+      Slack { offset: 1.0, slopes: [1.0, -1.0] },
+      Slack { offset: 5.0, slopes: [-1.0, 1.0] },
+    ],
+    lowering_bonus: 1e-9,
+  }
+
+  expect has_peak(ridge.ceiling(square, 0.0), 3.0, [2.0, 0.0])
+}
+
 test "with no weight on any margin, nothing is ruled out" {
   expect triangle().weighted_ceiling(square, [0.0, 0.0, 0.0]) == F64.infinity()
 }
@@ -49,6 +61,8 @@ test "no point is over the ceiling, and the guess reaches it" (rows: Rows, wante
   hasty = constraints.ceiling(square, F64(wanted))
   exact = constraints.ceiling(square, -F64.infinity())
   expect (constraints.margin_at(exact.heights) - exact.margin).abs() < 1e-5
+  lowered = Constraints { ..constraints, lowering_bonus: 0.5 }.ceiling(square, F64(wanted))
+  expect lowered.margin >= exact.margin - 1e-5
   for x in 0..=10 {
     for y in 0..=min(10, 14 - x) {
       expect constraints.margin_at([F64(x), F64(y)]) <= min(hasty.margin, exact.margin)

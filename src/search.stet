@@ -10,6 +10,12 @@ const steps_per_region = 500
 const steps_per_preview = 2000
 const steps_per_sharing = 200_000
 
+// Lifting or tilting the whole shaft changes no load, so many heights often tie. This leads the
+// search to the lowest of them, which take the least from the stock.
+const lowering_bonus_n_per_um = 1e-4
+
+const max_open_regions = 2000
+
 // A load is rounded to whole newtons before it's judged, which can add this much to a margin. The
 // last digit covers the error in a Slack's offset.
 const rounding_n = 0.501
@@ -64,7 +70,7 @@ fn constraints_of(goal: Goal, stock: Stock) -> Constraints {
   }
 
   unused = Slack { offset: F64(stock.total_um()), slopes: List.filled(goal.limits.size, -1.0) }
-  Constraints { margins, others: [unused] }
+  Constraints { margins, others: [unused], lowering_bonus: lowering_bonus_n_per_um }
 }
 
 // Returns none while there's more to try.
@@ -94,6 +100,9 @@ pub fn Search.advance(edit self) -> Choice? {
     }
   }
 
+  // Depth first alone could spend all its time under one poor early decision. So the next batch
+  // begins with the oldest region, unless that would keep too many in memory.
+  if 0 < @pending.size < max_open_regions { @pending.push(@pending.remove(0)) }
   none
 }
 

@@ -1,6 +1,7 @@
 import ./choice { Limits }
 import ./loading { Condition }
 import ./samples { bar }
+import ./shaft { Height }
 import ./stiffness { Stiffness }
 import ./stock { Shim }
 
@@ -45,6 +46,32 @@ test "the shaft as it stands comes first, if that will do" {
 test "heights that were passed over make a search inconclusive" {
   goal = two_spans(6500, 7000, [Shim { thickness_um: 50, count: 9 }])
   expect run(Search(goal, sharing_steps: 1)).1 == :inconclusive
+}
+
+test "of the heights that only lift or tilt the whole shaft, it picks low ones" {
+  var goal = two_spans(7260, 7260, [Shim { thickness_um: 100, count: 99 }])
+  for edit limits in goal.limits { limits.max_shims_um = 1000 }
+  expect run(Search(goal)).0.map(choice => choice.shims_um) == [[0, 100, 0]]
+}
+
+test "a long shaft with a scarce stock gets a choice soon" {
+  positions = List.filled_by(14, i => 1000 + 3000 * i)
+  hull_um = List.filled_by(14, i => Height(-(i * i * 370 % 900)))
+  stiffness = Frozen.of(Stiffness(bar(41_000, positions)))
+  var search = Search(Goal {
+    loadings: loading.in_conditions(stiffness, [Condition { name: "cold", hull_um }]),
+    limits: List.filled(14, Limits { min_load_n: 4000, max_load_n: 10_000, max_shims_um: 3000 }),
+    shims: [(50, 1), (100, 2), (250, 4), (500, 5), (1000, 8)].map(((thickness_um, count)) => Shim {
+      thickness_um,
+      count,
+    }),
+  })
+
+  for _ in 0..100 {
+    if search.advance() is not none { return }
+  }
+
+  panic("nothing was found")
 }
 
 type Dial = Int where 0 <= it <= 9
