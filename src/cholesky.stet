@@ -1,7 +1,8 @@
 // Solves linear equations whose matrix is symmetric and positive definite.
 
-// Below this part of its diagonal, a pivot has lost too many digits to be trusted.
-const least_pivot = 1e-9
+// Below this part of its diagonal, a pivot has lost too many digits to be trusted. At 1e-9, some
+// loads were wrong in their seventh digit.
+const least_pivot = 1e-6
 
 // The rows of L, each up to its diagonal, where the matrix is L times its transpose.
 pub type Factor { rows: List<List<F64>> }

@@ -67,11 +67,9 @@ test "a long shaft with a scarce stock gets a choice soon" {
     }),
   })
 
-  for _ in 0..100 {
-    if search.advance() is not none { return }
-  }
-
-  panic("nothing was found")
+  var batches = 0
+  while batches < 100 and search.advance() is none { batches += 1 }
+  expect batches < 100
 }
 
 type Dial = Int where 0 <= it <= 9
