@@ -1,0 +1,136 @@
+#!/usr/bin/env python3
+"""Tries the built server with its largest requests, with many clients, and with long searches."""
+import sys
+import time
+from concurrent.futures import ThreadPoolExecutor
+
+sys.dont_write_bytecode = True
+from harness import Client, server
+
+BEARINGS = 32
+SHAFT = {
+    "segments": [{"length_mm": 320, "diameter_mm": 440 + i % 20} for i in range(500)],
+    "bearings": [{"name": f"{i:100}", "at_mm": 2500 + 5000 * i} for i in range(BEARINGS)],
+    "weights": [{"at_mm": 317 * i, "down_n": 100} for i in range(500)],
+}
+CONDITIONS = [
+    {
+        "name": f"{c:100}",
+        "hull_um": [c * (i - 16) ** 2 // 10 - i * i * 37 % 300 for i in range(BEARINGS)],
+        "loads": [{"at_mm": 1597 * i + c, "down_n": 50, "moment_nm": 5} for i in range(100)],
+    }
+    for c in range(32)
+]
+LIMITS = [{"min_load_n": 10_000, "max_load_n": 120_000, "max_shims_um": 20_000}] * BEARINGS
+LARGEST_STOCK = [{"thickness_um": um, "count": 1000} for um in range(1, 13)]
+# Sharing these out among so many bearings keeps a search busy for far longer than this script.
+AWKWARD_STOCK = [{"thickness_um": um, "count": 3} for um in (25, 51, 76, 127, 254, 381, 508, 762)]
+
+
+def search_params(shaft, shims, time_limit_s):
+    return {
+        "shaft": shaft,
+        "conditions": CONDITIONS,
+        "limits": LIMITS,
+        "shims": shims,
+        "time_limit_s": time_limit_s,
+    }
+
+
+def check_choice(choice, shims):
+    for counts, height_um in zip(choice["shim_counts"], choice["shims_um"], strict=True):
+        assert sum(n * shim["thickness_um"] for n, shim in zip(counts, shims)) == height_um
+    for kind, shim in enumerate(shims):
+        assert sum(counts[kind] for counts in choice["shim_counts"]) <= shim["count"]
+    assert len(choice["conditions"]) == len(CONDITIONS)
+    loads_n = [each["load_n"] for report in choice["conditions"] for each in report["bearings"]]
+    assert 0 <= choice["margin_n"] == min(min(loads_n) - 10_000, 120_000 - max(loads_n))
+
+
+def next_reply(client, shims):
+    """Checks and skips any choices, and returns the first message that isn't one."""
+    while "choice" in (message := client.receive()):
+        check_choice(message["choice"], shims)
+    return message
+
+
+def largest_solve(client, shaft):
+    params = {"shaft": shaft, "conditions": CONDITIONS, "sag_at_mm": list(range(0, 160_000, 160))}
+    solutions = client.call("solve", params)["result"]["conditions"]
+    assert [len(solution["sag"]) for solution in solutions] == [1000] * 32
+    for solution in solutions:
+        total_n = sum(bearing["load_n"] for bearing in solution["bearings"])
+        assert abs(total_n - solution["total_weight_n"]) <= solution["tolerance_n"] == BEARINGS
+
+
+def largest_search(client, shaft):
+    client.send(1, "search", search_params(shaft, LARGEST_STOCK, 5))
+    result = next_reply(client, LARGEST_STOCK)["result"]
+    assert result["outcome"] in ("best", "timed_out") and result["choices"] > 0, result
+
+
+def time_limit(client, shaft):
+    began = time.monotonic()
+    client.send(1, "search", search_params(shaft, AWKWARD_STOCK, 1))
+    assert next_reply(client, AWKWARD_STOCK)["result"]["outcome"] == "timed_out"
+    assert 1 <= time.monotonic() - began < 10
+
+
+def solve_and_cancel_during_a_search(shaft):
+    client = Client()
+    client.send(1, "search", search_params(shaft, AWKWARD_STOCK, 3600))
+    time.sleep(0.2)
+    client.send(2, "solve", {"shaft": shaft, "conditions": CONDITIONS[:1]})
+    solved = next_reply(client, AWKWARD_STOCK)
+    assert solved["id"] == 2
+    client.send(3, "cancel", {"search": 1})
+    assert next_reply(client, AWKWARD_STOCK)["result"]["outcome"] == "canceled"
+    assert client.receive() == {"id": 3, "result": {"was_running": True}}
+    assert client.call("cancel", {"search": 1}) == {"id": 0, "result": {"was_running": False}}
+    return solved["result"]
+
+
+def many_clients(_client, shaft):
+    with ThreadPoolExecutor(40) as pool:
+        results = list(pool.map(solve_and_cancel_during_a_search, [shaft] * 40))
+    assert all(result == results[0] for result in results)
+
+
+def line_too_long(_client, _shaft):
+    client = Client()
+    assert client.call("define", "x" * (1 << 20))["error"]["code"] == "too_long"
+
+
+def cpu_ticks(process):
+    with open(f"/proc/{process.pid}/stat") as stat:
+        return sum(int(ticks) for ticks in stat.read().rpartition(")")[2].split()[11:13])
+
+
+def leaving_stops_a_search(process, shaft):
+    client = Client()
+    client.send(1, "search", search_params(shaft, AWKWARD_STOCK, 3600))
+    time.sleep(0.5)
+    client.close()
+    time.sleep(1)
+    before = cpu_ticks(process)
+    time.sleep(1)
+    assert cpu_ticks(process) - before < 10
+
+
+with server() as process:
+    client = Client()
+    shaft = client.call("define", SHAFT)["result"]["shaft"]
+    for check in (largest_solve, largest_search, time_limit, many_clients, line_too_long):
+        began = time.monotonic()
+        check(client, shaft)
+        print(f"{check.__name__}: {time.monotonic() - began:.2f} s")
+    if sys.platform == "linux":
+        leaving_stops_a_search(process, shaft)
+
+    # A shutdown doesn't wait for a search, and tells its client.
+    client.send(1, "search", search_params(shaft, AWKWARD_STOCK, 3600))
+    time.sleep(0.5)
+    process.terminate()
+    assert next_reply(client, AWKWARD_STOCK)["error"]["code"] == "shutting_down"
+    client.close()
+    assert process.wait(10) == 0
