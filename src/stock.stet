@@ -11,7 +11,8 @@ pub type Stack = List<Count>
 
 pub type Stock {
   pub readonly shims: List<Shim>,
-  // Kinds are shared out scarcest first, since those are the likeliest to run out.
+  // Kinds are shared out scarcest first, since those are the likeliest to run out. On a tie the
+  // thicker goes first, so that the thinner can make up for what it lacks.
   order: List<Int>,
   // `fewest[turn][height]` is the fewest shims that make a height from the kinds in
   // `order[turn..]`.
@@ -22,7 +23,9 @@ pub type Stock {
 pub type Sharing = shared(List<Stack>) | impossible | undecided
 
 pub fn Stock.new(shims: [Shim], tallest_um: StackHeight) -> Stock {
-  order = List.filled_by(shims.size, kind => kind).sorted_by(kind => shims[kind].count)
+  order = List
+    .filled_by(shims.size, kind => kind)
+    .sorted_by(kind => (shims[kind].count, -shims[kind].thickness_um))
   var fewest: List<List<u16?>> = List.filled(shims.size + 1, List.filled(tallest_um + 1, none))
   fewest[shims.size][0] = 0
   for turn, kind in reverse order {

@@ -28,6 +28,11 @@ test "a shortage of thin shims is found at once, however many thick ones there a
   expect share(stock, [2050, 2950, 1850, 3000, 2500], 2000) == :impossible
 }
 
+test "thin shims make up for thick ones that run out, without a long search" {
+  stock = stock_of([(10, 200), (11, 200), (12, 200)])
+  expect share(stock, List.filled(20, 300), 5000) is :shared(_)
+}
+
 test "running out of steps isn't taken for impossible" {
   expect share(stock_of([(200, 3), (300, 2)]), [600, 300], each(0..6)) == :undecided
 }
