@@ -13,3 +13,16 @@
 5. A recommended choice keeps every bearing within its limits in every condition that I gave.
 6. I'm never told that nothing works, or that a choice is the best, unless that's so.
 7. Nobody's call changes another's answer, and a search that I cancel stops.
+
+## Other rules
+- Loads are rounded to whole newtons before they're flagged or compared with a limit. So a pull of under half a newton is reported as 0, with no flag.
+- A load may equal its limit. A limit can't be negative.
+- Shims only raise a bearing. To allow for lowering one, give its `height_um` with its present shims taken out.
+- If the shaft meets its limits with no shims, that's the first choice.
+- Among equally good heights, a search leans to low ones and to stacks of few shims, but doesn't promise the lowest or the fewest.
+- Bearings have different names and positions, and the conditions in one call have different names. A shaft is at most 1 km long. src/shaft.stet has the other ranges.
+- The server remembers the 1,000 shafts that were used last, until it stops. Anyone who has a shaft's id can use it.
+- A line that isn't a request, or that reuses the id of a running search, closes the connection.
+- A connection with no search is closed after 10 silent minutes, and any connection after a minute's silence partway through a line.
+- A connection's searches wait while its client isn't reading, and their time limits keep running.
+- A shutdown ends running searches with one `shutting_down` error for the connection.
