@@ -3,7 +3,7 @@
 import json { Json }
 import ./loading { Loading }
 import ./refusal { invalid }
-import ./report { LoadReport, Newtons }
+import ./report { LoadReport }
 import ./stock { Shim, Stack, StackHeight }
 
 // A limit can't be negative, so a bearing that meets its limits never pulls down.

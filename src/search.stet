@@ -14,6 +14,7 @@ const steps_per_sharing = 200_000
 // search to the lowest of them, which take the least from the stock.
 const lowering_bonus_n_per_um = 1e-4
 
+// Once this many regions are waiting, a search only goes depth first, which adds few more.
 const max_open_regions = 2000
 
 // A load is rounded to whole newtons before it's judged, which can add this much to a margin. The

@@ -93,6 +93,8 @@ fn Attempt.share_kinds(edit self, stock: Stock, turn: Size) -> Bool {
   @steps -= options.sum(counts => counts.size)
   var spare = Int(stock.shims[stock.order[turn]].count)
   for counts in options { spare -= counts.min() else return false }
+
+  // allow(may-not-terminate): each call goes on to the next bearing or the next kind of shim.
   spare >= 0 and @share_kind(stock, turn, options, 0, spare)
 }
 
