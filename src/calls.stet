@@ -36,13 +36,37 @@ pub data SolveParams is Json {
   sag_at_mm: Positions? = none,
 }
 
+fn SolveParams.heights_um(self, shaft: Shaft) -> List<Int> {
+  claim match @shims_um {
+    some(given) => result.size == given.size and every i, um in given { result[i] == um }
+    none => result.size == shaft.bearings.size and every um in result { um == 0 }
+  }
+
+  @shims_um?.map(um => Int(um)) else List.filled(shaft.bearings.size, 0)
+}
+
 pub data Solution { loads: format.Flat<LoadReport>, sag: List<SagPoint> }
 pub data SolveResult is Json { conditions: List<Solution> }
 
 pub fn solve(params: SolveParams) -> SolveResult {
+  // It solves the shaft that was named, in all of each condition that was given.
+  claim before loading.in_conditions(solved, conditions) {
+    identical(conditions, params.conditions)
+      and any shafts.find(id) returned found { id == params.shaft and identical(found, solved) }
+  }
+
+  // Each condition gets its own loads, at the heights that were given, or else with no shims.
+  claim if succeeds {
+    any loading.in_conditions(solved, _) returned loadings {
+      result.conditions.size == params.conditions.size and every c, solution in result.conditions {
+        solution.loads.value == loadings[c].report(params.heights_um(solved.shaft))
+      }
+    }
+  }
+
   stiffness = shafts.find(params.shaft)
   shaft = stiffness.shaft
-  shims_um = params.shims_um?.map(um => Int(um)) else List.filled(shaft.bearings.size, 0)
+  shims_um = params.heights_um(shaft)
   shaft.validate_count(shims_um.size, "shims_um")
   positions_mm = params.sag_at_mm?.map(at_mm => Int(at_mm)) else shaft.stations_mm()
   for i, at_mm in positions_mm { shaft.validate_position(at_mm, "sag_at_mm[{i}]") }
@@ -64,6 +88,14 @@ pub data SearchParams is Json {
 }
 
 pub fn SearchParams.goal(self) -> Goal {
+  // A search is for the shaft that was named, in all of each condition, with the limits and the
+  // stock that were given.
+  claim if succeeds {
+    result.limits == @limits and result.shims == @shims and any shafts.find(id) returned found {
+      id == @shaft and loading.are_loadings_of(result.loadings, found, @conditions)
+    }
+  }
+
   loadings = loading.in_conditions(shafts.find(@shaft), @conditions)
   Goal { loadings, limits: @limits, shims: @shims }
 }

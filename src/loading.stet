@@ -23,8 +23,21 @@ pub type Loading {
   weight_n: F64,
 }
 
+// No condition is left out, and nothing is left out of one.
+pub spec fn are_loadings_of(
+  loadings: [Loading],
+  stiffness: Frozen<Stiffness>,
+  conditions: [Condition],
+) -> Bool {
+  loadings.size == conditions.size and every c, loading in loadings {
+    identical(loading.stiffness, stiffness) and identical(loading.condition, conditions[c])
+  }
+}
+
 // Returns the shaft in each of `conditions`, or refuses those if they don't suit it.
 pub fn in_conditions(stiffness: Frozen<Stiffness>, conditions: [Condition]) -> List<Loading> {
+  claim if succeeds { are_loadings_of(result, stiffness, conditions) }
+
   for i, condition in conditions {
     stiffness.shaft.validate_count(condition.hull_um.size, "conditions[{i}].hull_um")
     for j, load in condition.loads {

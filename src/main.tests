@@ -81,6 +81,19 @@ test "solve reports each condition, and flags a bearing that would pull down" wi
   })
 }
 
+// At the middle bearing, the weight adds 1,000 N to its load, and the moment moves 500 N aft.
+const pushed = `"hull_um":[0,0,0],"loads":[{"at_mm":4000,"down_n":1000,"moment_nm":4000}]`
+
+test "solve counts a condition's loads in that condition alone, and needs no shims" with scenarios {
+  with_server(() => {
+    conditions = "[\{\"name\":\"pushed\",{pushed}},\{\"name\":\"cold\",\"hull_um\":[0,0,0]}]"
+    params = json.object().put("shaft", define("a", two_spans)).raw("conditions", conditions)
+    reports = call("a", "solve", params.finish()).at("result").at("conditions").items().list()
+    expect reports.map(each => each.at("total_weight_n").int()) == [20_348, 19_348]
+    expect reports.map(each => loads_in(each)) == [[4128, 13_092, 3128], [3628, 12_092, 3628]]
+  })
+}
+
 test "solve gives the sag along the whole shaft, or where it's asked for" with scenarios {
   with_server(() => {
     params = solve_params(define("a", two_spans), 100)
@@ -144,6 +157,19 @@ test "a search streams better and better choices, and solve agrees with them" wi
     solved = call("b", "solve", solve_params(id, 450))
     expect json.parse(second).at("choice").at("conditions").items().map(each => loads_in(each))
       == solved.at("result").at("conditions").items().map(each => loads_in(each))
+  })
+}
+
+test "a search counts a condition's loads" with scenarios {
+  with_server(() => {
+    // The middle bearing only reaches 13,000 N without shims because it's pushed.
+    params = search_params(define("a", two_spans), 13_000).replace(`"hull_um":[0,0,0]`, pushed)
+    reply = send("a", request(7, "search", params))
+    expect reply.ends_with(ending(7, "best", 2))
+    [first, second, _] = reply.lines() else panic("not three lines")
+    expect first.contains(`"margin_n":92,"shims_um":[0,0,0],`)
+    expect loads_in(json.parse(first).at("choice").at("conditions").item(0)) == [4128, 13_092, 3128]
+    expect second.contains(`"margin_n":692,"shims_um":[0,450,0],`)
   })
 }
 
