@@ -180,6 +180,74 @@ test "limits that each condition could meet alone may be impossible together" wi
   })
 }
 
+// This is so stiff that the loaded hull puts over 10^12 N on its middle bearing.
+fn drum() -> Text { two_spans.replace(":200", `:10000,"modulus_gpa":10000`) }
+
+test "a search that's refused partway gets an error, and the others carry on" with scenarios {
+  with_server(() => {
+    refused =
+      request(6, "search", search_params(define("a", drum()), 0).replace("2000,0", "9999,0"))
+    search = request(7, "search", search_params(define("a", two_spans), 12_000))
+    alone = send("a", search)
+    error = `{"id":6,"error":{"code":"imprecise","message":"a load is over 1000000000000 N"}}`
+    expect send("a", refused + search) == "{error}\n{alone}"
+    expect send("a", request(8, "cancel", `{"search":6}`)).contains(`"was_running":false`)
+  })
+}
+
+type Earlier = Int where 1 <= it <= 3
+type Action = solve | search | hopeless | refused | bad_limits | bad_call | cancel(Earlier)
+type Script = List<Action> where it.size <= 8
+
+// Each request's id is its place in the script.
+fn Action.request(self, id: Int, shaft_id: Str, drum_id: Str) -> Text {
+  match self {
+    :solve => request(id, "solve", solve_params(shaft_id, 100 * id))
+    :search => request(id, "search", search_params(shaft_id, 12_000 - 100 * id))
+    :hopeless => request(id, "search", search_params(shaft_id, 13_500))
+    :refused => request(id, "search", search_params(drum_id, 0).replace("2000,0", "9999,0"))
+    :bad_limits => request(id, "search", search_params(shaft_id, 17_000))
+    :bad_call => request(id, "polish", "\{}")
+    :cancel(earlier) => request(id, "cancel", "\{\"search\":{id - earlier}}")
+  }
+}
+
+fn lines_about(id: Int, reply: Str) -> List<Text> {
+  reply.lines().filter(line => line.starts_with("\{\"id\":{id},")).map(line => "{line}\n")
+}
+
+test "each request gets one ending, and what it would get alone unless its client cancels it" (
+  scripts: [Script; 2],
+) with scenarios {
+  set_time_limit(120s)
+  with_server(() => {
+    (shaft_id, drum_id) = (define("a", two_spans), define("a", drum()))
+    requests = scripts.map(script => {
+      List.filled_by(script.size, id => script[id].request(id, shaft_id, drum_id))
+    })
+
+    replies = tasks.map_index(2, client => send("client-{client}", requests[client].join("")))
+    for client, script in scripts {
+      heard = List.filled_by(script.size, id => lines_about(id, replies[client]))
+      expect heard.sum(lines => lines.size) == replies[client].count("\n")
+      for id, lines in heard {
+        expect lines.find_where(line => not line.contains(`"choice":`)) == lines.size - 1
+        if script[id] is :cancel(_) { continue }
+
+        alone = lines_about(id, send("a", requests[client][id]))
+        stops = List.filled_by(script.size, by => by).count(by => {
+          script[by] is :cancel(earlier) and by - earlier == id and heard[by][0].contains("true")
+        })
+
+        choices = lines.size - 1
+        expect stops <= 1
+        expect lines
+          == if stops == 0 { alone } else { alone[..choices] + [ending(id, "canceled", choices)] }
+      }
+    }
+  })
+}
+
 test "a canceled search sends nothing after its last line" with scenarios {
   with_server(() => {
     search = request(7, "search", search_params(define("a", two_spans), 12_000))

@@ -14,9 +14,27 @@ type Outcome = best | impossible | inconclusive | canceled | timed_out
 
 data SearchResult is Json { outcome: Outcome, choices: Int }
 
+type Ending = result(SearchResult) | error(Refusal)
+
+// What the client is to be told after a search's turn.
+pub type Turn { id: Int, choice: Choice? = none, ending: Ending? = none }
+
+pub fn Turn.lines(self) -> Text {
+  choice_line = if @choice is some(choice) { wire.choice_line(@id, choice) } else { "" }
+  choice_line + match @ending {
+    some(:result(result)) => wire.result_line(@id, result)
+    some(:error(refusal)) => wire.error_line(@id, refusal)
+    none => ""
+  }
+}
+
 type Running { id: Int, search: Search, deadline: MonotonicTime, choices: Int = 0 }
 
 pub type Searches { running: List<Running> }
+  // No two searches have the same id.
+  claim every i in 0..@running.size {
+    every j in 0..i { @running[i].id != @running[j].id }
+  }
 
 pub fn Searches.new() -> Searches { Searches { running: [] } }
 
@@ -24,7 +42,17 @@ pub fn Searches.is_empty(self) -> Bool { @running.is_empty() }
 
 pub fn Searches.has(self, id: Int) -> Bool { @running.any(running => running.id == id) }
 
+spec fn Searches.leaves_others(self, before: Searches, id: Int) -> Bool {
+  identical(@running.filter(each => each.id != id), before.running.filter(each => each.id != id))
+}
+
 pub fn Searches.start(edit self, id: Int, goal: Goal, time_limit: Duration) {
+  proved require not @has(id)
+
+  // The search is either refused or running, and the others are as they were.
+  claim @has(id) == succeeds
+  claim @leaves_others(old self, id)
+
   if @running.size >= max_searches {
     fail Refusal { code: :busy, message: "a connection may run {max_searches} searches at once" }
   }
@@ -34,40 +62,58 @@ pub fn Searches.start(edit self, id: Int, goal: Goal, time_limit: Duration) {
   @running.push(Running { id, search, deadline })
 }
 
-// Returns the search's last line, or none if it isn't running.
-pub fn Searches.cancel(edit self, id: Int) -> Text? {
+// Returns the search's last turn, or none if it isn't running.
+pub fn Searches.cancel(edit self, id: Int) -> Turn? {
+  // That search stops and says so, and no other is touched.
+  claim not @has(id) and @leaves_others(old self, id)
+  claim (result is not none) == (old self).has(id)
+  claim if result is some(turn) { turn.id == id and turn.outcome() == :canceled }
+
   position = try @running.find_where(running => running.id == id)
-  @running.remove(position).last_line(:canceled)
+  Turn { id, ending: @running.remove(position).ending(:canceled) }
 }
 
-// Gives the next search its turn, on another core. Returns the lines to send, if any.
-pub fn Searches.advance(edit self) -> Text {
-  if @running.is_empty() { return "" }
+// Gives the next search its turn, on another core. It only fails if the connection is ending.
+pub fn Searches.advance(edit self) -> Turn {
+  require not @is_empty()
+
+  // A search has an ending exactly when it stops running, so it gets one and no more.
+  claim if succeeds {
+    (old self).has(result.id) and (result.ending is none) == @has(result.id)
+  }
+
+  claim if succeeds { @leaves_others(old self, result.id) }
+
   waiting = @running.remove(0)
-  if Clock.monotonic() >= waiting.deadline { return waiting.last_line(:timed_out) }
-
-  batch = cores.compute(() => run_batch(waiting)) catch refusal {
-    return wire.error_line(waiting.id, refusal)
+  if Clock.monotonic() >= waiting.deadline {
+    return Turn { id: waiting.id, ending: waiting.ending(:timed_out) }
   }
 
-  (running, found) = batch else fail listener.EndReason.aborted
-  var lines = if found is some(choice) { wire.choice_line(running.id, choice) } else { "" }
-  match running.search.verdict() {
-    none => @running.push(running)
-    some(:best) => lines.add(running.last_line(:best))
-    some(:impossible) => lines.add(running.last_line(:impossible))
-    some(:inconclusive) => lines.add(running.last_line(:inconclusive))
+  (running, turn) = cores.compute(() => run_batch(waiting)) else fail listener.EndReason.aborted
+  if turn.ending is none { @running.push(running) }
+  turn
+}
+
+fn run_batch(take running: Running) -> (Running, Turn) {
+  choice = running.search.advance() catch refusal {
+    return (running, Turn { id: running.id, ending: :error(refusal) })
   }
 
-  lines
+  if choice is not none { running.choices += 1 }
+  ending: Ending? = match running.search.verdict() {
+    none => none
+    some(:best) => running.ending(:best)
+    some(:impossible) => running.ending(:impossible)
+    some(:inconclusive) => running.ending(:inconclusive)
+  }
+
+  (running, Turn { id: running.id, choice, ending })
 }
 
-fn run_batch(take running: Running) -> (Running, Choice?) {
-  found = running.search.advance()
-  if found is not none { running.choices += 1 }
-  (running, found)
+fn Running.ending(self, outcome: Outcome) -> Ending {
+  :result(SearchResult { outcome, choices: @choices })
 }
 
-fn Running.last_line(self, outcome: Outcome) -> Text {
-  wire.result_line(@id, SearchResult { outcome, choices: @choices })
+spec fn Turn.outcome(self) -> Outcome? {
+  if @ending is some(:result(result)) { result.outcome } else { none }
 }

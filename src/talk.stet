@@ -23,6 +23,9 @@ pub const options: listener.Options = listener.Options {
 // This one task does all the writing, so no choice can follow the line that ends its search. While
 // the client isn't reading, its searches wait too.
 pub fn handle_connection(edit connection: listener.Connection) {
+  // Whatever a search's turn has to say is sent, unless the connection ends first.
+  claim after Searches.advance(_) returned turn { listener.Connection.send(_, turn.lines()) called }
+
   var searches = Searches()
   loop {
     connection.mark_idle()  // A shutdown doesn't wait for a connection that is between messages.
@@ -41,7 +44,7 @@ pub fn handle_connection(edit connection: listener.Connection) {
 
     if not searches.is_empty() {
       connection.flush()
-      connection.send(searches.advance())
+      connection.send(searches.advance().lines())
     }
   }
 }
@@ -67,6 +70,21 @@ fn read_request(line: [u8], searches: Searches) -> Request {
 
 // Returns the lines that can be sent at once.
 fn answer(request: Request, edit searches: Searches) -> Text {
+  proved require not searches.has(request.id)
+
+  // A search is for the goal in this request.
+  claim before Searches.start(_, id, goal, _) {
+    id == request.id and any calls.SearchParams.goal(params) returned asked {
+      identical(goal, asked)
+        and request.read<calls.SearchParams>() returns read
+        and identical(params, read)
+    }
+  }
+
+  // A request either starts a search, which will end it later, or gets its ending now.
+  claim if fails { not searches.has(request.id) }
+  claim if succeeds { searches.has(request.id) == (result == "") }
+
   match request.call {
     "define" => wire.result_line(request.id, calls.define(request.read<Shaft>()))
     "solve" => wire.result_line(request.id, calls.solve(request.read<calls.SolveParams>()))
@@ -76,9 +94,9 @@ fn answer(request: Request, edit searches: Searches) -> Text {
       ""
     }
     "cancel" => {
-      last_line = searches.cancel(request.read<calls.CancelParams>().search)
-      result = calls.CancelResult { was_running: last_line is not none }
-      (last_line else "") + wire.result_line(request.id, result)
+      last_turn = searches.cancel(request.read<calls.CancelParams>().search)
+      result = calls.CancelResult { was_running: last_turn is not none }
+      (last_turn?.lines() else "") + wire.result_line(request.id, result)
     }
     else => fail invalid("there's no such call")
   }
