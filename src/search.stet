@@ -4,18 +4,21 @@ import ./ceiling { Constraints, Range, Slack }
 import ./choice { Choice, Goal }
 import ./stock { Sharing, StackHeight, Stock }
 
-// A step is a small fraction of a microsecond of work.
-const steps_per_batch = 100_000
+// How much work goes into each part of a search. None of these may make a verdict untrue. A step is
+// a small fraction of a microsecond of work.
+pub data Effort {
+  steps_per_batch: Int = 100_000,
+  steps_per_preview: Int = 2000,
+  steps_per_sharing: Int = 200_000,
+  // Once this many regions are waiting, a search only goes depth first, which adds few more.
+  max_open_regions: Int = 2000,
+}
+
 const steps_per_region = 500
-const steps_per_preview = 2000
-const steps_per_sharing = 200_000
 
 // Lifting or tilting the whole shaft changes no load, so many heights often tie. This leads the
 // search to the lowest of them, which take the least from the stock.
 const lowering_bonus_n_per_um = 1e-4
-
-// Once this many regions are waiting, a search only goes depth first, which adds few more.
-const max_open_regions = 2000
 
 // A load is rounded to whole newtons before it's judged, which can add this much to a margin. The
 // last digit covers the error in a Slack's offset.
@@ -37,12 +40,12 @@ const unshimmed = Rungs { first: 0, last: 0 }
 pub type Search {
   problem: Frozen<Problem>,
   pending: List<Region>,
-  sharing_steps: Int,
+  effort: Effort,
   best_n: Int? = none,
   best_passed_over_n: Int = -1,
 }
 
-pub fn Search.new(take goal: Goal, sharing_steps: Int = steps_per_sharing) -> Search {
+pub fn Search.new(take goal: Goal, effort: Effort = Effort {}) -> Search {
   goal.validate()
   tallest_um: StackHeight =
     goal.limits.map(limits => limits.max_shims_um).max() else panic("a shaft has bearings")
@@ -53,7 +56,7 @@ pub fn Search.new(take goal: Goal, sharing_steps: Int = steps_per_sharing) -> Se
   everything = ladders.map(ladder => Rungs { first: 0, last: ladder.size - 1 })
   constraints = constraints_of(goal, stock)
   problem = Frozen.of(Problem { goal, stock, ladders, constraints })
-  Search { problem, pending: [everything, everything.map(_ => unshimmed)], sharing_steps }
+  Search { problem, pending: [everything, everything.map(_ => unshimmed)], effort }
 }
 
 // Shims change a bearing's load by the same amount in every condition. So only the conditions that
@@ -90,7 +93,7 @@ fn Search.wanted_n(self) -> Int {
 
 // Does a batch of work, which ends early if it finds a better choice.
 pub fn Search.advance(edit self) -> Choice? {
-  var steps = steps_per_batch
+  var steps = @effort.steps_per_batch
   while steps > 0 {
     region = @pending.pop() else break
     steps -= steps_per_region
@@ -103,7 +106,7 @@ pub fn Search.advance(edit self) -> Choice? {
 
   // Depth first alone could spend all its time under one poor early decision. So the next batch
   // begins with the oldest region, unless that would keep too many in memory.
-  if 0 < @pending.size < max_open_regions { @pending.push(@pending.remove(0)) }
+  if 0 < @pending.size < @effort.max_open_regions { @pending.push(@pending.remove(0)) }
   none
 }
 
@@ -111,7 +114,7 @@ fn Search.consider(edit self, heights_um: [Int], edit steps: Int) -> Choice? {
   margin_n = @problem.goal.margin_n(heights_um)
   if margin_n < @wanted_n() { return none }
 
-  match @problem.share_out(heights_um, @sharing_steps, edit steps) {
+  match @problem.share_out(heights_um, @effort.steps_per_sharing, edit steps) {
     :shared(stacks) => {
       choice = @problem.goal.judge(stacks) else panic("the stacks don't make their heights")
       @best_n = choice.margin_n
@@ -133,9 +136,8 @@ fn Search.divide(edit self, region: Region, edit steps: Int) {
 
   // The ceiling only knows the stock's total, and not whether its shims make the settled heights.
   settled = region.map(rungs => if rungs.first == rungs.last { rungs } else { unshimmed })
-  if @problem.share_out(@problem.lowest_um(settled), steps_per_preview, edit steps) is :impossible {
-    return
-  }
+  preview = @problem.share_out(@problem.lowest_um(settled), @effort.steps_per_preview, edit steps)
+  if preview is :impossible { return }
 
   // The last part is tried first, so the search settles one bearing after another near its ideal.
   Split { bearing, rung, is_ideal_lower, .. } = @problem.best_split(region, ceiling.heights)

@@ -45,7 +45,20 @@ test "the shaft as it stands comes first, if that will do" {
 
 test "heights that were passed over make a search inconclusive" {
   goal = two_spans(6500, 7000, [Shim { thickness_um: 50, count: 9 }])
-  expect run(Search(goal, sharing_steps: 1)).1 == :inconclusive
+  expect run(Search(goal, Effort { steps_per_sharing: 1 })).1 == :inconclusive
+}
+
+test "a choice isn't called the best if better heights were passed over" {
+  goal = two_spans(6000, 7300, [Shim { thickness_um: 50, count: 9 }])
+  (choices, verdict) = run(Search(goal, Effort { steps_per_sharing: 1 }))
+  expect choices.map(choice => choice.shims_um[1]) == [0] and verdict == :inconclusive
+}
+
+test "heights aren't dropped because their preview ran out of steps" {
+  var goal = two_spans(7260, 7260, [Shim { thickness_um: 100, count: 99 }])
+  for edit limits in goal.limits { limits.max_shims_um = 100 }
+  (choices, verdict) = run(Search(goal, Effort { steps_per_preview: each(0, 1) }))
+  expect choices.map(choice => choice.shims_um) == [[0, 100, 0]] and verdict == :best
 }
 
 test "of the heights that only lift or tilt the whole shaft, it picks low ones" {

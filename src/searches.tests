@@ -2,6 +2,7 @@ import tasks
 import ./choice { Limits }
 import ./loading { Condition }
 import ./samples { bar }
+import ./search { Effort }
 import ./stiffness { Stiffness }
 import ./stock { Shim }
 
@@ -39,7 +40,7 @@ test "a search that passed over heights ends as inconclusive" {
   }
 
   // The shaft will do as it stands. One shim would be better, but there's no time to share it out.
-  search = Search(goal, sharing_steps: 1)
+  search = Search(goal, Effort { steps_per_sharing: 1 })
   var searches = Searches { running: [Running { id: 1, search, deadline: Clock.monotonic() + 1m }] }
   expect searches.advance().lines().starts_with(`{"id":1,"choice":{"margin_n":46,`)
   expect searches.advance().lines().trim()
