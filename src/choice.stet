@@ -4,7 +4,7 @@ import json { Json }
 import ./loading { Loading }
 import ./refusal { invalid }
 import ./report { LoadReport }
-import ./stock { Shim, Stack, StackHeight }
+import ./stock { Shim, Stack, StackHeight, thickness_um }
 
 // A limit can't be negative, so a bearing that meets its limits never pulls down.
 pub type LoadLimit = Int where 0 <= it <= 1_000_000_000
@@ -34,10 +34,6 @@ pub fn Goal.validate(self) {
       fail invalid("limits[{i}] has a min_load_n that's over its max_load_n")
     }
   }
-}
-
-spec fn thickness_um(shims: [Shim], stack: [Int]) -> Int {
-  range_list(0, shims.size).sum(kind => (stack.get(kind) else 0) * shims[kind].thickness_um)
 }
 
 // Returns the choice that these stacks make, or none if it breaks a limit or overdraws the stock.
