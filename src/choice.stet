@@ -4,7 +4,7 @@ import json { Json }
 import ./loading { Loading }
 import ./refusal { invalid }
 import ./report { LoadReport }
-import ./stock { Shim, Stack, StackHeight, thickness_um }
+import ./stock { Shim, Stack, StackHeight, can_be_made, thickness_um }
 
 // A limit can't be negative, so a bearing that meets its limits never pulls down.
 pub type LoadLimit = Int where 0 <= it <= 1_000_000_000
@@ -34,6 +34,16 @@ pub fn Goal.validate(self) {
       fail invalid("limits[{i}] has a min_load_n that's over its max_load_n")
     }
   }
+}
+
+// Some use of the stock makes these heights, they fit under the bearings, and they leave this
+// margin.
+pub spec fn Goal.offers(self, shims_um: [Int], margin_n: Int) -> Bool {
+  shims_um.size == @limits.size
+    and can_be_made(@shims, shims_um)
+    and (every i, limits in @limits { shims_um[i] <= limits.max_shims_um })
+    and @margin_n(shims_um) returns actual_n
+    and actual_n == margin_n
 }
 
 // Returns the choice that these stacks make, or none if it breaks a limit or overdraws the stock.
@@ -68,12 +78,20 @@ pub fn Goal.judge(self, stacks: [Stack]) -> Choice? {
     choice.margin_n >= 0 and has_margin(@limits, choice.conditions, choice.margin_n)
   }
 
+  // The margin isn't understated either.
+  claim if succeeds and result is some(choice) and choice.margin_n < Int.max_value() {
+    not has_margin(@limits, choice.conditions, choice.margin_n + 1)
+  }
+
   // No bearing is left hanging from the shaft.
   claim if succeeds and result is some(choice) {
     every report in choice.conditions {
       every bearing in report.bearings { not bearing.pulls_down }
     }
   }
+
+  // So what's proved of all that a goal offers is true of every choice that could be made.
+  claim if succeeds and result is some(choice) { @offers(choice.shims_um, choice.margin_n) }
 
   // Stacks are only refused for one of those reasons.
   claim if succeeds and result is none {
@@ -91,6 +109,7 @@ pub fn Goal.judge(self, stacks: [Stack]) -> Choice? {
     if stacks.sum(stack => Int(stack[kind])) > shim.count { return none }
   }
 
+  prove stock.makes(@shims, stacks, shims_um)
   conditions = @reports(shims_um)
   margin_n = least_margin_n(@limits, conditions)
   if margin_n < 0 { return none }

@@ -7,13 +7,20 @@ import ./stiffness { Stiffness }
 import ./stock { Shim }
 
 // Up to `movable` of the bearings can be raised, each by at most `rungs` times a unit of thickness.
-pub data Scale { bearings: Size, movable: Size, kinds: Size, most_of_a_kind: Size, rungs: Size }
+pub data Scale {
+  bearings: Size,
+  movable: Size,
+  kinds: Size,
+  most_of_a_kind: Size,
+  rungs: Size,
+  thickening: F64 = 1.0,  // The shaft's stiffness goes with the fourth power of this.
+}
 
-fn random_shaft(edit rng: Rng, bearings: Size) -> Shaft {
+fn random_shaft(edit rng: Rng, bearings: Size, thickening: F64) -> Shaft {
   segments = List.filled_by(bearings + 1, _ => Segment {
     length_mm: rng.between(1500, 4500),
-    diameter_mm: F64(rng.between(200, 400)),
-    bore_mm: F64(rng.below(2) * 100),
+    diameter_mm: thickening * F64(rng.between(200, 400)),
+    bore_mm: thickening * F64(rng.below(2) * 100),
   })
 
   positions_mm = List.filled_by(bearings, i => {
@@ -48,7 +55,7 @@ fn random_condition(edit rng: Rng, shaft: Shaft, name: Str) -> Condition {
 // The limits are set around the loads at some heights, which the stock may or may not make. So many
 // goals are only just possible, or only just impossible.
 pub fn random_goal(edit rng: Rng, scale: Scale) -> Goal {
-  shaft = random_shaft(edit rng, scale.bearings)
+  shaft = random_shaft(edit rng, scale.bearings, scale.thickening)
   conditions = List.filled_by(rng.between(1, 4), c => random_condition(edit rng, shaft, "{c}"))
   loadings = loading.in_conditions(Frozen.of(Stiffness(shaft)), conditions)
 

@@ -2,7 +2,9 @@
 // works in short batches, so that its caller can stream what it finds and stop it at any time.
 import ./ceiling { Constraints, Range, Slack }
 import ./choice { Choice, Goal }
-import ./stock { Sharing, StackHeight, Stock }
+import ./stock { Sharing, StackHeight, Stock, can_be_made }
+
+part proofs/search
 
 // How much work goes into each part of a search. None of these may make a verdict untrue. A step is
 // a small fraction of a microsecond of work.
@@ -30,6 +32,7 @@ pub type Verdict = best | impossible | inconclusive
 
 // `ladders` has the heights that each bearing could have, lowest first.
 type Problem { goal: Goal, stock: Stock, ladders: List<List<Int>>, constraints: Constraints }
+  claim @stock.shims == @goal.shims and are_ladders(@ladders, @goal)
 
 // A region has a run of each bearing's ladder, from `first` to `last` inclusive.
 data Rungs { first: Size, last: Size }
@@ -41,11 +44,47 @@ pub type Search {
   problem: Frozen<Problem>,
   pending: List<Region>,
   effort: Effort,
-  best_n: Int? = none,
+  pub readonly best_n: Int? = none,  // the last choice's margin
   best_passed_over_n: Int = -1,
 }
+  claim (@best_n else 0) >= 0
+
+  // Any heights that would make a better choice are still to be tried, or known to be passed over.
+  claim if @problem.has_sound_ceiling() {
+    @problem.has_pending(@pending, max(wanted_after_n(@best_n), @best_passed_over_n + 1))
+  }
+
+// The proofs of a verdict suppose this, which rests on floats and is only tested: the ceiling never
+// rules out a region in which some heights have the margin that's wanted.
+spec fn Problem.has_sound_ceiling(self) -> Bool {
+  every region: Region {
+    every wanted_n: Int {
+      if @promising_um(region, wanted_n) returns none { @lacks(region, wanted_n) }
+    }
+  }
+}
+
+// No use of the stock has a margin over 1% wider than `last_n`, or with none, meets the limits.
+pub spec fn Search.has_nothing_over(self, last_n: Int?) -> Bool {
+  if @problem.has_sound_ceiling() {
+    every shims_um: List<Int> {
+      every margin_n: Int {
+        if @problem.goal.offers(shims_um, margin_n) {
+          match last_n {
+            some(best_n) => 100 * margin_n <= 101 * best_n
+            none => margin_n < 0
+          }
+        }
+      }
+    }
+  }
+}
+
+pub spec fn Search.goal(self) -> Goal { @problem.goal }
 
 pub fn Search.new(take goal: Goal, effort: Effort = Effort {}) -> Search {
+  claim if succeeds { identical(result.goal(), goal) and result.best_n is none }
+
   goal.validate()
   tallest_um: StackHeight =
     goal.limits.map(limits => limits.max_shims_um).max() else panic("a shaft has bearings")
@@ -56,6 +95,7 @@ pub fn Search.new(take goal: Goal, effort: Effort = Effort {}) -> Search {
   everything = ladders.map(ladder => Rungs { first: 0, last: ladder.size - 1 })
   constraints = constraints_of(goal, stock)
   problem = Frozen.of(Problem { goal, stock, ladders, constraints })
+  proof all_is_held(problem, everything)
   Search { problem, pending: [everything, everything.map(_ => unshimmed)], effort }
 }
 
@@ -79,6 +119,9 @@ fn constraints_of(goal: Goal, stock: Stock) -> Constraints {
 
 // Returns none while there's more to try.
 pub fn Search.verdict(self) -> Verdict? {
+  claim if result == :best { @best_n is not none and @has_nothing_over(@best_n) }
+  claim if result == :impossible { @best_n is none and @has_nothing_over(none) }
+
   if not @pending.is_empty() { return none }
   if @best_passed_over_n >= @wanted_n() { return :inconclusive }
   if @best_n is none { :impossible } else { :best }
@@ -87,19 +130,36 @@ pub fn Search.verdict(self) -> Verdict? {
 // A new choice has to beat the last one's margin by over 1%. Smaller gains would mean nothing on a
 // real shaft, and ruling them out would be most of the work.
 fn Search.wanted_n(self) -> Int {
+  claim result == wanted_after_n(@best_n)
+
   best_n = @best_n else return 0
   best_n + best_n / 100 + 1
 }
 
+// Since `before`, it has kept to its goal, and found either nothing or a choice that `judge` passed
+// and that's over 1% better than the last.
+pub spec fn Search.has_found(self, found: Choice?, before: Search) -> Bool {
+  identical(@problem, before.problem) and match found {
+    none => @best_n == before.best_n
+    some(choice) => @best_n == choice.margin_n
+      and 100 * choice.margin_n > 101 * (before.best_n else -1)
+      and @goal().judge(choice.shim_counts) returns some(judged)
+      and judged == choice
+  }
+}
+
 // Does a batch of work, which ends early if it finds a better choice.
 pub fn Search.advance(edit self) -> Choice? {
+  claim if succeeds { @has_found(result, old self) } else { @has_found(none, old self) }
+
   var steps = @effort.steps_per_batch
-  while steps > 0 {
-    region = @pending.pop() else break
+  while steps > 0 and not @pending.is_empty() {
+    invariant @has_found(none, old self)
+
     steps -= steps_per_region
-    if region.any(rungs => rungs.first < rungs.last) {
-      @divide(region, edit steps)
-    } else if @consider(@problem.lowest_um(region), edit steps) is some(choice) {
+    if not is_point(@pending[@pending.size - 1]) {
+      @divide(edit steps)
+    } else if @consider(edit steps) is some(choice) {
       return choice
     }
   }
@@ -110,56 +170,103 @@ pub fn Search.advance(edit self) -> Choice? {
   none
 }
 
-fn Search.consider(edit self, heights_um: [Int], edit steps: Int) -> Choice? {
-  margin_n = @problem.goal.margin_n(heights_um)
-  if margin_n < @wanted_n() { return none }
+fn is_point(region: Region) -> Bool { region.all(rungs => rungs.first >= rungs.last) }
 
-  match @problem.share_out(heights_um, @effort.steps_per_sharing, edit steps) {
-    :shared(stacks) => {
-      choice = @problem.goal.judge(stacks) else panic("the stacks don't make their heights")
-      @best_n = choice.margin_n
-      return choice
+// Tries the heights of the next region. That stays pending if their loads can't be worked out.
+fn Search.consider(edit self, edit steps: Int) -> Choice? {
+  proved require @pending.size > 0 and is_point(@pending[@pending.size - 1])
+  claim if succeeds { @has_found(result, old self) } else { @has_found(none, old self) }
+
+  heights_um = @problem.lowest_um(@pending[@pending.size - 1])
+  proof point_holds_one(@problem, @pending[@pending.size - 1], heights_um)
+  margin_n = @problem.goal.margin_n(heights_um)
+  var found: Choice? = none
+  if margin_n >= @wanted_n() {
+    match @problem.share_out(heights_um, @effort.steps_per_sharing, edit steps) {
+      :shared(stacks) => {
+        choice = @problem.goal.judge(stacks) else panic("the stacks don't meet the goal")
+        if choice.shims_um != heights_um { panic("the stacks don't make their heights") }
+        @best_n = choice.margin_n
+        found = choice
+      }
+      :undecided => @best_passed_over_n = max(@best_passed_over_n, margin_n)
+      :impossible => {}
     }
-    :undecided => @best_passed_over_n = max(@best_passed_over_n, margin_n)
-    :impossible => {}
   }
 
-  none
+  _ = @pending.pop()
+  found
 }
 
-// Drops a region that can't hold a better choice, or else splits it.
-fn Search.divide(edit self, region: Region, edit steps: Int) {
-  if @problem.lowest_um(region).sum() > @problem.stock.total_um() { return }
-  wanted_n = F64(@wanted_n()) - rounding_n
-  ceiling = @problem.constraints.ceiling(@problem.ranges(region), wanted_n)
-  if ceiling.margin < wanted_n { return }
+// Drops the next region if it can't hold a better choice, or else splits it.
+fn Search.divide(edit self, edit steps: Int) {
+  claim @has_found(none, old self)
+
+  wanted_n = @wanted_n()
+  region = @pending.pop() else return
+  lowest_um = @problem.lowest_um(region)
+  total_um = @problem.stock.total_um()
+  if lowest_um.sum() > total_um {
+    proof too_tall_holds_none(@problem, region, lowest_um, total_um, wanted_n)
+    return
+  }
+
+  ideal_um = @problem.promising_um(region, wanted_n) else {
+    prove if @problem.has_sound_ceiling() { @problem.lacks(region, wanted_n) }
+    return
+  }
 
   // The ceiling only knows the stock's total, and not whether its shims make the settled heights.
   settled = region.map(rungs => if rungs.first == rungs.last { rungs } else { unshimmed })
-  preview = @problem.share_out(@problem.lowest_um(settled), @effort.steps_per_preview, edit steps)
-  if preview is :impossible { return }
-
-  // The last part is tried first, so the search settles one bearing after another near its ideal.
-  Split { bearing, rung, is_ideal_lower, .. } = @problem.best_split(region, ceiling.heights)
-  below = (region[bearing].first, rung - 1)
-  above = (rung + 1, region[bearing].last)
-  sides = if is_ideal_lower { [above, below] } else { [below, above] }
-  for (first, last) in [sides[0], sides[1], (rung, rung)] {
-    if first > last { continue }
-    var part = copy region
-    part[bearing] = Rungs { first, last }
-    @pending.push(part)
+  settled_um = @problem.lowest_um(settled)
+  if @problem.share_out(settled_um, @effort.steps_per_preview, edit steps) is :impossible {
+    proof unmade_holds_none(@problem, region, settled_um, wanted_n)
+    return
   }
+
+  split = @problem.best_split(region, ideal_um)
+  parts = split.parts(region)
+  proof parts_hold_all(@problem, region, split, parts)
+  @pending.append(parts)
+}
+
+// Returns a guess at the region's best heights, or none if it has none with the wanted margin.
+fn Problem.promising_um(self, region: Region, wanted_n: Int) -> List<F64>? {
+  unrounded_n = F64(wanted_n) - rounding_n
+  ceiling = @constraints.ceiling(@ranges(region), unrounded_n)
+  if ceiling.margin < unrounded_n { none } else { ceiling.heights }
 }
 
 // The rung that's nearest to a bearing's ideal height. `shift_n` is how far the load on that
 // bearing moves when it's rounded to there.
 data Split { bearing: Size, rung: Int, is_ideal_lower: Bool, shift_n: F64 }
 
+// The last part is tried first, so the search settles one bearing after another near its ideal.
+fn Split.parts(self, region: Region) -> List<Region> {
+  claim @is_divided(region, result)
+
+  below = (region[@bearing].first, @rung - 1)
+  above = (@rung + 1, region[@bearing].last)
+  sides = if @is_ideal_lower { [above, below] } else { [below, above] }
+  var parts = List<Region>()
+  for (first, last) in [sides[0], sides[1], (@rung, @rung)] {
+    if first > last { continue }
+    var part = copy region
+    part[@bearing] = Rungs { first, last }
+    parts.push(part)
+  }
+
+  parts
+}
+
 // Splits where rounding costs the most, since that lowers the ceiling soonest.
 fn Problem.best_split(self, region: Region, ideal_um: [F64]) -> Split {
+  claim result.is_within(region)
+
   var best: Split? = none
   for bearing, rungs in region {
+    invariant if best is some(split) { split.is_within(region) }
+
     if rungs.first == rungs.last { continue }
     ladder = @ladders[bearing]
     ideal = ideal_um[bearing]
@@ -177,6 +284,8 @@ fn Problem.best_split(self, region: Region, ideal_um: [F64]) -> Split {
 
 // Lets the sharing out take up to `budget` steps, and takes those that it used off `steps`.
 fn Problem.share_out(self, heights_um: [Int], budget: Int, edit steps: Int) -> Sharing {
+  claim if result is :impossible { not can_be_made(@goal.shims, heights_um) }
+
   var left = budget
   sharing = @stock.share_out(heights_um, edit left)
   steps -= budget - left
@@ -184,6 +293,8 @@ fn Problem.share_out(self, heights_um: [Int], budget: Int, edit steps: Int) -> S
 }
 
 fn Problem.lowest_um(self, region: Region) -> List<Int> {
+  claim @is_lowest(region, result)
+
   List.filled_by(region.size, i => @ladders[i][region[i].first])
 }
 

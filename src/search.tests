@@ -1,4 +1,6 @@
+import random { Rng }
 import ./choice { Limits }
+import ./goals { Scale, random_goal }
 import ./loading { Condition }
 import ./samples { bar }
 import ./shaft { Height }
@@ -152,5 +154,48 @@ test "a search agrees with trying everything" (seats: [Seat; 4], kinds: [(Dial, 
 
   if choices.last() is some(last) {
     expect 100 * last.margin_n <= 100 * best_n <= 101 * last.margin_n
+  }
+}
+
+// Expects the ceiling to keep regions of all widths that hold these rungs.
+fn expect_kept(problem: Problem, at: [Int], edit rng: Rng) {
+  heights_um = List.filled_by(at.size, i => problem.ladders[i][at[i]])
+  if heights_um.sum() > problem.stock.total_um() { return }
+  margin_n = problem.goal.margin_n(heights_um)
+  for reach in [0, 1, 3, 100] {
+    region = List.filled_by(at.size, i => Rungs {
+      first: max(at[i] - rng.between(0, reach), 0),
+      last: min(at[i] + rng.between(0, reach), problem.ladders[i].size - 1),
+    })
+
+    expect problem.promising_um(region, margin_n) is not none
+  }
+}
+
+// This is what the proofs of a verdict suppose, in `has_sound_ceiling`. It's tried on goals that
+// are too large for brute force, at random heights and at the good ones that a search finds.
+test "the ceiling never rules out heights that have the wanted margin" (seed: u64) {
+  set_time_limit(120s)
+  var rng = random.new(seed)
+  bearings = [2, 3, 5, 8, 13, 32][rng.below(6)]
+  goal = random_goal(edit rng, Scale {
+    bearings,
+    movable: rng.between(1, bearings),
+    kinds: rng.between(1, 12),
+    most_of_a_kind: [2, 10, 100][rng.below(3)],
+    rungs: 40,
+    thickening: [0.1, 1.0, 1.0, 4.0][rng.below(4)],
+  })
+
+  var search = Search(goal, Effort { steps_per_batch: 10_000, steps_per_sharing: 2000 })
+  problem = copy search.problem
+  for _ in 0..5 {
+    expect_kept(problem, problem.ladders.map(ladder => rng.below(min(ladder.size, 9))), edit rng)
+    choice = search.advance() else continue
+    at = List.filled_by(bearings, i => {
+      problem.ladders[i].find(choice.shims_um[i]) else panic("a height isn't on its ladder")
+    })
+
+    expect_kept(problem, at, edit rng)
   }
 }

@@ -397,3 +397,37 @@ proof fn next_bearing(
     excess_is_sum(stock, turn, options, bearing + 1, stacks)
   }
 }
+
+// Heights that can be made still can if some of the bearings go without.
+pub proof fn some_can_be_made(shims: [Shim], all_um: [Int], some_um: [Int]) {
+  require some_um.size == all_um.size, every i, um in some_um { um == 0 or um == all_um[i] }
+  claim if can_be_made(shims, all_um) { can_be_made(shims, some_um) }
+
+  prove every stacks: List<Stack> {
+    if makes(shims, stacks, all_um) { can_be_made(shims, some_um) }
+  } by {
+    spec kept = emptied(stacks, some_um)
+    prove every kind, shim in shims { kept.sum(stack => stack.get(kind) else 0) <= shim.count } by {
+      emptied_uses_less(stacks, some_um, kind)
+    }
+
+    prove thickness_um(shims, []) == 0
+    prove makes(shims, kept, some_um)
+  }
+}
+
+spec fn emptied(stacks: [Stack], heights_um: [Int]) -> List<Stack> {
+  claim result.size == stacks.size
+  claim every i, stack in result {
+    if heights_um.get(i) == 0 { stack.size == 0 } else { stack == stacks[i] }
+  }
+
+  last = stacks.last() else return []
+  kept: Stack = if heights_um.get(stacks.size - 1) == 0 { [] } else { last }
+  emptied(stacks[..stacks.size - 1], heights_um) + [kept]
+}
+
+proof fn emptied_uses_less(stacks: [Stack], heights_um: [Int], kind: Int) {
+  claim emptied(stacks, heights_um).sum(stack => stack.get(kind) else 0)
+    <= stacks.sum(stack => stack.get(kind) else 0)
+}

@@ -1,0 +1,160 @@
+// Why a search loses sight of no heights that would make a better choice.
+part of search
+
+// Each ladder starts at 0, rises, and has every height that its bearing could be given.
+spec fn are_ladders(ladders: [List<Int>], goal: Goal) -> Bool {
+  ladders.size == goal.limits.size and every i, ladder in ladders {
+    ladder.size > 0 and ladder[0] == 0 and ladder.is_sorted() and every heights_um: List<Int> {
+      if can_be_made(goal.shims, heights_um) {
+        every um in heights_um {
+          if um <= goal.limits[i].max_shims_um { ladder.has(um) }
+        }
+      }
+    }
+  }
+}
+
+spec fn wanted_after_n(best_n: Int?) -> Int {
+  if best_n is some(margin_n) { margin_n + margin_n / 100 + 1 } else { 0 }
+}
+
+spec fn Problem.holds(self, region: Region, heights_um: [Int]) -> Bool {
+  region.size == heights_um.size == @ladders.size and every i, rungs in region {
+    rungs.first <= rungs.last < @ladders[i].size
+      and @ladders[i][rungs.first] <= heights_um[i] <= @ladders[i][rungs.last]
+  }
+}
+
+spec fn Problem.lacks(self, region: Region, wanted_n: Int) -> Bool {
+  every heights_um: List<Int> {
+    every margin_n: Int {
+      if @goal.offers(heights_um, margin_n) and margin_n >= wanted_n {
+        not @holds(region, heights_um)
+      }
+    }
+  }
+}
+
+spec fn Problem.has_pending(self, pending: [Region], wanted_n: Int) -> Bool {
+  every heights_um: List<Int> {
+    every margin_n: Int {
+      if @goal.offers(heights_um, margin_n) and margin_n >= wanted_n {
+        any region in pending { @holds(region, heights_um) }
+      }
+    }
+  }
+}
+
+proof fn all_is_held(problem: Problem, everything: Region) {
+  require everything.size == problem.ladders.size
+  require every i, rungs in everything {
+    rungs.first == 0 and rungs.last == problem.ladders[i].size - 1
+  }
+
+  claim every heights_um: List<Int> {
+    every margin_n: Int {
+      if problem.goal.offers(heights_um, margin_n) { problem.holds(everything, heights_um) }
+    }
+  }
+}
+
+proof fn point_holds_one(problem: Problem, region: Region, lowest_um: [Int]) {
+  require is_point(region), problem.is_lowest(region, lowest_um)
+  claim every heights_um: List<Int> {
+    if problem.holds(region, heights_um) { heights_um == lowest_um }
+  }
+}
+
+spec fn Problem.is_lowest(self, region: Region, lowest_um: [Int]) -> Bool {
+  lowest_um.size == region.size and every i, rungs in region {
+    i < @ladders.size
+      and rungs.first < @ladders[i].size
+      and lowest_um[i] == @ladders[i][rungs.first]
+  }
+}
+
+proof fn lower_is_less(low_um: [Int], high_um: [Int]) {
+  require low_um.size == high_um.size, every i, um in low_um { um <= high_um[i] }
+  claim low_um.sum() <= high_um.sum()
+}
+
+proof fn too_tall_holds_none(
+  problem: Problem,
+  region: Region,
+  lowest_um: [Int],
+  total_um: Int,
+  wanted_n: Int,
+) {
+  require problem.is_lowest(region, lowest_um), lowest_um.sum() > total_um
+  require every heights_um: List<Int> {
+    if can_be_made(problem.goal.shims, heights_um) { heights_um.sum() <= total_um }
+  }
+
+  claim problem.lacks(region, wanted_n)
+
+  prove every heights_um: List<Int> {
+    if problem.holds(region, heights_um) { heights_um.sum() > total_um }
+  } by {
+    lower_is_less(lowest_um, heights_um)
+  }
+}
+
+proof fn unmade_holds_none(problem: Problem, region: Region, settled_um: [Int], wanted_n: Int) {
+  require not can_be_made(problem.goal.shims, settled_um), settled_um.size == region.size
+  require every i, rungs in region {
+    settled_um[i] == 0
+      or (rungs.first == rungs.last
+        and i < problem.ladders.size
+        and problem.ladders[i].get(rungs.first) == settled_um[i])
+  }
+
+  claim problem.lacks(region, wanted_n)
+
+  prove every heights_um: List<Int> {
+    if problem.holds(region, heights_um) { not can_be_made(problem.goal.shims, heights_um) }
+  } by {
+    stock.some_can_be_made(problem.goal.shims, heights_um, settled_um)
+  }
+}
+
+spec fn Split.is_within(self, region: Region) -> Bool {
+  @bearing < region.size and region[@bearing].first <= @rung <= region[@bearing].last
+}
+
+spec fn Split.has_part(self, region: Region, parts: [Region], first: Int, last: Int) -> Bool {
+  first > last or any part in parts {
+    part.size == region.size and every i, rungs in part {
+      if i == @bearing { rungs.first == first and rungs.last == last } else { rungs == region[i] }
+    }
+  }
+}
+
+spec fn Split.is_divided(self, region: Region, parts: [Region]) -> Bool {
+  @bearing < region.size
+    and @has_part(region, parts, region[@bearing].first, @rung - 1)
+    and @has_part(region, parts, @rung, @rung)
+    and @has_part(region, parts, @rung + 1, region[@bearing].last)
+}
+
+proof fn parts_hold_all(problem: Problem, region: Region, split: Split, parts: [Region]) {
+  require split.is_divided(region, parts)
+  require split.is_within(region)
+  claim every heights_um: List<Int> {
+    every margin_n: Int {
+      if problem.goal.offers(heights_um, margin_n) and problem.holds(region, heights_um) {
+        any part in parts { problem.holds(part, heights_um) }
+      }
+    }
+  } by {
+    spec ladder = problem.ladders[split.bearing]
+    spec um = heights_um[split.bearing]
+    prove ladder.has(um)
+    prove if um < ladder[split.rung] {
+      split.rung > region[split.bearing].first and um <= ladder[split.rung - 1]
+    }
+
+    prove if um > ladder[split.rung] {
+      split.rung < region[split.bearing].last and um >= ladder[split.rung + 1]
+    }
+  }
+}
