@@ -136,15 +136,20 @@ fn Search.wanted_n(self) -> Int {
   best_n + best_n / 100 + 1
 }
 
-// Since `before`, it has kept to its goal, and found either nothing or a choice that `judge` passed
-// and that's over 1% better than the last.
+// `judge` passes this choice, and it's over 1% better than the last.
+pub spec fn Search.may_send(self, choice: Choice) -> Bool {
+  100 * choice.margin_n > 101 * (@best_n else -1)
+    and choice.shim_counts.size == @goal().limits.size
+    and (every stack in choice.shim_counts { stack.size == @goal().shims.size })
+    and @goal().judge(choice.shim_counts) returns some(judged)
+    and judged == choice
+}
+
+// Since `before`, it has kept to its goal, and has found just this.
 pub spec fn Search.has_found(self, found: Choice?, before: Search) -> Bool {
   identical(@problem, before.problem) and match found {
     none => @best_n == before.best_n
-    some(choice) => @best_n == choice.margin_n
-      and 100 * choice.margin_n > 101 * (before.best_n else -1)
-      and @goal().judge(choice.shim_counts) returns some(judged)
-      and judged == choice
+    some(choice) => @best_n == choice.margin_n and before.may_send(choice)
   }
 }
 

@@ -52,6 +52,11 @@ pub fn Searches.start(edit self, id: Int, goal: Goal, time_limit: Duration) {
   // The search is either refused or running, and the others are as they were.
   claim @has(id) == succeeds
   claim @leaves_others(old self, id)
+  claim every running in @running {
+    if running.id == id {
+      identical(running.search.goal(), goal) and running.search.best_n is none
+    }
+  }
 
   if @running.size >= max_searches {
     fail Refusal { code: :busy, message: "a connection may run {max_searches} searches at once" }
@@ -84,6 +89,15 @@ pub fn Searches.advance(edit self) -> Turn {
 
   claim if succeeds { @leaves_others(old self, result.id) }
 
+  // What the client is told is true of that search, which carries on from there if it hasn't ended.
+  spec next = old @running[0]
+  claim if succeeds { result.id == next.id and result.is_true_of(next.search) }
+  claim if succeeds and result.ending is none {
+    @running.last() is some(after)
+      and after.id == next.id
+      and after.search.has_found(result.choice, next.search)
+  }
+
   waiting = @running.remove(0)
   if Clock.monotonic() >= waiting.deadline {
     return Turn { id: waiting.id, ending: waiting.ending(:timed_out) }
@@ -95,6 +109,10 @@ pub fn Searches.advance(edit self) -> Turn {
 }
 
 fn run_batch(take running: Running) -> (Running, Turn) {
+  claim result.0.id == running.id and result.1.id == running.id
+  claim result.1.is_true_of(running.search)
+  claim result.0.search.has_found(result.1.choice, running.search)
+
   choice = running.search.advance() catch refusal {
     return (running, Turn { id: running.id, ending: :error(refusal) })
   }
@@ -116,4 +134,12 @@ fn Running.ending(self, outcome: Outcome) -> Ending {
 
 spec fn Turn.outcome(self) -> Outcome? {
   if @ending is some(:result(result)) { result.outcome } else { none }
+}
+
+// A choice is a better one that meets the goal, and `best` and `impossible` mean what they say.
+spec fn Turn.is_true_of(self, before: Search) -> Bool {
+  last_n = if @choice is some(choice) { some(choice.margin_n) } else { before.best_n }
+  (if @choice is some(choice) { before.may_send(choice) })
+    and (if @outcome() == :best { last_n is not none and before.has_nothing_over(last_n) })
+    and (if @outcome() == :impossible { last_n is none and before.has_nothing_over(none) })
 }
