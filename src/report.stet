@@ -38,6 +38,20 @@ pub fn LoadReport.new(
     result.condition == condition and result.bearings.size == bearings.size
   }
 
+  // Each bearing has its own name and load, and nothing is changed by more than its rounding.
+  claim if succeeds {
+    is_rounded(result.total_weight_n, weight_n) and every i, row in result.bearings {
+      row.name == bearings[i].name and is_rounded(row.load_n, loads_n[i])
+    }
+  }
+
+  // Rounding hides no pull of a newton or more, and makes none up.
+  claim if succeeds {
+    every i, row in result.bearings {
+      if row.pulls_down { loads_n[i] < 0.0 } else { loads_n[i] > -1.0 }
+    }
+  }
+
   var rows = List<BearingLoad>()
   for i, bearing in bearings {
     load_n = whole_newtons(loads_n[i])
@@ -53,7 +67,12 @@ pub fn LoadReport.new(
   LoadReport { condition, total_weight_n, tolerance_n, bearings: rows }
 }
 
+spec fn is_rounded(whole_n: Newtons, force_n: F64) -> Bool { F64(whole_n) == force_n.round() }
+
 fn whole_newtons(force_n: F64) -> Newtons {
+  claim if succeeds { is_rounded(result, force_n) }
+  claim if force_n.abs() <= 1e12 { succeeds }
+
   force_n.round().to_int(-max_newtons, max_newtons)
     else fail Refusal { code: :imprecise, message: "a load is over {max_newtons} N" }
 }

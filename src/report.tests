@@ -10,6 +10,11 @@ test "loads are rounded, and only a negative one is flagged" {
   expect bearings.map(bearing => bearing.pulls_down) == [true, false, false]
 }
 
+test "a pull of just half a newton is flagged" {
+  expect report(0.0, [-0.5, -0.499_999, 1.0]).bearings.map(bearing => bearing.pulls_down)
+    == [true, false, false]
+}
+
 test "loads that don't balance are refused" {
   expect report(100.0, [30.0, 30.0, each(37.0, 43.0)]).tolerance_n == 3
   expect report(100.0, [30.0, 30.0, each(36.0, 44.0)]) fails Refusal { code: :imprecise, .. }
