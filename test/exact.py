@@ -13,6 +13,7 @@ sys.dont_write_bytecode = True
 from harness import Client, server
 
 PI = Fraction(math.pi)
+STEEL_BAR = {"bore_mm": 0, "modulus_gpa": 206, "density_kg_m3": 7850}
 
 
 def solve_linear(rows):
@@ -26,12 +27,12 @@ def solve_linear(rows):
     return [row[-1] / row[i] for i, row in enumerate(rows)]
 
 
-def shoot(shaft, loads, has_weight, height, slope):
+def shoot(shaft, stations, loads, has_weight, height, slope):
     """Integrates from the aft end. Returns each point's height, and the last shear and moment."""
     ends = [0]
     for segment in shaft["segments"]:
         ends.append(ends[-1] + segment["length_mm"])
-    cuts = sorted({*ends, *(each["at_mm"] for each in loads + shaft["bearings"])})
+    cuts = sorted({*ends, *stations, *(each["at_mm"] for each in loads + shaft["bearings"])})
     heights, shear, moment = {}, Fraction(0), Fraction(0)
     for at, to in zip(cuts, cuts[1:] + [None]):
         heights[at] = height
@@ -39,9 +40,11 @@ def shoot(shaft, loads, has_weight, height, slope):
         moment -= sum(1000 * load["moment_nm"] for load in loads if load["at_mm"] == at)
         if to is None:
             return heights, shear, moment
-        diameter = shaft["segments"][sum(end <= at for end in ends) - 1]["diameter_mm"]
-        rigidity = 206000 * PI * diameter**4 / 64
-        w = has_weight * Fraction("7850e-9") * Fraction("9.80665") * PI * diameter**2 / 4
+        segment = STEEL_BAR | shaft["segments"][sum(end <= at for end in ends) - 1]
+        outer, inner = segment["diameter_mm"], segment["bore_mm"]
+        rigidity = 1000 * segment["modulus_gpa"] * PI * (outer**4 - inner**4) / 64
+        kg_per_mm = Fraction(segment["density_kg_m3"], 10**9) * PI * (outer**2 - inner**2) / 4
+        w = has_weight * kg_per_mm * Fraction("9.80665")
         x = to - at
         height += slope * x + (moment * x**2 / 2 + shear * x**3 / 6 - w * x**4 / 24) / rigidity
         slope += (moment * x + shear * x**2 / 2 - w * x**3 / 6) / rigidity
@@ -49,34 +52,35 @@ def shoot(shaft, loads, has_weight, height, slope):
         shear -= w * x
 
 
-def reference(shaft, hull_um):
-    """Returns the bearing loads in N, and the sag at each end of the shaft in µm."""
+def reference(shaft, condition, shims_um, stations):
+    """Returns the bearing loads in N, and the sag at each station in µm."""
     bearings = shaft["bearings"]
     lifts = [[{"at_mm": each["at_mm"], "down_n": -1, "moment_nm": 0}] for each in bearings]
-    unknowns = [shoot(shaft, lift, 0, 0, 0) for lift in lifts]
-    unknowns += [shoot(shaft, [], 0, 1, 0), shoot(shaft, [], 0, 0, 1)]
-    given = shoot(shaft, shaft["weights"], 1, 0, 0)
+    unknowns = [shoot(shaft, stations, lift, 0, 0, 0) for lift in lifts]
+    unknowns += [shoot(shaft, stations, [], 0, 1, 0), shoot(shaft, stations, [], 0, 0, 1)]
+    given = shoot(shaft, stations, shaft["weights"] + condition["loads"], 1, 0, 0)
     rows = [[each[k] for each in unknowns] + [-given[k]] for k in (1, 2)]
     for i, bearing in enumerate(bearings):
         at = bearing["at_mm"]
         row = [Fraction(each[0][at]) for each in unknowns]
         if "stiffness_n_per_um" in bearing:
             row[i] += Fraction(1, 1000 * bearing["stiffness_n_per_um"])
-        rows.append(row + [Fraction(hull_um[i], 1000) - given[0][at]])
+        seat_um = bearing.get("height_um", 0) + condition["hull_um"][i] + shims_um[i]
+        rows.append(row + [Fraction(seat_um, 1000) - given[0][at]])
     values = solve_linear(rows)
     sags = [
         -1000 * (given[0][at] + sum(value * each[0][at] for value, each in zip(values, unknowns)))
-        for at in (0, max(given[0]))
+        for at in stations
     ]
     return values[: len(bearings)], sags
 
 
-def generate(rng, lengths_mm, diameters_mm, springs):
+def generate(rng, lengths_mm, diameters_mm, springs, spans=(3, 8)):
     def between(low, high):
         return round(math.exp(rng.uniform(math.log(low), math.log(high))))
 
     positions = [0]
-    for _ in range(rng.randint(3, 8)):
+    for _ in range(rng.randint(*spans)):
         positions.append(positions[-1] + between(*lengths_mm))
     bearings = [{"name": str(at), "at_mm": at} for at in positions[1:-1]]
     for bearing in bearings:
@@ -96,27 +100,50 @@ def generate(rng, lengths_mm, diameters_mm, springs):
     }
 
 
-def is_answered(client, rng, shaft, load_part=0, sag_part=0):
+def plain_case(rng, shaft):
     hull_um = [rng.randint(-3000, 3000) for _ in shaft["bearings"]]
+    return {
+        "conditions": [{"name": "test", "hull_um": hull_um, "loads": []}],
+        "shims_um": [0] * len(hull_um),
+        "sag_at_mm": [0, sum(segment["length_mm"] for segment in shaft["segments"])],
+    }
+
+
+def full_case(rng, shaft):
+    """Gives every optional field of the shaft and of the call a value."""
+    for segment in shaft["segments"]:
+        segment["bore_mm"] = rng.randint(0, segment["diameter_mm"] * 3 // 4)
+        segment["modulus_gpa"] = rng.randint(100, 220)
+        segment["density_kg_m3"] = rng.randint(4000, 9000)
+    for bearing in shaft["bearings"]:
+        bearing["height_um"] = rng.randint(-2000, 2000)
+    case = plain_case(rng, shaft)
+    length_mm = case["sag_at_mm"][1]
+    for at in (0, rng.choice(shaft["bearings"])["at_mm"], rng.randint(0, length_mm)):
+        down_n, moment_nm = rng.randint(-50_000, 50_000), rng.randint(-50_000, 50_000)
+        case["conditions"][0]["loads"].append({"at_mm": at, "down_n": down_n, "moment_nm": moment_nm})
+    case["shims_um"] = [rng.randint(0, 2000) for _ in shaft["bearings"]]
+    case["sag_at_mm"] += [rng.randint(0, length_mm) for _ in range(4)]
+    return case
+
+
+def is_answered(client, shaft, case, load_part=0, sag_part=0):
     reply = client.call("define", shaft)
     if "result" in reply:
-        reply = client.call("solve", {
-            "shaft": reply["result"]["shaft"],
-            "conditions": [{"name": "test", "hull_um": hull_um}],
-            "sag_at_mm": [0, reply["result"]["length_mm"]],
-        })
+        reply = client.call("solve", {"shaft": reply["result"]["shaft"], **case})
     if "error" in reply:
         assert reply["error"]["code"] == "imprecise", reply
         return False
 
     [solution] = reply["result"]["conditions"]
-    loads_n, sags_um = reference(shaft, hull_um)
+    loads_n, sags_um = reference(shaft, case["conditions"][0], case["shims_um"], case["sag_at_mm"])
+    assert abs(solution["total_weight_n"] - sum(loads_n)) <= 0.501, (shaft, case)
     for bearing, load_n in zip(solution["bearings"], loads_n, strict=True):
         allowed_n = 1 + load_part * max(abs(each) for each in loads_n)
-        assert abs(bearing["load_n"] - load_n) <= allowed_n, (shaft, hull_um, bearing, float(load_n))
+        assert abs(bearing["load_n"] - load_n) <= allowed_n, (shaft, case, bearing, float(load_n))
     for point, sag_um in zip(solution["sag"], sags_um, strict=True):
         allowed_um = 0.1 + sag_part * max(abs(each) for each in sags_um)
-        assert abs(point["sag_um"] - sag_um) <= allowed_um, (shaft, hull_um, point, float(sag_um))
+        assert abs(point["sag_um"] - sag_um) <= allowed_um, (shaft, case, point, float(sag_um))
     return True
 
 
@@ -124,8 +151,12 @@ with server():
     client, rng = Client(), random.Random(1)
     for _ in range(200):
         shaft = generate(rng, (300, 12_000), (80, 1200), (100, 100_000))
-        assert is_answered(client, rng, shaft), shaft
+        assert is_answered(client, shaft, plain_case(rng, shaft)), shaft
 
     absurd = [generate(rng, (1, 100_000), (1, 10_000), (1, 1e9)) for _ in range(600)]
-    answered = sum(is_answered(client, rng, shaft, 1e-8, 1e-6) for shaft in absurd)
+    answered = sum(is_answered(client, shaft, plain_case(rng, shaft), 1e-8, 1e-6) for shaft in absurd)
     assert answered > 400, answered
+
+    for spans in [(3, 8)] * 100 + [(9, 32)] * 6 + [(33, 33)] * 2:
+        shaft = generate(rng, (300, 12_000), (80, 1200), (100, 100_000), spans)
+        assert is_answered(client, shaft, full_case(rng, shaft)), shaft
