@@ -69,14 +69,16 @@ pub fn span(shaft: Shaft, aft: Size) -> Span {
 // This is 0 at the span's aft bearing and 1 at its forward one. It goes past those on an overhang.
 pub fn Span.fraction(self, at_mm: F64) -> F64 { (at_mm - F64(@from_mm)) / @length_mm }
 
+// This is false of a piece of an overhang.
+fn Span.holds(self, piece: Piece) -> Bool { 0.0 < @fraction(piece.middle_mm()) < 1.0 }
+
 // If the shaft had a hinge over each bearing, and its spans were bent by `moments`, this is the
 // angle between the two sides of each hinge, in radians.
 pub fn hinge_angles(shaft: Shaft, pieces: [Piece], moments: [Moments]) -> List<F64> {
   var angles = List.filled(shaft.bearings.size, 0.0)
   for i, piece in pieces {
     around = span_at(shaft, piece.middle_mm())
-    is_overhang = not (0.0 < around.fraction(piece.middle_mm()) < 1.0)
-    if is_overhang { continue }
+    if not around.holds(piece) { continue }
     angles[around.aft] += piece.integrate(moments[i], at => 1.0 - around.fraction(at))
     angles[around.aft + 1] += piece.integrate(moments[i], at => around.fraction(at))
   }
@@ -136,6 +138,22 @@ pub fn moments(
   }
 
   result
+}
+
+// Adds a moment over each bearing, which fades to nothing at the bearings on each side.
+pub fn add_bearing_moments(edit moments: [Moments], shaft: Shaft, pieces: [Piece], over: [F64]) {
+  for i, piece in pieces {
+    around = span_at(shaft, piece.middle_mm())
+    if not around.holds(piece) { continue }
+    added = piece.sample(at_mm => {
+      forward = around.fraction(at_mm)
+      over[around.aft] * (1.0 - forward) + over[around.aft + 1] * forward
+    })
+
+    moments[i].aft += added.aft
+    moments[i].middle += added.middle
+    moments[i].forward += added.forward
+  }
 }
 
 // Returns the shaft's height at each cut, given the moments in it and the height of each bearing.

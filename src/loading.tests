@@ -1,6 +1,6 @@
 import ./refusal { Refusal }
 import ./samples { are_close, bar, bar_rigidity_nmm2, bar_weight_n_per_mm }
-import ./shaft { Shaft }
+import ./shaft { Segment, Shaft }
 
 fn loaded(shaft: Shaft, hull_um: List<Height>, loads: List<Load> = []) -> Loading {
   in_conditions(Frozen.of(Stiffness(shaft)), [Condition { name: "test", hull_um, loads }])[0]
@@ -64,4 +64,22 @@ test "a simple span and an overhang sag as the handbook says" {
   propeller = Load { at_mm: 0, down_n: 10_000.0 }
   tip = loaded(weightless(bar(5000, [1000, 5000])), [0, 0], [propeller]).sag([0, 0], [0])[0]
   expect (tip.sag_um - 1e4 * 1e6 * 5000.0 / (3.0 * bar_rigidity_nmm2) * 1000.0).abs() <= 0.05
+}
+
+// The three aft bearings carry up to 4e11 N, which nearly cancel. Their rounding once bent the
+// wire, and put the forward end 1.8 mm out. The expected sag is from test/exact.py, as is the
+// tolerance for an absurd shaft, which is 0.1 µm and a millionth of the sag.
+test "huge loads on close bearings don't spoil the sag of a slender part" {
+  var shaft = bar(78_304, [54, 412, 532, 77_963])
+  shaft.segments = [(54_627, 4249.0), (775, 2.0), (16_227, 25.0), (5719, 85.0), (956, 563.0)].map(
+    ((length_mm, diameter_mm)) => Segment { length_mm, diameter_mm }
+  )
+  shaft.weights = [
+    Load { at_mm: 0, down_n: 23_078.0, moment_nm: -6144.0 },
+    Load { at_mm: 24_424, down_n: 18.0, moment_nm: -2050.0 },
+    Load { at_mm: 78_304, down_n: 35_316.0, moment_nm: -4159.0 },
+  ]
+
+  sag = loaded(shaft, [2131, 2104, 1894, -1403]).sag([0, 0, 0, 0], [0, 78_304])
+  expect are_close(sag.map(point => point.sag_um), [-2101.406, -277_032.796], 0.1 + 0.277)
 }

@@ -27,23 +27,32 @@ pub fn Stiffness.new(take shaft: Shaft) -> Stiffness {
 
   // The matrix is symmetric, so the effect of raising a bearing is also its row.
   influence = List.filled_by(shaft.bearings.size, raised => {
-    hinges.closing_loads(hinges.transfers.map(transfer => transfer[raised] * mm_per_um))
+    angles = hinges.transfers.map(transfer => transfer[raised] * mm_per_um)
+    hinges.moved_loads(hinges.flexibility.solve(angles))
   })
 
   Stiffness { shaft, influence, hinges }
 }
 
+// `hinged` is the loads with the hinges open, and `closing` has the moment that closes each hinge.
+data Closure { hinged: List<F64>, closing: List<F64>, loads: List<F64> }
+
 // Returns the load on each bearing, from the shaft's segments and `point_loads`.
 pub fn Stiffness.bearing_loads(self, point_loads: [Load], heights_um: [F64]) -> List<F64> {
+  @close_hinges(point_loads, heights_um).loads
+}
+
+fn Stiffness.close_hinges(self, point_loads: [Load], heights_um: [F64]) -> Closure {
   pieces = beam.pieces(@shaft, point_loads.map(load => Int(load.at_mm)))
   hinged = beam.hinged_loads(@shaft, pieces, point_loads)
   bent = beam.hinge_angles(@shaft, pieces, beam.moments(@shaft, pieces, point_loads, hinged))
   settled = @settled_heights_mm(heights_um, hinged)
-  closing = @hinges.closing_loads(List.filled_by(@hinges.transfers.size, hinge => {
+  closing = @hinges.flexibility.solve(List.filled_by(@hinges.transfers.size, hinge => {
     dot(@hinges.transfers[hinge], settled) - bent[hinge + 1]
   }))
 
-  List.filled_by(hinged.size, i => hinged[i] + closing[i])
+  moved = @hinges.moved_loads(closing)
+  Closure { hinged, closing, loads: List.filled_by(hinged.size, i => hinged[i] + moved[i]) }
 }
 
 // Returns the height of the shaft at each of `positions_mm`.
@@ -53,9 +62,13 @@ pub fn Stiffness.shaft_heights_um(
   heights_um: [F64],
   positions_mm: [Int],
 ) -> List<F64> {
-  loads = @bearing_loads(point_loads, heights_um)
+  Closure { hinged, closing, loads } = @close_hinges(point_loads, heights_um)
   pieces = beam.pieces(@shaft, point_loads.map(load => Int(load.at_mm)) + positions_mm)
-  moments = beam.moments(@shaft, pieces, point_loads, loads)
+
+  // The moments could be summed from `loads`. But two close bearings can have huge loads that
+  // cancel, and their rounding would then bend every slender part that's forward of them.
+  var moments = beam.moments(@shaft, pieces, point_loads, hinged)
+  beam.add_bearing_moments(edit moments, @shaft, pieces, [0.0] + closing + [0.0])
   heights_mm = beam.heights_mm(@shaft, pieces, moments, @settled_heights_mm(heights_um, loads))
   positions_mm.map(at_mm => heights_mm[at_mm] / mm_per_um)
 }
@@ -84,10 +97,10 @@ fn Hinges.new(shaft: Shaft) -> Hinges {
   Hinges { transfers, flexibility }
 }
 
-// Returns the change in each bearing's load when hinges that are open by `angles` are closed.
-fn Hinges.closing_loads(self, angles: [F64]) -> List<F64> {
+// Returns the change in each bearing's load from a moment at each hinge.
+fn Hinges.moved_loads(self, moments: [F64]) -> List<F64> {
   var loads = List.filled(@transfers.size + 2, 0.0)
-  for hinge, moment in @flexibility.solve(angles) {
+  for hinge, moment in moments {
     for bearing, share in @transfers[hinge] { loads[bearing] += moment * share }
   }
 
