@@ -24,5 +24,5 @@
 - The server remembers the 1,000 shafts that were used last, until it stops. Anyone who has a shaft's id can use it.
 - A line that isn't a request, or that reuses the id of a running search, closes the connection.
 - A connection with no search is closed after 10 silent minutes, and any connection after a minute's silence partway through a line.
-- A connection's searches wait while its client isn't reading, and their time limits keep running.
+- A connection's searches wait while its client isn't reading, and their time limits keep running. The connection is closed once its client has read nothing for a minute while replies were waiting.
 - A shutdown ends running searches with one `shutting_down` error for the connection.

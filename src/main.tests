@@ -1,7 +1,7 @@
 // These tests run the real main on a simulated network and clock.
 import json
 import tasks
-import server/scenarios { checkpoint, send_sigterm, write_bytes }
+import server/scenarios { checkpoint, send_sigterm, wait, write_bytes }
 
 // Two spans of 4 m, in a bar that weighs 2,418.5 N for each meter.
 const two_spans = `{"segments":[{"length_mm":8000,"diameter_mm":200}],"bearings":[`
@@ -24,6 +24,8 @@ fn call(connection: Str, name: Str, params: Str) -> json.Doc {
   json.parse(send(connection, request(1, name, params)))
 }
 
+fn is_closed(connection: Str) -> Bool { write_bytes(connection, "", 1s).is_closed() }
+
 fn error_of(reply: json.Doc) -> Text {
   "{reply.at("error").at("code").text()}: {reply.at("error").at("message").text()}"
 }
@@ -35,6 +37,8 @@ test "a shaft's id depends on what it is, and not on how it's written" with scen
     middle = first.at("result").at("influence_n_per_um").item(1).item(1).float()
     expect (middle - 1.5168).abs() < 1e-4
     id = first.at("result").at("shaft").text()
+    overhung = call("a", "define", two_spans.replace(`"length_mm":8000`, `"length_mm":8500`))
+    expect overhung.at("result").at("length_mm").int() == 8500
 
     same = call("b", "define", two_spans.replace(":200", `: 200.0, "bore_mm": 0`))
     expect same.at("result").at("shaft").text() == id
@@ -282,6 +286,8 @@ test "reusing a running search's id closes the connection" with scenarios {
 
 test "a search with bad limits is refused" with scenarios {
   with_server(() => {
+    expect error_of(call("a", "search", search_params(define("a", two_spans), -1)))
+      .starts_with(`invalid: "limits[1].min_load_n"`)
     expect error_of(call("a", "search", search_params(define("a", two_spans), 17_000)))
       == "invalid: limits[1] has a min_load_n that's over its max_load_n"
   })
@@ -310,6 +316,21 @@ test "a line that isn't a request closes the connection" with scenarios {
     expect reply.bytes().starts_with(`{"id":null,"error":{"code":"invalid",`)
     expect reply.bytes().count(byte => byte == '\n') == 1
     expect reply.is_closed()
+  })
+}
+
+test "a silent client has ten minutes between lines, and one minute within a line" with scenarios {
+  with_server(() => {
+    _ = send("idle", request(7, "search", search_params(define("idle", two_spans), 12_000)))
+    _ = send("partway", `{"id":`)
+    wait(50s)
+    expect not is_closed("partway")
+    wait(15s)
+    expect is_closed("partway")
+    wait(520s)
+    expect not is_closed("idle")
+    wait(20s)
+    expect is_closed("idle")
   })
 }
 

@@ -72,12 +72,13 @@ fn read_request(line: [u8], searches: Searches) -> Request {
 fn answer(request: Request, edit searches: Searches) -> Text {
   proved require not searches.has(request.id)
 
-  // A search is for the goal in this request.
-  claim before Searches.start(_, id, goal, _) {
+  // A search has the goal and the time limit in this request.
+  claim before Searches.start(_, id, goal, time_limit) {
     id == request.id and any calls.SearchParams.goal(params) returned asked {
       identical(goal, asked)
         and request.read<calls.SearchParams>() returns read
         and identical(params, read)
+        and time_limit == Duration.from_seconds(read.time_limit_s)
     }
   }
 
