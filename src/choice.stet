@@ -109,7 +109,6 @@ pub fn Goal.judge(self, stacks: [Stack]) -> Choice? {
     if stacks.sum(stack => Int(stack[kind])) > shim.count { return none }
   }
 
-  prove stock.makes(@shims, stacks, shims_um)
   conditions = @reports(shims_um)
   margin_n = least_margin_n(@limits, conditions)
   if margin_n < 0 { return none }

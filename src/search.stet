@@ -159,8 +159,6 @@ pub fn Search.advance(edit self) -> Choice? {
 
   var steps = @effort.steps_per_batch
   while steps > 0 and not @pending.is_empty() {
-    invariant @has_found(none, old self)
-
     steps -= steps_per_region
     if not is_point(@pending[@pending.size - 1]) {
       @divide(edit steps)
@@ -183,7 +181,6 @@ fn Search.consider(edit self, edit steps: Int) -> Choice? {
   claim if succeeds { @has_found(result, old self) } else { @has_found(none, old self) }
 
   heights_um = @problem.lowest_um(@pending[@pending.size - 1])
-  proof point_holds_one(@problem, @pending[@pending.size - 1], heights_um)
   margin_n = @problem.goal.margin_n(heights_um)
   var found: Choice? = none
   if margin_n >= @wanted_n() {
@@ -217,6 +214,7 @@ fn Search.divide(edit self, edit steps: Int) {
   }
 
   ideal_um = @problem.promising_um(region, wanted_n) else {
+    // This is the only place where the proof relies on the ceiling.
     prove if @problem.has_sound_ceiling() { @problem.lacks(region, wanted_n) }
     return
   }
@@ -270,8 +268,6 @@ fn Problem.best_split(self, region: Region, ideal_um: [F64]) -> Split {
 
   var best: Split? = none
   for bearing, rungs in region {
-    invariant if best is some(split) { split.is_within(region) }
-
     if rungs.first == rungs.last { continue }
     ladder = @ladders[bearing]
     ideal = ideal_um[bearing]

@@ -51,7 +51,6 @@ pub fn Stock.new(shims: [Shim], tallest_um: StackHeight) -> Stock {
   order = List
     .filled_by(shims.size, kind => kind)
     .sorted_by(kind => (shims[kind].count, -shims[kind].thickness_um))
-  prove List.filled_by(shims.size, kind => kind) == range_list(0, shims.size)
   prove is_order(order, shims)
   var fewest: List<List<u16?>> = List.filled(shims.size + 1, List.filled(tallest_um + 1, none))
   fewest[shims.size][0] = 0
@@ -70,19 +69,9 @@ fn fewest_with(shim: Shim, without: [u16?]) -> List<u16?> {
 
   var fewest: List<u16?> = List.filled(without.size, none)
   for base_um, base in without {
-    invariant fewest.size == without.size
-    invariant every um in 0..base_um {
-      if without[um] is not none { tops_up(fewest, um, shim, shim.count + 1) }
-    }
-
     others = base else continue
     most = min(shim.count, (without.size - 1 - base_um) / shim.thickness_um)
     for count in 0..most + 1 {
-      invariant fewest.size == without.size and tops_up(fewest, base_um, shim, count)
-      invariant every um in 0..base_um {
-        if without[um] is not none { tops_up(fewest, um, shim, shim.count + 1) }
-      }
-
       edit best = fewest[base_um + count * shim.thickness_um]
       total = others + u16(count)
       best = min(best else total, total)
@@ -112,8 +101,6 @@ pub fn Stock.heights_um(self, tallest_um: StackHeight) -> List<Int> {
   listed_um = all_um.filter(um => @fewest[0][um] is not none)
   prove every um in 0..=tallest_um {
     if is_listed(@fewest[0], um) { listed_um.has(um) }
-  } by {
-    prove all_um[um] == um
   }
 
   listed_um

@@ -58,24 +58,12 @@ proof fn all_is_held(problem: Problem, everything: Region) {
   }
 }
 
-proof fn point_holds_one(problem: Problem, region: Region, lowest_um: [Int]) {
-  require is_point(region), problem.is_lowest(region, lowest_um)
-  claim every heights_um: List<Int> {
-    if problem.holds(region, heights_um) { heights_um == lowest_um }
-  }
-}
-
 spec fn Problem.is_lowest(self, region: Region, lowest_um: [Int]) -> Bool {
   lowest_um.size == region.size and every i, rungs in region {
     i < @ladders.size
       and rungs.first < @ladders[i].size
       and lowest_um[i] == @ladders[i][rungs.first]
   }
-}
-
-proof fn lower_is_less(low_um: [Int], high_um: [Int]) {
-  require low_um.size == high_um.size, every i, um in low_um { um <= high_um[i] }
-  claim low_um.sum() <= high_um.sum()
 }
 
 proof fn too_tall_holds_none(
@@ -94,8 +82,6 @@ proof fn too_tall_holds_none(
 
   prove every heights_um: List<Int> {
     if problem.holds(region, heights_um) { heights_um.sum() > total_um }
-  } by {
-    lower_is_less(lowest_um, heights_um)
   }
 }
 

@@ -108,16 +108,6 @@ proof fn makes_finishes(stock: Stock, heights_um: [Int], stacks: [Stack]) {
   prove every stack in stacks { rest_um(stock, 0, stack) == thickness_um(stock.shims, stack) } by {
     rest_is_thickness(stock, stack)
   }
-
-  prove every turn in 0..stock.order.size {
-    stacks.sum(stack => count_in(stock, turn, stack)) <= shim_at(stock, turn).count
-  } by {
-    sum_same(
-      stacks,
-      stack => count_in(stock, turn, stack),
-      stack => stack.get(stock.order[turn]) else 0,
-    )
-  }
 }
 
 proof fn made_is_finished(stock: Stock, heights_um: [Int]) {
@@ -201,7 +191,6 @@ proof fn too_much_is_dead_end(stock: Stock, turn: Int, missing_um: [Int]) {
     if finishes(stock, turn, missing_um, stacks) { missing_um.sum() <= left_um(stock, turn) }
   } by {
     rests_are_within_total(stock, turn, stacks)
-    prove missing_um == stacks.map(stack => rest_um(stock, turn, stack))
   }
 }
 
@@ -253,14 +242,6 @@ proof fn order_is_ignored(stock: Stock, turn: Int, a_um: [Int], b_um: [Int]) {
   } by {
     prove a_um == stacks.map(stack => rest_um(stock, turn, stack))
     trade(stock, turn, stacks, b_um)
-    spec after = traded(stock, turn, stacks, b_um)
-    prove every each in 0..stock.order.size {
-      after.sum(stack => count_in(stock, each, stack)) <= shim_at(stock, each).count
-    } by {
-      permutation_sum(after, stacks, stack => count_in(stock, each, stack))
-    }
-
-    prove finishes(stock, turn, b_um, after)
   }
 }
 
@@ -393,8 +374,6 @@ proof fn next_bearing(
         and count_in(stock, turn, stacks[bearing]) == count {
       left >= 0 and goes_on(stock, turn, options, bearing + 1, left, after_um, stacks)
     }
-  } by {
-    excess_is_sum(stock, turn, options, bearing + 1, stacks)
   }
 }
 
@@ -407,12 +386,7 @@ pub proof fn some_can_be_made(shims: [Shim], all_um: [Int], some_um: [Int]) {
     if makes(shims, stacks, all_um) { can_be_made(shims, some_um) }
   } by {
     spec kept = emptied(stacks, some_um)
-    prove every kind, shim in shims { kept.sum(stack => stack.get(kind) else 0) <= shim.count } by {
-      emptied_uses_less(stacks, some_um, kind)
-    }
-
-    prove thickness_um(shims, []) == 0
-    prove makes(shims, kept, some_um)
+    prove every kind, shim in shims { kept.sum(stack => stack.get(kind) else 0) <= shim.count }
   }
 }
 
@@ -425,9 +399,4 @@ spec fn emptied(stacks: [Stack], heights_um: [Int]) -> List<Stack> {
   last = stacks.last() else return []
   kept: Stack = if heights_um.get(stacks.size - 1) == 0 { [] } else { last }
   emptied(stacks[..stacks.size - 1], heights_um) + [kept]
-}
-
-proof fn emptied_uses_less(stacks: [Stack], heights_um: [Int], kind: Int) {
-  claim emptied(stacks, heights_um).sum(stack => stack.get(kind) else 0)
-    <= stacks.sum(stack => stack.get(kind) else 0)
 }
