@@ -113,6 +113,10 @@ fn run_batch(take running: Running) -> (Running, Turn) {
   claim result.1.is_true_of(running.search)
   claim result.0.search.has_found(result.1.choice, running.search)
 
+  // A search that's refused, or has nothing left to try, ends now and not at its time limit.
+  claim (result.1.ending is not none)
+    == (Search.advance failed _ or result.0.search.verdict() is not none)
+
   choice = running.search.advance() catch refusal {
     return (running, Turn { id: running.id, ending: :error(refusal) })
   }
