@@ -4,6 +4,7 @@
 - **Which limits must a choice meet?** SPEC.md doesn't say. We take the least and the most load on each bearing, and the tallest stack of shims under it. Bending stress and the slope in the stern bearing aren't limited.
 - **Are "available shims" a list of sizes, or a stock?** We take a stock, with a count for each thickness, which all the bearings share. For an unlimited size, give a large count.
 - **What happens after a bearing lifts off?** We flag it, and report the negative load that it would need to hold the shaft down. We don't work out the shaft again without it.
+- **May other clients make the server forget my shaft?** They can, by using 1,000 others. We take rule 7 to allow that: my next call gets `unknown_shaft` and never a wrong number, and defining the shaft again gives the same id.
 
 ## Rules that must always hold
 1. The loads and the sag that I'm given are those of the beam that I described.
@@ -13,6 +14,7 @@
 5. A recommended choice keeps every bearing within its limits in every condition that I gave.
 6. I'm never told that nothing works, or that a choice is the best, unless that's so.
 7. Nobody's call changes another's answer, and a search that I cancel stops.
+8. Each of my requests gets exactly one result or error, unless the connection ends first.
 
 ## Other rules
 - Loads are rounded to whole newtons before they're flagged or compared with a limit. So a pull of under half a newton is reported as 0, with no flag.
