@@ -98,6 +98,13 @@ pub fn Searches.advance(edit self) -> Turn {
       and after.search.has_found(result.choice, next.search)
   }
 
+  // It's never left running after a refusal, or with nothing to try.
+  claim if succeeds and result.ending is none {
+    Search.advance never failed
+      and @running.last() is some(after)
+      and after.search.verdict() is none
+  }
+
   waiting = @running.remove(0)
   if Clock.monotonic() >= waiting.deadline {
     return Turn { id: waiting.id, ending: waiting.ending(:timed_out) }
