@@ -69,3 +69,16 @@ test "no point is over the ceiling, and the guess reaches it" (rows: Rows, wante
     }
   }
 }
+
+// Otherwise a search would go on splitting a box that has nothing to find.
+test "a box is only kept if its guess has the wanted margin" (rows: Rows, wanted: Small) {
+  constraints = Constraints {
+    margins: rows.map(row => Slack { offset: F64(row[0]), slopes: [F64(row[1]), F64(row[2])] }),
+    lowering_bonus: each(0.0, 0.01, 0.5, 3.0),
+  }
+
+  ceiling = constraints.ceiling(square, F64(wanted))
+  if ceiling.margin >= F64(wanted) {
+    expect constraints.margin_at(ceiling.heights) > F64(wanted) - 1e-5
+  }
+}

@@ -1,5 +1,6 @@
 // Checks that searches get somewhere, which no proof says. Work is counted in batches, each of
 // which takes a few milliseconds.
+import random { Rng }
 import ./choice { Goal, Limits }
 import ./loading { Condition }
 import ./search { Search, Verdict }
@@ -59,4 +60,44 @@ test "a search on a boat's light shaft soon ends" {
     kit(inch_sizes_um, 1000),
   )
   expect after_batches(goal, 100).verdict == :best
+}
+
+const catalogs_um: List<List<Int>> = [
+  inch_sizes_um,
+  [25, 51, 76, 102, 127, 254, 381, 508, 635, 1270, 1905, 2540],
+  [50, 100, 250, 500, 1000],
+  [25, 50, 100, 200, 400, 700, 1000, 2000, 3000],
+]
+
+// A goal such as a yard would have, for anything from a launch to a tanker. Unlike `random_goal`'s,
+// its limits are wide, and each bearing has thousands of heights to choose from.
+fn yard_goal(edit rng: Rng, bearings: Size, count: Int) -> Goal {
+  diameter_mm = [30, 40, 60, 100, 150, 250, 400, 600][rng.below(8)]
+  usual_span_mm = 300 * diameter_mm.isqrt()
+  var positions_mm: List<Int> = [3 * diameter_mm]
+  for i in 1..bearings {
+    positions_mm.push(positions_mm[i - 1] + usual_span_mm * rng.between(70, 120) / 100)
+  }
+
+  hulls_um = [0, rng.between(-600, 600), rng.between(-600, 600)].map(bend_um => {
+    positions_mm.map(at_mm => bend_um * at_mm.pow(2) / positions_mm[bearings - 1].pow(2))
+  })
+
+  span_weight_n = diameter_mm.pow(2) * usual_span_mm / 16_500
+  tallest_um = [3000, 5000, 20_000][rng.below(3)]
+  limits = List.filled_by(bearings, i => Limits {
+    min_load_n: span_weight_n * rng.below(3) / 10,
+    max_load_n: span_weight_n * if i == 0 { 4 } else { rng.between(2, 3) },
+    max_shims_um: if i == 0 and rng.chance(0.5) { 0 } else { tallest_um },
+  })
+
+  shims = kit(catalogs_um[rng.below(catalogs_um.size)], count)
+  goal_of(diameter_mm, positions_mm, span_weight_n / 2, hulls_um, limits, shims)
+}
+
+test "with plenty of shims and up to eight bearings, a search soon ends" {
+  set_time_limit(120s)
+  var rng = random.new(u64(each(0..60)))
+  bearings = rng.between(3, 8)
+  expect after_batches(yard_goal(edit rng, bearings, 1000), 200).verdict == :best
 }
