@@ -12,8 +12,8 @@ pub data Slack { offset: F64, slopes: List<F64> }
 pub data Constraints {
   margins: List<Slack> where it.size > 0,
   others: List<Slack> = [],
-  // The guess would give up this much margin for each unit of height that it saves. The ceiling is
-  // looser by at most this times the box's total width.
+  // The guess would give up this much margin for each unit of height that it saves, so long as it
+  // keeps the margin that's wanted.
   lowering_bonus: F64 = 0.0,
 }
 
@@ -24,7 +24,17 @@ pub data Ceiling { margin: F64, heights: List<F64> }
 
 // This may stop early, with a looser ceiling, once that's under `wanted`.
 pub fn Constraints.ceiling(self, box: [Range], wanted: F64) -> Ceiling {
-  var tableau = Tableau(self, box)
+  lowered = @solve(box, wanted, @lowering_bonus)
+  if lowered.margin < wanted or @margins.all(slack => slack.at(lowered.heights) >= wanted) {
+    return lowered
+  }
+
+  // The bonus has cost the guess too much, or has raised the ceiling over what any heights have.
+  @solve(box, wanted, 0.0)
+}
+
+fn Constraints.solve(self, box: [Range], wanted: F64, lowering_bonus: F64) -> Ceiling {
+  var tableau = Tableau(self, box, lowering_bonus)
   for _ in 0..pivots_per_column * tableau.tight.size {
     if tableau.margin.offset < wanted or not tableau.improve() { break }
   }
@@ -57,6 +67,8 @@ const pivots_per_column = 10
 const least_pivot = 1e-9
 const least_violation = 1e-7
 
+fn Slack.at(self, heights: [F64]) -> F64 { @offset + dot(@slopes, heights) }
+
 fn Slack.most(self, box: [Range]) -> F64 {
   var total = @offset
   for j, slope in @slopes { total += max(slope * box[j].low, slope * box[j].high) }
@@ -83,10 +95,10 @@ fn Slack.add(edit self, other: Slack, times: F64) {
 type Tableau { rows: List<Slack>, scales: List<F64>, tight: List<Int>, margin: Slack }
 
 // Starts at the corner that's best for the margin that has the least to gain.
-fn Tableau.new(constraints: Constraints, box: [Range]) -> Tableau {
+fn Tableau.new(constraints: Constraints, box: [Range], lowering_bonus: F64) -> Tableau {
   first = constraints.margins.find_min_by(slack => slack.most(box)) else panic("there's a margin")
   leader = constraints.margins[first]
-  signs = leader.slopes.map(slope => if slope > constraints.lowering_bonus { -1.0 } else { 1.0 })
+  signs = leader.slopes.map(slope => if slope > lowering_bonus { -1.0 } else { 1.0 })
   corner = List.filled_by(box.size, j => if signs[j] < 0.0 { box[j].high } else { box[j].low })
 
   var margin = leader.seen_from(corner, signs), rows = List<Slack>(), scales = List<F64>()
@@ -101,7 +113,7 @@ fn Tableau.new(constraints: Constraints, box: [Range]) -> Tableau {
   var tight = List<Int>()
   for j, range in box {
     headroom = along_axis(box.size + 1, j, range.high - corner[j], -signs[j])
-    margin.add(headroom, constraints.lowering_bonus)
+    margin.add(headroom, lowering_bonus)
     tight.push(rows.size + if signs[j] < 0.0 { 1 } else { 0 })
     rows.push(along_axis(box.size + 1, j, corner[j] - range.low, signs[j]))
     rows.push(headroom)

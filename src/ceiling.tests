@@ -46,8 +46,6 @@ test "with no weight on any margin, nothing is ruled out" {
 type Small = Int where -9 <= it <= 9
 type Rows = List<[Small; 3]> where 1 <= it.size <= 6
 
-fn Slack.at(self, heights: [F64]) -> F64 { @offset + dot(@slopes, heights) }
-
 fn Constraints.margin_at(self, heights: [F64]) -> F64 {
   @margins.map(slack => slack.at(heights)).min() else panic("no margins")
 }
