@@ -101,3 +101,16 @@ test "with plenty of shims and up to eight bearings, a search soon ends" {
   bearings = rng.between(3, 8)
   expect after_batches(yard_goal(edit rng, bearings, 1000), 200).verdict == :best
 }
+
+// The load on the middle bearing is held to a narrow window.
+fn window_goal(width_n: Int) -> Goal {
+  free = Limits { max_load_n: 200_000, max_shims_um: 2000 }
+  window = Limits { ..free, min_load_n: 20_000, max_load_n: 20_000 + width_n }
+  limits = [Limits { max_load_n: 200_000 }, free, window, free, free]
+  positions_mm = [900, 5400, 9800, 14_100, 17_000]
+  goal_of(320, positions_mm, 40_000, [[0, 0, 0, 0, 0]], limits, kit(inch_sizes_um, 50))
+}
+
+test "a search ends once a load is as near the middle of its window as a whole number can be" {
+  expect after_batches(window_goal(101), 200) == Progress { margin_n: 50, verdict: :best }
+}
