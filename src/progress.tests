@@ -114,3 +114,11 @@ fn window_goal(width_n: Int) -> Goal {
 test "a search ends once a load is as near the middle of its window as a whole number can be" {
   expect after_batches(window_goal(101), 200) == Progress { margin_n: 50, verdict: :best }
 }
+
+test "that holds for a window of any width" {
+  set_time_limit(120s)
+  width_n = each(0..=250)
+  progress = after_batches(window_goal(width_n), 200)
+  expect progress.verdict == :best
+  expect progress.margin_n is some(margin_n) and 100 * (width_n / 2) <= 101 * margin_n
+}
