@@ -235,6 +235,12 @@ fn Search.divide(edit self, edit steps: Int) {
 
 // Returns a guess at the region's best heights, or none if it has none with the wanted margin.
 fn Problem.promising_um(self, region: Region, wanted_n: Int) -> List<F64>? {
+  // Between limits that are an odd number apart, the ceiling sees a last half newton on each side.
+  // A whole load can't have both.
+  if @goal.limits.any(limits => (limits.max_load_n - limits.min_load_n) / 2 < wanted_n) {
+    return none
+  }
+
   unrounded_n = F64(wanted_n) - rounding_n
   ceiling = @constraints.ceiling(@ranges(region), unrounded_n)
   if ceiling.margin < unrounded_n { none } else { ceiling.heights }
