@@ -122,3 +122,18 @@ test "that holds for a window of any width" {
   expect progress.verdict == :best
   expect progress.margin_n is some(margin_n) and 100 * (width_n / 2) <= 101 * margin_n
 }
+
+test "eight bearings and ten shims of each inch size soon get a choice" {
+  positions_mm = [1000, 6500, 12_000, 17_000, 23_500, 29_000, 35_000, 36_200]
+  hulls_um =
+    [0, -500, 400].map(bend_um => positions_mm.map(at_mm => bend_um * at_mm.pow(2) / 36_200.pow(2)))
+  limits = List.filled_by(8, i => Limits {
+    min_load_n: 6000,
+    max_load_n: if i == 0 { 240_000 } else { 120_000 },
+    max_shims_um: if i == 0 { 0 } else { 5000 },
+  })
+
+  goal = goal_of(400, positions_mm, 42_000, hulls_um, limits, kit(inch_sizes_um, 10))
+  expect after_batches(Goal { ..goal, shims: goal.shims[4..] }, 100).margin_n is not none
+  expect after_batches(goal, 100).margin_n is not none
+}
