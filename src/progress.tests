@@ -137,3 +137,14 @@ test "eight bearings and ten shims of each inch size soon get a choice" {
   expect after_batches(Goal { ..goal, shims: goal.shims[4..] }, 100).margin_n is not none
   expect after_batches(goal, 100).margin_n is not none
 }
+
+// Thin shims can always be left in the box, so having them mustn't cost a client much.
+test "a search soon does about as well as one with only the thicker of its shims" {
+  set_time_limit(120s)
+  var rng = random.new(u64(each(0..60)))
+  bearings = rng.between(6, 12)
+  count = [2, 4, 10, 20][rng.below(4)]
+  goal = yard_goal(edit rng, bearings, count)
+  thick_n = after_batches(Goal { ..goal, shims: goal.shims[3..] }, 20).margin_n else return
+  expect after_batches(goal, 40).margin_n is some(margin_n) and 100 * margin_n >= 95 * thick_n
+}
