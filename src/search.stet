@@ -1,7 +1,9 @@
 // Searches for the shims that keep the loads furthest from their limits, by branch and bound. It
 // works in short batches, so that its caller can stream what it finds and stop it at any time.
+import random { Rng }
 import ./ceiling { Constraints, Range, Slack }
 import ./choice { Choice, Goal }
+import ./fitting
 import ./stock { Sharing, StackHeight, Stock, can_be_made }
 
 part proofs/search
@@ -12,6 +14,7 @@ pub data Effort {
   steps_per_batch: Int = 100_000,
   steps_per_preview: Int = 2000,
   steps_per_sharing: Int = 200_000,
+  ceilings_per_fitting: Int = 100,
   // Once this many regions are waiting, a search only goes depth first, which adds few more.
   max_open_regions: Int = 2000,
 }
@@ -46,6 +49,7 @@ pub type Search {
   effort: Effort,
   pub readonly best_n: Int? = none,  // the last choice's margin
   best_passed_over_n: Int = -1,
+  rng: Rng = random.new(1),  // The seed is fixed, so a goal always gets the same choices.
 }
   claim (@best_n else 0) >= 0
 
@@ -170,7 +174,27 @@ pub fn Search.advance(edit self) -> Choice? {
   // Depth first alone could spend all its time under one poor early decision. So the next batch
   // begins with the oldest region, unless that would keep too many in memory.
   if 0 < @pending.size < @effort.max_open_regions { @pending.push(@pending.remove(0)) }
-  none
+  if @pending.is_empty() { none } else { @try_fitting() }
+}
+
+// Returns the best of some quick fits, if that's better than the last choice. It rules nothing out,
+// but a good choice lets the ceiling rule out far more.
+fn Search.try_fitting(edit self) -> Choice? {
+  claim if succeeds { @has_found(result, old self) } else { @has_found(none, old self) }
+
+  var ceilings = @effort.ceilings_per_fitting, found: Choice? = none
+  while ceilings > 0 {
+    wanted_n = if found is some(best) { best.margin_n + 1 } else { @wanted_n() }
+    unrounded_n = F64(wanted_n) - rounding_n
+    stacks = fitting.fit(@problem.goal, @problem.constraints, unrounded_n, edit @rng, edit ceilings)
+      else continue
+    if @problem.goal.judge(stacks) is some(choice) and choice.margin_n >= wanted_n {
+      found = choice
+    }
+  }
+
+  if found is some(choice) { @best_n = choice.margin_n }
+  found
 }
 
 fn is_point(region: Region) -> Bool { region.all(rungs => rungs.first >= rungs.last) }

@@ -80,6 +80,7 @@ fn starved(edit rng: Rng) -> Effort {
     steps_per_preview: rng.below(20),
     steps_per_sharing: rng.below(60),
     max_open_regions: rng.below(6),
+    ceilings_per_fitting: 0,  // A lucky fit could hide heights that were lost.
   }
 }
 
@@ -92,6 +93,8 @@ fn checked_verdicts(seed: u64) -> (Verdict, Verdict) {
   expect usual != :inconclusive
   hasty = checked_verdict(goal, Effort { steps_per_preview: rng.below(20) }, widest_n)
   expect hasty == usual
+  expect checked_verdict(goal, Effort { steps_per_batch: 1, ceilings_per_fitting: 5 }, widest_n)
+    == usual
   (usual, checked_verdict(goal, starved(edit rng), widest_n))
 }
 
