@@ -160,3 +160,16 @@ with server():
     for spans in [(3, 8)] * 100 + [(9, 32)] * 6 + [(33, 33)] * 2:
         shaft = generate(rng, (300, 12_000), (80, 1200), (100, 100_000), spans)
         assert is_answered(client, shaft, full_case(rng, shaft)), shaft
+
+    # Rounding bends the wire sharply, which mustn't show in the drum.
+    wire_and_drum = {
+        "segments": [
+            {"length_mm": 10_000, "diameter_mm": 1},
+            {"length_mm": 20_000, "diameter_mm": 10_000},
+        ],
+        "bearings": [{"name": str(at), "at_mm": at} for at in (0, 20_000, 29_000)],
+        "weights": [],
+    }
+    level = {"name": "level", "hull_um": [0, 0, 0], "loads": []}
+    case = {"conditions": [level], "shims_um": [0, 0, 0], "sag_at_mm": [15_000, 25_000, 30_000]}
+    assert is_answered(client, wire_and_drum, case)
