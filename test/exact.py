@@ -100,6 +100,14 @@ def generate(rng, lengths_mm, diameters_mm, springs, spans=(3, 8)):
     }
 
 
+def add_end_bearings(rng, shaft):
+    length_mm = sum(segment["length_mm"] for segment in shaft["segments"])
+    if rng.random() < 0.5:
+        shaft["bearings"].insert(0, {"name": "aft", "at_mm": 0})
+    if rng.random() < 0.5:
+        shaft["bearings"].append({"name": "forward", "at_mm": length_mm})
+
+
 def plain_case(rng, shaft):
     hull_um = [rng.randint(-3000, 3000) for _ in shaft["bearings"]]
     return {
@@ -173,3 +181,13 @@ with server():
     level = {"name": "level", "hull_um": [0, 0, 0], "loads": []}
     case = {"conditions": [level], "shims_um": [0, 0, 0], "sag_at_mm": [15_000, 25_000, 30_000]}
     assert is_answered(client, wire_and_drum, case)
+
+    answered = 0
+    for _ in range(1000):
+        shaft = generate(rng, (1, 100_000), (1, 10_000), (1, 1e9))
+        add_end_bearings(rng, shaft)
+        case = full_case(rng, shaft)
+        for segment in shaft["segments"]:
+            segment["modulus_gpa"] = rng.choice([1, 206, 10_000])
+        answered += is_answered(client, shaft, case, 1e-8, 1e-6)
+    assert answered > 700, answered
