@@ -163,23 +163,35 @@ pub fn heights_mm(
   moments: [Moments],
   bearing_heights_mm: [F64],
 ) -> Map<Int, F64> {
-  // First bend a shaft whose aft end is level, at height 0.
-  var heights = Map.of_pairs([(0, 0.0)]), height = 0.0, slope = 0.0
+  // First bend each span as if it began level, at height 0. If it carried on from the one before,
+  // the huge slope of a slender part would swamp the rest. An overhang is one with its span.
+  var heights = Map.of_pairs([(0, 0.0)]), height = 0.0, slope = 0.0, forward_ends = List<F64>()
   for i, piece in pieces {
     height += slope * piece.length_mm() + piece.integrate(moments[i], at => F64(piece.to_mm) - at)
     slope += piece.integrate(moments[i], _ => 1.0)
+    if shaft.bearings.get(forward_ends.size + 1)?.at_mm == piece.to_mm {
+      forward_ends.push(height)
+      if forward_ends.size < shaft.bearings.size - 1 {
+        height = 0.0
+        slope = 0.0
+      }
+    }
+
     heights[piece.to_mm] = height
   }
 
-  // Then lift and tilt it onto its bearings. Doing that by spans keeps rounding from building up.
-  lifts = List.filled_by(shaft.bearings.size, i => {
-    bearing_heights_mm[i] - heights[shaft.bearings[i].at_mm]
+  // Then lift and tilt each one onto its bearings.
+  lifts = List.filled_by(forward_ends.size, i => {
+    (
+      bearing_heights_mm[i] - heights[shaft.bearings[i].at_mm],
+      bearing_heights_mm[i + 1] - forward_ends[i],
+    )
   })
 
   for at_mm, edit value in heights {
     around = span_at(shaft, F64(at_mm))
-    forward = around.fraction(F64(at_mm))
-    value += lifts[around.aft] * (1.0 - forward) + lifts[around.aft + 1] * forward
+    (aft_lift, forward_lift) = lifts[around.aft]
+    value += aft_lift + (forward_lift - aft_lift) * around.fraction(F64(at_mm))
   }
 
   heights

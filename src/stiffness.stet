@@ -46,11 +46,7 @@ fn Stiffness.close_hinges(self, point_loads: [Load], heights_um: [F64]) -> Closu
   pieces = beam.pieces(@shaft, point_loads.map(load => Int(load.at_mm)))
   hinged = beam.hinged_loads(@shaft, pieces, point_loads)
   bent = beam.hinge_angles(@shaft, pieces, beam.moments(@shaft, pieces, point_loads, hinged))
-  settled = @settled_heights_mm(heights_um, hinged)
-  closing = @hinges.flexibility.solve(List.filled_by(@hinges.transfers.size, hinge => {
-    dot(@hinges.transfers[hinge], settled) - bent[hinge + 1]
-  }))
-
+  closing = @hinges.closing_moments(bent, @settled_heights_mm(heights_um, hinged))
   moved = @hinges.moved_loads(closing)
   Closure { hinged, closing, loads: List.filled_by(hinged.size, i => hinged[i] + moved[i]) }
 }
@@ -69,7 +65,16 @@ pub fn Stiffness.shaft_heights_um(
   // cancel, and their rounding would then bend every slender part that's forward of them.
   var moments = beam.moments(@shaft, pieces, point_loads, hinged)
   beam.add_bearing_moments(edit moments, @shaft, pieces, [0.0] + closing + [0.0])
-  heights_mm = beam.heights_mm(@shaft, pieces, moments, @settled_heights_mm(heights_um, loads))
+
+  // The moment in a slender part is what's left of huge ones that cancel, and their rounding is
+  // enough to bend it. That leaves the hinges a little open, so they're closed again.
+  bent = beam.hinge_angles(@shaft, pieces, moments)
+  again = @hinges.closing_moments(bent, @settled_heights_mm(heights_um, loads))
+  beam.add_bearing_moments(edit moments, @shaft, pieces, [0.0] + again + [0.0])
+  moved = @hinges.moved_loads(again)
+  settled = @settled_heights_mm(heights_um, List.filled_by(loads.size, i => loads[i] + moved[i]))
+
+  heights_mm = beam.heights_mm(@shaft, pieces, moments, settled)
   positions_mm.map(at_mm => heights_mm[at_mm] / mm_per_um)
 }
 
@@ -95,6 +100,13 @@ fn Hinges.new(shaft: Shaft) -> Hinges {
   }
 
   Hinges { transfers, flexibility }
+}
+
+// Returns the moment that closes each hinge, given the angles that bending has opened them by.
+fn Hinges.closing_moments(self, bent: [F64], settled_mm: [F64]) -> List<F64> {
+  @flexibility.solve(
+    List.filled_by(@transfers.size, hinge => dot(@transfers[hinge], settled_mm) - bent[hinge + 1])
+  )
 }
 
 // Returns the change in each bearing's load from a moment at each hinge.
