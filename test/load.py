@@ -96,6 +96,27 @@ def many_clients(_client, shaft):
     assert all(result == results[0] for result in results)
 
 
+def time_burst(client, call, params):
+    """Sends 1,000 requests without waiting, and returns how long their replies take."""
+    began = time.monotonic()
+    with ThreadPoolExecutor(1) as pool:
+        pool.submit(lambda: [client.send(id, call, params) for id in range(2, 1002)])
+        assert [next_reply(client, AWKWARD_STOCK)["id"] for _ in range(1000)] == [*range(2, 1002)]
+    return time.monotonic() - began
+
+
+def burst_during_a_search(_client, shaft):
+    client = Client()
+    small = {"segments": SHAFT["segments"][:30], "bearings": SHAFT["bearings"][:2]}
+    conditions = [{"name": "cold", "hull_um": [0, 0]}]
+    solve = {"shaft": client.call("define", small)["result"]["shaft"], "conditions": conditions}
+    alone_s = time_burst(client, "solve", solve)
+    client.send(1, "search", search_params(shaft, AWKWARD_STOCK, 3600))
+    during_s = time_burst(client, "solve", solve)
+    assert during_s < 10 * alone_s + 1, (during_s, alone_s)
+    client.close()
+
+
 def line_too_long(_client, _shaft):
     client = Client()
     assert client.call("define", "x" * (1 << 20))["error"]["code"] == "too_long"
@@ -120,7 +141,14 @@ def leaving_stops_a_search(process, shaft):
 with server() as process:
     client = Client()
     shaft = client.call("define", SHAFT)["result"]["shaft"]
-    for check in (largest_solve, largest_search, time_limit, many_clients, line_too_long):
+    for check in (
+        largest_solve,
+        largest_search,
+        time_limit,
+        many_clients,
+        burst_during_a_search,
+        line_too_long,
+    ):
         began = time.monotonic()
         check(client, shaft)
         print(f"{check.__name__}: {time.monotonic() - began:.2f} s")
