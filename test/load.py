@@ -110,11 +110,24 @@ def burst_during_a_search(_client, shaft):
     small = {"segments": SHAFT["segments"][:30], "bearings": SHAFT["bearings"][:2]}
     conditions = [{"name": "cold", "hull_um": [0, 0]}]
     solve = {"shaft": client.call("define", small)["result"]["shaft"], "conditions": conditions}
-    alone_s = time_burst(client, "solve", solve)
+    calls = [("define", small), ("solve", solve), ("cancel", {"search": 0}), ("search", {})]
+    alone = [time_burst(client, call, params) for call, params in calls]
     client.send(1, "search", search_params(shaft, AWKWARD_STOCK, 3600))
-    during_s = time_burst(client, "solve", solve)
-    assert during_s < 10 * alone_s + 1, (during_s, alone_s)
+    for (call, params), alone_s in zip(calls, alone):
+        during_s = time_burst(client, call, params)
+        assert during_s < 10 * alone_s + 1, (call, during_s, alone_s)
     client.close()
+
+
+def search_during_a_burst(_client, shaft):
+    """A search gets its turns, though there's always a request waiting."""
+    client = Client()
+    client.send(1, "search", search_params(shaft, LARGEST_STOCK, 3600))
+    solve = {"shaft": shaft, "conditions": CONDITIONS[:8], "sag_at_mm": []}
+    with ThreadPoolExecutor(1) as pool:
+        pool.submit(lambda: [client.send(id, "solve", solve) for id in range(2, 502)])
+        ids = [next_reply(client, LARGEST_STOCK)["id"] for _ in range(501)]
+    assert ids[-1] != 1
 
 
 def line_too_long(_client, _shaft):
@@ -147,6 +160,7 @@ with server() as process:
         time_limit,
         many_clients,
         burst_during_a_search,
+        search_during_a_burst,
         line_too_long,
     ):
         began = time.monotonic()
