@@ -26,7 +26,7 @@ pub fn handle_connection(edit connection: listener.Connection) {
   // Whatever a search's turn has to say is sent, unless the connection ends first.
   claim after Searches.advance(_) returned turn { listener.Connection.send(_, turn.lines()) called }
 
-  var searches = Searches()
+  var searches = Searches(), next_turn_at = Clock.monotonic()
   loop {
     connection.mark_idle()  // A shutdown doesn't wait for a connection that is between messages.
     if next_line(edit connection, searches) is some(line) {
@@ -40,11 +40,18 @@ pub fn handle_connection(edit connection: listener.Connection) {
       }
 
       connection.send(reply)
+      if Clock.monotonic() < next_turn_at { continue }
     }
 
     if not searches.is_empty() {
       connection.flush()
-      connection.send(searches.advance().lines())
+      began = Clock.monotonic()
+      turn = searches.advance()
+
+      // Requests that are waiting get as long as the turn took, so neither holds up the other.
+      ended = Clock.monotonic()
+      next_turn_at = ended + (ended - began)
+      connection.send(turn.lines())
     }
   }
 }
