@@ -80,3 +80,15 @@ test "a box is only kept if its guess has the wanted margin" (rows: Rows, wanted
     expect constraints.margin_at(ceiling.heights) > F64(wanted) - 1e-5
   }
 }
+
+test "it doesn't stop early at a ceiling that's just what's wanted" {
+  constraints = Constraints {
+    margins: [
+      Slack { offset: 2.0, slopes: [0.0, 2.0] },
+      Slack { offset: 2.0, slopes: [-4.0, 8.0] },
+      Slack { offset: 4.0, slopes: [1.0, -8.0] },
+    ],
+  }
+
+  expect constraints.ceiling(square, 3.0).margin < 3.0
+}
