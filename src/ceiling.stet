@@ -36,7 +36,12 @@ pub fn Constraints.ceiling(self, box: [Range], wanted: F64) -> Ceiling {
 fn Constraints.solve(self, box: [Range], wanted: F64, lowering_bonus: F64) -> Ceiling {
   var tableau = Tableau(self, box, lowering_bonus)
   for _ in 0..pivots_per_column * tableau.tight.size {
-    if tableau.margin.offset < wanted or not tableau.improve() { break }
+    // The tableau's own margin is quicker to read, but may be a hair under the ceiling.
+    if tableau.margin.offset < wanted and @weighted_ceiling(box, tableau.weights()) < wanted {
+      break
+    }
+
+    if not tableau.improve() { break }
   }
 
   first_height = @margins.size + @others.size
