@@ -293,6 +293,61 @@ test "a search with bad limits is refused" with scenarios {
   })
 }
 
+const engine =
+  `{"name":"engine","bearings":["m1","m2","m3"],` + `"feet_mm":[9000,12000],"flange_mm":8000}`
+
+// A shaft whose last three bearings suit `engine`.
+fn shaft_with(bodies: Str) -> Text {
+  `{"segments":[{"length_mm":8000,"diameter_mm":300},{"length_mm":3000,"diameter_mm":200}],`
+    + `"bearings":[{"name":"stern","at_mm":600},{"name":"line","at_mm":5000},`
+    + `{"name":"m1","at_mm":8600,"stiffness_n_per_um":1000},`
+    + `{"name":"m2","at_mm":9700,"stiffness_n_per_um":1000},`
+    + `{"name":"m3","at_mm":10800,"stiffness_n_per_um":1000}],`
+    + `"weights":[{"at_mm":0,"down_n":30000},{"at_mm":8000,"down_n":9000},`
+    + `{"at_mm":9150,"down_n":20000},{"at_mm":10250,"down_n":20000}],`
+    + "\"bodies\":[{bodies}]}"
+}
+
+test "a body has to suit its shaft, and the other bodies" with scenarios {
+  with_server(() => {
+    gear = `{"name":"gear","bearings":["line"],"feet_mm":[4000,4500],"flange_mm":0}`
+    too_far = "is further outside the feet than they are apart"
+    out_of_order = "bodies[0].feet_mm needs two different positions, aft first"
+    for (from, to, complaint) in [
+      (`"m3"`, `"m4"`, "bodies[0].bearings[2] isn't the name of a bearing"),
+      (`"m1","m2","m3"`, "", `"bodies[0].bearings"`),
+      (`"m2"`, `"m1"`, "bodies[0].bearings[1] is already on a body"),
+      (`"line"`, `"m3"`, "bodies[1].bearings[0] is already on a body"),
+      (`"gear"`, `"engine"`, "bodies[1] has the name of an earlier one"),
+      ("9000,12000", "9000,9000", out_of_order),
+      ("9000,12000", "12000,9000", out_of_order),
+      ("9000,12000", "9000", `"bodies[0].feet_mm"`),
+      ("9000,12000", "9000,12000,13000", `"bodies[0].feet_mm`),
+      ("9000,12000", "9601,10601", "bodies[0].bearings[0] {too_far}"),
+      ("4000,4500", "3999,4499", "bodies[1].bearings[0] {too_far}"),
+      (":8000", ":11001", "bodies[0].flange_mm is past the end of the shaft"),
+    ] {
+      reply = call("a", "define", shaft_with("{engine},{gear}".replace(from, to)))
+      expect error_of(reply).starts_with("invalid: {complaint}")
+    }
+
+    for (from, to) in [("9000,12000", "9600,10600"), (":8000", ":11000")] {
+      reply = call("a", "define", shaft_with("{engine},{gear}".replace(from, to)))
+      expect reply.at("result").at("is_new").bool()
+    }
+  })
+}
+
+test "a shaft with no bodies has the id that it always had" with scenarios {
+  with_server(() => {
+    for shaft in [two_spans, two_spans.replace(`"bearings"`, `"bodies":[],"bearings"`)] {
+      expect define("a", shaft) == "46491962853faed4bd99bbbb45ff5f49"
+    }
+
+    expect define("a", shaft_with(engine)) != define("a", shaft_with(""))
+  })
+}
+
 test "a bad call is refused, and the connection carries on" with scenarios {
   with_server(() => {
     expect error_of(call("a", "polish", "\{}")) == "invalid: there's no such call"

@@ -32,11 +32,22 @@ pub data Bearing is Json {
   stiffness_n_per_um: Spring? = none,  // A bearing with none is rigid.
 }
 
+// An engine or a gearbox. It stands on two feet, and its bearings only move as one with it.
+pub data Body is Json {
+  name: Text where 1 <= it.size <= 100,
+  bearings: List<Text> where it.size > 0,
+  feet_mm: [Position; 2],  // aft, then forward
+  flange_mm: Position,     // where the shaft is bolted to it
+}
+
 pub data Shaft is Json {
   segments: List<Segment> where 1 <= it.size <= 500,
   bearings: List<Bearing> where 2 <= it.size <= max_bearings,
   weights: List<Load> where it.size <= 500 = [],
+  bodies: List<Body> where it.size <= 8 = [],
 }
+
+pub fn Body.feet_apart_mm(self) -> Int { @feet_mm[1] - @feet_mm[0] }
 
 pub fn Segment.weight_n_per_mm(self) -> F64 {
   area_mm2 = pi / 4.0 * (@diameter_mm.powi(2) - @bore_mm.powi(2))
@@ -91,6 +102,31 @@ pub fn Shaft.validate(self) {
   }
 
   for i, weight in @weights { @validate_position(weight.at_mm, "weights[{i}]") }
+  for i, body in @bodies { @validate_body(body, @bodies[..i], "bodies[{i}]") }
+}
+
+fn Shaft.validate_body(self, body: Body, earlier: [Body], what: Str) {
+  if earlier.any(other => other.name == body.name) {
+    fail invalid("{what} has the name of an earlier one")
+  }
+
+  apart_mm = body.feet_apart_mm()
+  if apart_mm <= 0 {
+    fail invalid("{what}.feet_mm needs two different positions, aft first")
+  }
+
+  @validate_position(body.flange_mm, "{what}.flange_mm")
+  for i, name in body.bearings {
+    bearing = @bearings.first_where(each => each.name == name)
+      else fail invalid("{what}.bearings[{i}] isn't the name of a bearing")
+    if body.bearings[..i].has(name) or earlier.any(other => other.bearings.has(name)) {
+      fail invalid("{what}.bearings[{i}] is already on a body")
+    }
+
+    if bearing.at_mm < body.feet_mm[0] - apart_mm or bearing.at_mm > body.feet_mm[1] + apart_mm {
+      fail invalid("{what}.bearings[{i}] is further outside the feet than they are apart")
+    }
+  }
 }
 
 pub fn Shaft.validate_position(self, at_mm: Int, what: Str) {

@@ -26,12 +26,17 @@ pub data Defined { id: Text, stiffness: Frozen<Stiffness>, is_new: Bool }
 
 // Nothing here waits, so however many clients define a shaft, its stiffness is worked out once.
 pub fn define(take shaft: Shaft) -> Defined {
-  id = codec.hex(sha256.sha256(json.encode(shaft))[..16])
+  id = id_of(shaft)
   if Shafts.get(id) is some(known) { return Defined { id, stiffness: known, is_new: false } }
 
   stiffness = Frozen.of(Stiffness(shaft))
   Shafts.put(id, stiffness)
   Defined { id, stiffness, is_new: true }
+}
+
+// A shaft with no bodies keeps the id that clients knew it by before there were any.
+fn id_of(shaft: Shaft) -> Text {
+  codec.hex(sha256.sha256(json.encode(shaft).replace(`,"bodies":[]`, ""))[..16])
 }
 
 pub fn find(id: Str) -> Frozen<Stiffness> {

@@ -1,5 +1,5 @@
 import ./samples { bar }
-import ./shaft { Load }
+import ./shaft { Body, Load }
 
 test "the least recently used shaft is forgotten, and keeps its id" with Shafts = new(2) {
   first = define(bar(1000, [0, 1000])).id
@@ -28,6 +28,21 @@ test "shafts that differ in any one field are kept apart" with Shafts = new() {
   all[10].weights[0].at_mm += 1
   all[11].weights[0].down_n += 1e-9
   all[12].weights[0].moment_nm += 1e-9
+
+  ids = all.map(each => define(each).id)
+  for i, id in ids { expect find(id).shaft == all[i] }
+}
+
+test "so are shafts whose bodies differ in any one field" with Shafts = new() {
+  var plain = bar(4000, [100, 3900])
+  plain.bodies.push(Body { name: "gear", bearings: ["at 100"], feet_mm: [0, 3000], flange_mm: 50 })
+  var all = List.filled(7, plain)
+  all[1].bodies.clear()
+  all[2].bodies[0].name = "other"
+  all[3].bodies[0].bearings.push("at 3900")
+  all[4].bodies[0].feet_mm[0] += 1
+  all[5].bodies[0].feet_mm[1] += 1
+  all[6].bodies[0].flange_mm += 1
 
   ids = all.map(each => define(each).id)
   for i, id in ids { expect find(id).shaft == all[i] }
