@@ -3,6 +3,7 @@ import format
 import json { Json }
 import ./choice { Goal, Limits }
 import ./loading { Conditions, SagPoint }
+import ./pads
 import ./report { LoadReport }
 import ./shaft { Height, Position, Shaft }
 import ./shafts
@@ -33,16 +34,27 @@ pub data SolveParams is Json {
   shaft: Text,
   conditions: Conditions,
   shims_um: List<Height>? = none,
+  feet_um: List<[Height; 2]>? = none,
   sag_at_mm: Positions? = none,
 }
 
-fn SolveParams.heights_um(self, shaft: Shaft) -> List<Int> {
+fn SolveParams.bearing_heights_um(self, shaft: Shaft) -> List<Int> {
   claim match @shims_um {
     some(given) => result.size == given.size and every i, um in given { result[i] == um }
     none => result.size == shaft.bearings.size and every um in result { um == 0 }
   }
 
   @shims_um?.map(um => Int(um)) else List.filled(shaft.bearings.size, 0)
+}
+
+fn SolveParams.foot_heights_um(self, shaft: Shaft) -> List<[Int; 2]> {
+  claim match @feet_um {
+    some(given) => result.size == given.size
+      and every b, pair in given { result[b][0] == pair[0] and result[b][1] == pair[1] }
+    none => result.size == shaft.bodies.size and every pair in result { pair == [0, 0] }
+  }
+
+  @feet_um?.map(pair => [Int(pair[0]), Int(pair[1])]) else List.filled(shaft.bodies.size, [0, 0])
 }
 
 pub data Solution { loads: format.Flat<LoadReport>, sag: List<SagPoint> }
@@ -59,21 +71,27 @@ pub fn solve(params: SolveParams) -> SolveResult {
   claim if succeeds {
     any loading.in_conditions(solved, _) returned loadings {
       result.conditions.size == params.conditions.size and every c, solution in result.conditions {
-        solution.loads.value == loadings[c].report(params.heights_um(solved.shaft))
+        solution.loads.value == loadings[c].report(
+          pads.join(params.bearing_heights_um(solved.shaft), params.foot_heights_um(solved.shaft))
+        )
       }
     }
   }
 
   stiffness = shafts.find(params.shaft)
   shaft = stiffness.shaft
-  shims_um = params.heights_um(shaft)
+  shims_um = params.bearing_heights_um(shaft)
   shaft.validate_count(shims_um.size, "shims_um")
+  shaft.validate_unbent(shims_um, "shims_um")
+  feet_um = params.foot_heights_um(shaft)
+  shaft.validate_body_count(feet_um.size, "feet_um")
+  heights_um = pads.join(shims_um, feet_um)
   positions_mm = params.sag_at_mm?.map(at_mm => Int(at_mm)) else shaft.stations_mm()
   for i, at_mm in positions_mm { shaft.validate_position(at_mm, "sag_at_mm[{i}]") }
 
   solutions = loading.in_conditions(stiffness, params.conditions).map(loaded => Solution {
-    loads: format.Flat(loaded.report(shims_um)),
-    sag: loaded.sag(shims_um, positions_mm),
+    loads: format.Flat(loaded.report(heights_um)),
+    sag: loaded.sag(heights_um, positions_mm),
   })
 
   SolveResult { conditions: solutions }

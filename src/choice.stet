@@ -28,6 +28,7 @@ pub type Choice {
 pub Choice is Json
 
 pub fn Goal.validate(self) {
+  if @loadings[0].stiffness.shaft.bodies.size > 0 { fail invalid("a search can't move a body yet") }
   @loadings[0].stiffness.shaft.validate_count(@limits.size, "limits")
   for i, limits in @limits {
     if limits.min_load_n > limits.max_load_n {

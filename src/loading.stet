@@ -1,6 +1,7 @@
 // A shaft in one operating condition.
 import json { Json }
 import ./cholesky { dot }
+import ./pads
 import ./refusal { invalid }
 import ./report { LoadReport }
 import ./shaft { Bearing, Height, Load }
@@ -69,31 +70,32 @@ fn seat_heights_um(bearings: [Bearing], condition: Condition) -> List<F64> {
   List.filled_by(bearings.size, i => F64(bearings[i].height_um + condition.hull_um[i]))
 }
 
-// Reports the loads when `shims_um` is the thickness of the shims under each bearing.
-pub fn Loading.report(self, shims_um: [Int]) -> LoadReport {
-  LoadReport(@condition.name, @weight_n, @stiffness.shaft.bearings, @loads_n(shims_um))
+// Reports the loads when `heights_um` is the thickness of the shims on each pad.
+pub fn Loading.report(self, heights_um: [Int]) -> LoadReport {
+  LoadReport(@condition.name, @weight_n, @stiffness.shaft.bearings, @loads_n(heights_um))
 }
 
-fn Loading.loads_n(self, shims_um: [Int]) -> List<F64> {
-  raised_um = shims_um.map(um => F64(um))
+fn Loading.loads_n(self, heights_um: [Int]) -> List<F64> {
+  raised_um = heights_um.map(um => F64(um))
   List.filled_by(@unshimmed_loads_n.size, i => {
-    @unshimmed_loads_n[i] + dot(@stiffness.influence[i], raised_um)
+    @unshimmed_loads_n[i] + dot(@stiffness.gains[i], raised_um)
   })
 }
 
 // Returns how far below the reference line the shaft is at each position, to a tenth of a µm.
-pub fn Loading.sag(self, shims_um: [Int], positions_mm: [Int]) -> List<SagPoint> {
+pub fn Loading.sag(self, heights_um: [Int], positions_mm: [Int]) -> List<SagPoint> {
   shaft = @stiffness.shaft
   seats_um = seat_heights_um(shaft.bearings, @condition)
-  heights_um = @stiffness.shaft_heights_um(
+  rises_um = pads.rises_um(shaft, heights_um)
+  shaft_um = @stiffness.shaft_heights_um(
     shaft.weights + @condition.loads,
-    List.filled_by(seats_um.size, i => seats_um[i] + F64(shims_um[i])),
+    List.filled_by(seats_um.size, i => seats_um[i] + rises_um[i]),
     positions_mm,
   )
 
   // Subtracting from 0, unlike negating, never gives a -0.
   List.filled_by(positions_mm.size, i => SagPoint {
     at_mm: positions_mm[i],
-    sag_um: 0.0 - (heights_um[i] * 10.0).round() / 10.0,
+    sag_um: 0.0 - (shaft_um[i] * 10.0).round() / 10.0,
   })
 }

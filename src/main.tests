@@ -348,6 +348,60 @@ test "a shaft with no bodies has the id that it always had" with scenarios {
   })
 }
 
+// The parameters of a call about that shaft when cold and warm, with `rest` as its other fields.
+fn engine_params(shaft_id: Str, rest: Str) -> Text {
+  conditions = `[{"name":"cold","hull_um":[0,0,0,0,0]},`
+    + `{"name":"warm","hull_um":[0,0,150,150,150],"loads":[{"at_mm":0,"moment_nm":-4000}]}]`
+  "\{\"shaft\":\"{shaft_id}\",\"conditions\":{conditions},{rest}}"
+}
+
+fn solve_engine(bodies: Str, rest: Str) -> json.Doc {
+  call("a", "solve", engine_params(define("a", shaft_with(bodies)), rest))
+}
+
+test "shims under an engine's feet lift and tilt all of its bearings" with scenarios {
+  with_server(() => {
+    reply = solve_engine(engine, `"feet_um":[[100,350]],"sag_at_mm":[9700]`)
+    [cold, warm] = reply.at("result").at("conditions").items().list() else panic("not two")
+    expect cold.at("total_weight_n").int() == 129_788
+    expect loads_in(cold) == [48_184, 20_780, 26_856, 25_055, 8911]
+    expect cold.at("sag").json() == `[{"at_mm":9700,"sag_um":-133.3}]`
+    expect loads_in(warm) == [47_361, 21_301, 27_918, 24_187, 9021]
+  })
+}
+
+test "a bearing outside the feet can go down" with scenarios {
+  with_server(() => {
+    tilted = solve_engine(engine, `"feet_um":[[0,300]]`)
+    cold = tilted.at("result").at("conditions").item(0)
+    expect loads_in(cold) == [47_923, 21_612, 25_334, 26_143, 8777]
+
+    by_hand = solve_engine("", `"shims_um":[0,0,-40,70,180]`)
+    same = by_hand.at("result").at("conditions").item(0)
+    expect loads_in(same) == loads_in(cold) and same.at("sag").json() == cold.at("sag").json()
+  })
+}
+
+test "solve takes a pair for each body, or else zeros, and won't bend one" with scenarios {
+  with_server(() => {
+    expect solve_engine(engine, `"shims_um":[0,70,0,0,0]`).at("result").json()
+      == solve_engine(engine, `"shims_um":[0,70,0,0,0],"feet_um":[[0,0]]`).at("result").json()
+    steepest = solve_engine(engine, `"feet_um":[[-1000000,1000000]]`)
+    expect steepest.at("result").at("conditions").items().count() == 2
+
+    for (rest, complaint) in [
+      (`"shims_um":[0,0,50,0,0]`, "shims_um has to be 0 for bearings[2]"),
+      (`"shims_um":[0,0,0,0,-1]`, "shims_um has to be 0 for bearings[4]"),
+      (`"feet_um":[]`, "feet_um needs one item for each of the 1 bodies"),
+      (`"feet_um":[[0,0],[0,0]]`, "feet_um needs one item for each of the 1 bodies"),
+      (`"feet_um":[[100]]`, `"feet_um[0]"`),
+      (`"feet_um":[[0,1000001]]`, `"feet_um[0][1]"`),
+    ] {
+      expect error_of(solve_engine(engine, rest)).starts_with("invalid: {complaint}")
+    }
+  })
+}
+
 test "a bad call is refused, and the connection carries on" with scenarios {
   with_server(() => {
     expect error_of(call("a", "polish", "\{}")) == "invalid: there's no such call"

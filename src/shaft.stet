@@ -61,6 +61,11 @@ pub fn Segment.rigidity_nmm2(self) -> F64 {
 
 pub fn Shaft.length_mm(self) -> Int { @segments.sum(segment => segment.length_mm) }
 
+// Returns the index of the body that a bearing belongs to, if any.
+pub fn Shaft.body_under(self, bearing: Size) -> Size? {
+  @bodies.find_where(body => body.bearings.has(@bearings[bearing].name))
+}
+
 // The weight of the shaft and of all that's fixed to it.
 pub fn Shaft.weight_n(self) -> F64 {
   @segments.sum(segment => segment.weight_n_per_mm() * F64(segment.length_mm))
@@ -136,5 +141,20 @@ pub fn Shaft.validate_position(self, at_mm: Int, what: Str) {
 pub fn Shaft.validate_count(self, count: Int, what: Str) {
   if count != @bearings.size {
     fail invalid("{what} needs one item for each of the {@bearings.size} bearings")
+  }
+}
+
+pub fn Shaft.validate_body_count(self, count: Int, what: Str) {
+  if count != @bodies.size {
+    fail invalid("{what} needs one item for each of the {@bodies.size} bodies")
+  }
+}
+
+// Refuses shims that would bend a body. `shims_um` has an item for each bearing.
+pub fn Shaft.validate_unbent(self, shims_um: [Int], what: Str) {
+  for i, um in shims_um {
+    if um != 0 and @body_under(i) is not none {
+      fail invalid("{what} has to be 0 for bearings[{i}], which only moves with its body")
+    }
   }
 }

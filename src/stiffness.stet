@@ -5,6 +5,7 @@
 // the hinges again. Each of those only moves load among three bearings, so the total is kept.
 import ./beam
 import ./cholesky { Factor, dot }
+import ./pads
 import ./refusal { Refusal }
 import ./shaft { Load, Shaft }
 
@@ -14,6 +15,8 @@ pub type Stiffness {
   pub readonly shaft: Shaft,
   // `influence[i][j]` is the load that bearing i gains when bearing j is raised, in N per µm.
   pub readonly influence: List<List<F64>>,
+  // `gains[i][p]` is the same for shims on pad p.
+  pub readonly gains: List<List<F64>>,
   hinges: Hinges,
 }
 
@@ -31,7 +34,16 @@ pub fn Stiffness.new(take shaft: Shaft) -> Stiffness {
     hinges.moved_loads(hinges.flexibility.solve(angles))
   })
 
-  Stiffness { shaft, influence, hinges }
+  lifts = List.filled_by(pads.count(shaft), raised => {
+    pads.rises_um(shaft, List.filled_by(pads.count(shaft), pad => if pad == raised {
+      1
+    } else {
+      0
+    }))
+  })
+
+  gains = influence.map(row => lifts.map(lift => dot(row, lift)))
+  Stiffness { shaft, influence, gains, hinges }
 }
 
 // `hinged` is the loads with the hinges open, and `closing` has the moment that closes each hinge.
