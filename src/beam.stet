@@ -2,7 +2,7 @@
 // where the beam sags.
 import ./shaft { Load, Shaft }
 
-const mm_per_m = 1000.0
+pub const mm_per_m = 1000.0
 
 // A length of shaft with one section, and with no bearing or point load inside it. Its bending
 // moment is a parabola, so Simpson's rule integrates it exactly, and no mesh has to be refined.

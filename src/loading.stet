@@ -1,6 +1,7 @@
 // A shaft in one operating condition.
 import json { Json }
 import ./cholesky { dot }
+import ./flange { Forces }
 import ./pads
 import ./refusal { invalid }
 import ./report { LoadReport }
@@ -21,6 +22,7 @@ pub type Loading {
   pub readonly stiffness: Frozen<Stiffness>,
   pub readonly condition: Condition,
   pub readonly unshimmed_loads_n: List<F64>,
+  pub readonly unshimmed_flanges: List<Forces>,
   weight_n: F64,
 }
 
@@ -56,11 +58,13 @@ pub fn in_conditions(stiffness: Frozen<Stiffness>, conditions: [Condition]) -> L
 fn Loading.new(stiffness: Frozen<Stiffness>, condition: Condition) -> Loading {
   shaft = stiffness.shaft
   point_loads = shaft.weights + condition.loads
-  heights_um = seat_heights_um(shaft.bearings, condition)
+  loads_n = stiffness.bearing_loads(point_loads, seat_heights_um(shaft.bearings, condition))
+  flanges = shaft.bodies.map(body => flange.forces(shaft, body.flange_mm, point_loads, loads_n))
   Loading {
     stiffness,
     condition,
-    unshimmed_loads_n: stiffness.bearing_loads(point_loads, heights_um),
+    unshimmed_loads_n: loads_n,
+    unshimmed_flanges: flanges,
     // This comes from the description and not from the beam, so the balance tests the beam.
     weight_n: shaft.weight_n() + condition.loads.sum(load => load.down_n),
   }
@@ -70,15 +74,29 @@ fn seat_heights_um(bearings: [Bearing], condition: Condition) -> List<F64> {
   List.filled_by(bearings.size, i => F64(bearings[i].height_um + condition.hull_um[i]))
 }
 
-// Reports the loads when `heights_um` is the thickness of the shims on each pad.
+// Reports the loads and flanges when `heights_um` is the thickness of the shims on each pad.
 pub fn Loading.report(self, heights_um: [Int]) -> LoadReport {
-  LoadReport(@condition.name, @weight_n, @stiffness.shaft.bearings, @loads_n(heights_um))
+  LoadReport(
+    @condition.name,
+    @weight_n,
+    @stiffness.shaft.bearings,
+    @loads_n(heights_um),
+    @stiffness.shaft.bodies,
+    @flanges(heights_um),
+  )
 }
 
 fn Loading.loads_n(self, heights_um: [Int]) -> List<F64> {
   raised_um = heights_um.map(um => F64(um))
   List.filled_by(@unshimmed_loads_n.size, i => {
     @unshimmed_loads_n[i] + dot(@stiffness.gains[i], raised_um)
+  })
+}
+
+fn Loading.flanges(self, heights_um: [Int]) -> List<Forces> {
+  raised_um = heights_um.map(um => F64(um))
+  List.filled_by(@unshimmed_flanges.size, body => {
+    @unshimmed_flanges[body].after_shims(@stiffness.flange_gains[body], raised_um)
   })
 }
 

@@ -367,6 +367,8 @@ test "shims under an engine's feet lift and tilt all of its bearings" with scena
     expect loads_in(cold) == [48_184, 20_780, 26_856, 25_055, 8911]
     expect cold.at("sag").json() == `[{"at_mm":9700,"sag_um":-133.3}]`
     expect loads_in(warm) == [47_361, 21_301, 27_918, 24_187, 9021]
+    expect cold.at("flanges").json() == `[{"name":"engine","shear_n":-4568,"moment_nm":4776}]`
+    expect warm.at("flanges").json() == `[{"name":"engine","shear_n":-4871,"moment_nm":4244}]`
   })
 }
 
@@ -375,10 +377,12 @@ test "a bearing outside the feet can go down" with scenarios {
     tilted = solve_engine(engine, `"feet_um":[[0,300]]`)
     cold = tilted.at("result").at("conditions").item(0)
     expect loads_in(cold) == [47_923, 21_612, 25_334, 26_143, 8777]
+    expect cold.at("flanges").json() == `[{"name":"engine","shear_n":-3998,"moment_nm":5335}]`
 
     by_hand = solve_engine("", `"shims_um":[0,0,-40,70,180]`)
     same = by_hand.at("result").at("conditions").item(0)
     expect loads_in(same) == loads_in(cold) and same.at("sag").json() == cold.at("sag").json()
+    expect same.at("flanges").json() == "[]"
   })
 }
 

@@ -1,8 +1,9 @@
-// The bearing loads that a client is given for one condition. Every load that leaves the server is
-// in a LoadReport, so the claims here cover them all.
+// The loads on the bearings and flanges that a client is given for one condition. Every load that
+// leaves the server is in a LoadReport, so the claims here cover them all.
 import json { Json }
+import ./flange { Forces }
 import ./refusal { Refusal }
-import ./shaft { Bearing, max_bearings }
+import ./shaft { Bearing, Body, max_bearings }
 
 // Past this, a float's rounding could begin to show in a whole number of newtons.
 const max_newtons = 1_000_000_000_000
@@ -11,11 +12,15 @@ pub type Newtons = Int where -max_newtons <= it <= max_newtons
 
 pub data BearingLoad { name: Text, load_n: Newtons, pulls_down: Bool }
 
+// A moment is rounded as a force is, and has the same range.
+pub data FlangeLoad { name: Text, shear_n: Newtons, moment_nm: Newtons }
+
 pub type LoadReport {
   pub readonly condition: Text,
   pub readonly total_weight_n: Newtons,
   pub readonly tolerance_n: Size,
   pub readonly bearings: List<BearingLoad> where it.size <= max_bearings,
+  pub readonly flanges: List<FlangeLoad>,
 }
   // The loads add up to the total weight, within 1 N for each bearing.
   claim @tolerance_n == @bearings.size
@@ -32,8 +37,10 @@ pub fn LoadReport.new(
   weight_n: F64,
   bearings: [Bearing],
   loads_n: [F64],
+  bodies: [Body],
+  forces: [Forces],
 ) -> LoadReport {
-  require loads_n.size == bearings.size <= max_bearings
+  require loads_n.size == bearings.size <= max_bearings, forces.size == bodies.size
   claim if succeeds {
     result.condition == condition and result.bearings.size == bearings.size
   }
@@ -42,6 +49,15 @@ pub fn LoadReport.new(
   claim if succeeds {
     is_rounded(result.total_weight_n, weight_n) and every i, row in result.bearings {
       row.name == bearings[i].name and is_rounded(row.load_n, loads_n[i])
+    }
+  }
+
+  // The same goes for each body's flange.
+  claim if succeeds {
+    result.flanges.size == bodies.size and every b, row in result.flanges {
+      row.name == bodies[b].name
+        and is_rounded(row.shear_n, forces[b].shear_n)
+        and is_rounded(row.moment_nm, forces[b].moment_nm)
     }
   }
 
@@ -64,7 +80,13 @@ pub fn LoadReport.new(
     fail Refusal { code: :imprecise, message: "the loads don't balance within {tolerance_n} N" }
   }
 
-  LoadReport { condition, total_weight_n, tolerance_n, bearings: rows }
+  flanges = List.filled_by(bodies.size, b => FlangeLoad {
+    name: bodies[b].name,
+    shear_n: whole_newtons(forces[b].shear_n),
+    moment_nm: whole_newtons(forces[b].moment_nm),
+  })
+
+  LoadReport { condition, total_weight_n, tolerance_n, bearings: rows, flanges }
 }
 
 spec fn is_rounded(whole_n: Newtons, force_n: F64) -> Bool { F64(whole_n) == force_n.round() }

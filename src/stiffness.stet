@@ -5,6 +5,7 @@
 // the hinges again. Each of those only moves load among three bearings, so the total is kept.
 import ./beam
 import ./cholesky { Factor, dot }
+import ./flange
 import ./pads
 import ./refusal { Refusal }
 import ./shaft { Load, Shaft }
@@ -17,6 +18,7 @@ pub type Stiffness {
   pub readonly influence: List<List<F64>>,
   // `gains[i][p]` is the same for shims on pad p.
   pub readonly gains: List<List<F64>>,
+  pub readonly flange_gains: List<flange.Gains>,  // for each body
   hinges: Hinges,
 }
 
@@ -43,7 +45,8 @@ pub fn Stiffness.new(take shaft: Shaft) -> Stiffness {
   })
 
   gains = influence.map(row => lifts.map(lift => dot(row, lift)))
-  Stiffness { shaft, influence, gains, hinges }
+  flange_gains = shaft.bodies.map(body => flange.Gains(shaft, body.flange_mm, gains))
+  Stiffness { shaft, influence, gains, flange_gains, hinges }
 }
 
 // `hinged` is the loads with the hinges open, and `closing` has the moment that closes each hinge.

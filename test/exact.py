@@ -1,8 +1,9 @@
 #!/usr/bin/env python3
 """Compares the server with exact arithmetic, on ordinary shafts and on absurd ones.
 
-An ordinary shaft's loads have to be right to 1 N, and its sag to 0.1 µm. An absurd one, whose loads
-may be a billion newtons, may be refused as imprecise, or be off by a small part of its largest value.
+An ordinary shaft's loads have to be right to 1 N, its flanges to 1 N and 1 N m, and its sag to
+0.1 µm. An absurd one, whose loads may be a billion newtons, may be refused as imprecise, or be off by
+a small part of its largest value.
 """
 import math
 import random
@@ -28,18 +29,19 @@ def solve_linear(rows):
 
 
 def shoot(shaft, stations, loads, has_weight, height, slope):
-    """Integrates from the aft end. Returns each point's height, and the last shear and moment."""
+    """Integrates from the aft end. Returns each point's height, the last shear and moment, and
+    those just aft of each point."""
     ends = [0]
     for segment in shaft["segments"]:
         ends.append(ends[-1] + segment["length_mm"])
     cuts = sorted({*ends, *stations, *(each["at_mm"] for each in loads + shaft["bearings"])})
-    heights, shear, moment = {}, Fraction(0), Fraction(0)
+    heights, sections, shear, moment = {}, {}, Fraction(0), Fraction(0)
     for at, to in zip(cuts, cuts[1:] + [None]):
-        heights[at] = height
+        heights[at], sections[at] = height, (shear, moment / 1000)
         shear -= sum(load["down_n"] for load in loads if load["at_mm"] == at)
         moment -= sum(1000 * load["moment_nm"] for load in loads if load["at_mm"] == at)
         if to is None:
-            return heights, shear, moment
+            return heights, shear, moment, sections
         segment = STEEL_BAR | shaft["segments"][sum(end <= at for end in ends) - 1]
         outer, inner = segment["diameter_mm"], segment["bore_mm"]
         rigidity = 1000 * segment["modulus_gpa"] * PI * (outer**4 - inner**4) / 64
@@ -73,6 +75,30 @@ def reference(shaft, condition, shims_um, stations):
         for at in stations
     ]
     return values[: len(bearings)], sags
+
+
+def rises_um(shaft, case):
+    rises = dict(zip((each["name"] for each in shaft["bearings"]), case["shims_um"], strict=True))
+    for body, (aft_um, forward_um) in zip(shaft.get("bodies", []), case.get("feet_um", [])):
+        aft_mm, forward_mm = body["feet_mm"]
+        slope = Fraction(forward_um - aft_um, forward_mm - aft_mm)
+        for bearing in shaft["bearings"]:
+            if bearing["name"] in body["bearings"]:
+                rises[bearing["name"]] = aft_um + slope * (bearing["at_mm"] - aft_mm)
+    return list(rises.values())
+
+
+def reference_flanges(shaft, condition, loads_n):
+    """Returns the shear in N and the moment in N m at each body's flange."""
+    flanges_mm = [body["flange_mm"] for body in shaft.get("bodies", [])]
+    if not flanges_mm:
+        return []
+    lifts = [
+        {"at_mm": bearing["at_mm"], "down_n": -load_n, "moment_nm": 0}
+        for bearing, load_n in zip(shaft["bearings"], loads_n)
+    ]
+    sections = shoot(shaft, flanges_mm, shaft["weights"] + condition["loads"] + lifts, 1, 0, 0)[3]
+    return [sections[at] for at in flanges_mm]
 
 
 def generate(rng, lengths_mm, diameters_mm, springs, spans=(3, 8)):
@@ -135,6 +161,31 @@ def full_case(rng, shaft):
     return case
 
 
+def add_bodies(rng, shaft, case):
+    """Puts some bearings on bodies, whose flanges are often at a bearing, a weight or a moment."""
+    shaft["bodies"], case["feet_um"] = [], []
+    free = rng.sample(range(len(shaft["bearings"])), len(shaft["bearings"]))
+    marks = shaft["bearings"] + shaft["weights"] + case["conditions"][0]["loads"]
+    for b in range(rng.randint(1, 8)):
+        own = [free.pop() for _ in range(min(rng.randint(1, 4), len(free)))]
+        if not own:
+            break
+        for i in own:
+            case["shims_um"][i] = 0
+        positions = [shaft["bearings"][i]["at_mm"] for i in own]
+        third = (max(positions) - min(positions)) // 3
+        shaft["bodies"].append({
+            "name": str(b),
+            "bearings": [shaft["bearings"][i]["name"] for i in own],
+            "feet_mm": [
+                max(min(positions) + rng.randint(-900, third), 0),
+                max(positions) + 1 + rng.randint(-third, 900),
+            ],
+            "flange_mm": rng.choice([rng.choice(marks)["at_mm"], rng.choice(case["sag_at_mm"])]),
+        })
+        case["feet_um"].append([rng.randint(-2000, 2000), rng.randint(-2000, 2000)])
+
+
 def is_answered(client, shaft, case, load_part=0, sag_part=0):
     reply = client.call("define", shaft)
     if "result" in reply:
@@ -144,7 +195,8 @@ def is_answered(client, shaft, case, load_part=0, sag_part=0):
         return False
 
     [solution] = reply["result"]["conditions"]
-    loads_n, sags_um = reference(shaft, case["conditions"][0], case["shims_um"], case["sag_at_mm"])
+    [condition] = case["conditions"]
+    loads_n, sags_um = reference(shaft, condition, rises_um(shaft, case), case["sag_at_mm"])
     assert abs(solution["total_weight_n"] - sum(loads_n)) <= 0.501, (shaft, case)
     for bearing, load_n in zip(solution["bearings"], loads_n, strict=True):
         allowed_n = 1 + load_part * max(abs(each) for each in loads_n)
@@ -152,6 +204,12 @@ def is_answered(client, shaft, case, load_part=0, sag_part=0):
     for point, sag_um in zip(solution["sag"], sags_um, strict=True):
         allowed_um = 0.1 + sag_part * max(abs(each) for each in sags_um)
         assert abs(point["sag_um"] - sag_um) <= allowed_um, (shaft, case, point, float(sag_um))
+    length_m = sum(segment["length_mm"] for segment in shaft["segments"]) / 1000
+    flanges = reference_flanges(shaft, condition, loads_n)
+    for flange, (shear_n, moment_nm) in zip(solution["flanges"], flanges, strict=True):
+        error_n = load_part * max(abs(each) for each in loads_n)
+        assert abs(flange["shear_n"] - shear_n) <= 1 + error_n, (shaft, case, flange)
+        assert abs(flange["moment_nm"] - moment_nm) <= 1 + error_n * length_m, (shaft, case, flange)
     return True
 
 
@@ -191,3 +249,18 @@ with server():
             segment["modulus_gpa"] = rng.choice([1, 206, 10_000])
         answered += is_answered(client, shaft, case, 1e-8, 1e-6)
     assert answered > 700, answered
+
+    for spans in [(3, 8)] * 150 + [(9, 32)] * 6 + [(33, 33)]:
+        shaft = generate(rng, (300, 12_000), (80, 1200), (100, 100_000), spans)
+        case = full_case(rng, shaft)
+        add_bodies(rng, shaft, case)
+        assert is_answered(client, shaft, case), shaft
+
+    answered = 0
+    for _ in range(200):
+        shaft = generate(rng, (1, 100_000), (1, 10_000), (1, 1e9))
+        add_end_bearings(rng, shaft)
+        case = full_case(rng, shaft)
+        add_bodies(rng, shaft, case)
+        answered += is_answered(client, shaft, case, 1e-8, 1e-6)
+    assert answered > 140, answered
