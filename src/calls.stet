@@ -1,7 +1,7 @@
 // The parameters and the result of each call.
 import format
 import json { Json }
-import ./choice { Goal, Limits }
+import ./choice { BodyLimits, Goal, Limits }
 import ./loading { Conditions, SagPoint }
 import ./pads
 import ./report { LoadReport }
@@ -101,6 +101,7 @@ pub data SearchParams is Json {
   shaft: Text,
   conditions: Conditions,
   limits: List<Limits>,
+  body_limits: List<BodyLimits> = [],
   shims: List<Shim> where it.size <= 12,
   time_limit_s: Int where 1 <= it <= 3600 = 60,
 }
@@ -109,13 +110,16 @@ pub fn SearchParams.goal(self) -> Goal {
   // A search is for the shaft that was named, in all of each condition, with the limits and the
   // stock that were given.
   claim if succeeds {
-    result.limits == @limits and result.shims == @shims and any shafts.find(id) returned found {
-      id == @shaft and loading.are_loadings_of(result.loadings, found, @conditions)
-    }
+    result.limits == @limits
+      and result.body_limits == @body_limits
+      and result.shims == @shims
+      and any shafts.find(id) returned found {
+        id == @shaft and loading.are_loadings_of(result.loadings, found, @conditions)
+      }
   }
 
   loadings = loading.in_conditions(shafts.find(@shaft), @conditions)
-  Goal { loadings, limits: @limits, shims: @shims }
+  Goal { loadings, limits: @limits, body_limits: @body_limits, shims: @shims }
 }
 
 pub data CancelParams is Json { search: Int }

@@ -2,8 +2,10 @@
 // stacks, a client is never sent one that breaks these rules.
 import json { Json }
 import ./loading { Loading }
+import ./pads
 import ./refusal { invalid }
 import ./report { LoadReport }
+import ./shaft { Shaft }
 import ./stock { Shim, Stack, StackHeight, can_be_made, thickness_um }
 
 // A limit can't be negative, so a bearing that meets its limits never pulls down.
@@ -15,21 +17,45 @@ pub data Limits is Json {
   max_shims_um: StackHeight = 0,  // With 0, the bearing stays where it is.
 }
 
-// `loadings` has the shaft in each condition, and `limits` has an item for each bearing.
-pub data Goal { loadings: List<Loading> where it.size > 0, limits: List<Limits>, shims: List<Shim> }
+pub data BodyLimits is Json {
+  max_shims_um: StackHeight = 0,  // under either foot
+}
+
+pub data Goal {
+  loadings: List<Loading> where it.size > 0,  // the shaft in each condition
+  limits: List<Limits>,                       // for each bearing
+  body_limits: List<BodyLimits> = [],
+  shims: List<Shim>,
+}
 
 pub type Choice {
   pub readonly margin_n: Int,  // how near any load, in any condition, comes to one of its limits
   pub readonly shims_um: List<Int>,
   pub readonly shim_counts: List<Stack>,
+  pub readonly feet_um: List<[Int; 2]>,
+  pub readonly foot_shim_counts: List<[Stack; 2]>,
   pub readonly conditions: List<LoadReport>,
 }
 
 pub Choice is Json
 
+pub fn Choice.heights_um(self) -> List<Int> { pads.join(@shims_um, @feet_um) }
+
+pub fn Choice.stacks(self) -> List<Stack> { pads.join(@shim_counts, @foot_shim_counts) }
+
+pub fn Goal.shaft(self) -> read Shaft { @loadings[0].stiffness.shaft }
+
+pub fn Goal.pad_count(self) -> Size { @limits.size + 2 * @body_limits.size }
+
+pub fn Goal.tallest_um(self, pad: Size) -> StackHeight {
+  foot = pad - @limits.size
+  if foot < 0 { @limits[pad].max_shims_um } else { @body_limits[foot / 2].max_shims_um }
+}
+
 pub fn Goal.validate(self) {
-  if @loadings[0].stiffness.shaft.bodies.size > 0 { fail invalid("a search can't move a body yet") }
-  @loadings[0].stiffness.shaft.validate_count(@limits.size, "limits")
+  @shaft().validate_count(@limits.size, "limits")
+  @shaft().validate_body_count(@body_limits.size, "body_limits")
+  @shaft().validate_unbent(@limits.map(limits => Int(limits.max_shims_um)), "max_shims_um")
   for i, limits in @limits {
     if limits.min_load_n > limits.max_load_n {
       fail invalid("limits[{i}] has a min_load_n that's over its max_load_n")
@@ -37,41 +63,53 @@ pub fn Goal.validate(self) {
   }
 }
 
-// Some use of the stock makes these heights, they fit under the bearings, and they leave this
-// margin.
-pub spec fn Goal.offers(self, shims_um: [Int], margin_n: Int) -> Bool {
-  shims_um.size == @limits.size
-    and can_be_made(@shims, shims_um)
-    and (every i, limits in @limits { shims_um[i] <= limits.max_shims_um })
-    and @margin_n(shims_um) returns actual_n
+// Some use of the stock makes these heights, they fit on their pads, and they leave this margin.
+pub spec fn Goal.offers(self, heights_um: [Int], margin_n: Int) -> Bool {
+  heights_um.size == @pad_count()
+    and can_be_made(@shims, heights_um)
+    and (every pad, um in heights_um { um <= @tallest_um(pad) })
+    and @margin_n(heights_um) returns actual_n
     and actual_n == margin_n
 }
 
-// Returns the choice that these stacks make, or none if it breaks a limit or overdraws the stock.
+// Returns the choice that a stack on each pad makes, or none if it breaks a limit or overdraws the
+// stock.
 pub fn Goal.judge(self, stacks: [Stack]) -> Choice? {
-  require stacks.size == @limits.size, every stack in stacks { stack.size == @shims.size }
+  require stacks.size == @pad_count(), every stack in stacks { stack.size == @shims.size }
 
   // Each bearing's height is that of its whole shims, and isn't over its limit.
   claim if succeeds and result is some(choice) {
-    choice.shim_counts == stacks
-      and choice.shims_um.size == @limits.size
-      and every i, stack in stacks {
+    choice.stacks() == stacks
+      and choice.shims_um.size == choice.shim_counts.size == @limits.size
+      and every i, stack in choice.shim_counts {
         choice.shims_um[i] == thickness_um(@shims, stack)
           and choice.shims_um[i] <= @limits[i].max_shims_um
       }
   }
 
-  // Together, the bearings use no more of any shim than there is.
+  // So is each foot's.
+  claim if succeeds and result is some(choice) {
+    choice.feet_um.size == choice.foot_shim_counts.size == @body_limits.size
+      and every b, pair in choice.foot_shim_counts {
+        every foot in 0..2 {
+          choice.feet_um[b][foot] == thickness_um(@shims, pair[foot])
+            and choice.feet_um[b][foot] <= @body_limits[b].max_shims_um
+        }
+      }
+  }
+
+  // Together, the bearings and the feet use no more of any shim than there is.
   claim if succeeds and result is some(choice) {
     every kind, shim in @shims {
-      choice.shim_counts.sum(stack => stack.get(kind) else 0) <= shim.count
+      choice.stacks().sum(stack => stack.get(kind) else 0) <= shim.count
     }
   }
 
-  // The loads are those that `solve` gives at these heights, and no condition is left out.
+  // The loads and flanges are those that `solve` gives at these heights, in every condition.
   claim if succeeds and result is some(choice) {
-    choice.conditions.size == @loadings.size
-      and every c, loading in @loadings { choice.conditions[c] == loading.report(choice.shims_um) }
+    choice.conditions.size == @loadings.size and every c, loading in @loadings {
+      choice.conditions[c] == loading.report(choice.heights_um())
+    }
   }
 
   // Every load is within its limits, with at least the stated margin.
@@ -92,35 +130,44 @@ pub fn Goal.judge(self, stacks: [Stack]) -> Choice? {
   }
 
   // So what's proved of all that a goal offers is true of every choice that could be made.
-  claim if succeeds and result is some(choice) { @offers(choice.shims_um, choice.margin_n) }
+  claim if succeeds and result is some(choice) { @offers(choice.heights_um(), choice.margin_n) }
 
   // Stacks are only refused for one of those reasons.
   claim if succeeds and result is none {
-    (any i, stack in stacks { thickness_um(@shims, stack) > @limits[i].max_shims_um })
+    (any pad, stack in stacks { thickness_um(@shims, stack) > @tallest_um(pad) })
       or (any kind, shim in @shims { stacks.sum(stack => stack.get(kind) else 0) > shim.count })
       or not has_margin(@limits, @reports(stacks.map(stack => stack_height_um(@shims, stack))), 0)
   }
 
-  shims_um = stacks.map(stack => stack_height_um(@shims, stack))
-  for i, limits in @limits {
-    if shims_um[i] > limits.max_shims_um { return none }
+  heights_um = stacks.map(stack => stack_height_um(@shims, stack))
+  for pad, um in heights_um {
+    if um > @tallest_um(pad) { return none }
   }
 
   for kind, shim in @shims {
     if stacks.sum(stack => Int(stack[kind])) > shim.count { return none }
   }
 
-  conditions = @reports(shims_um)
+  conditions = @reports(heights_um)
   margin_n = least_margin_n(@limits, conditions)
   if margin_n < 0 { return none }
-  Choice { margin_n, shims_um, shim_counts: stacks, conditions }
+  Choice {
+    margin_n,
+    shims_um: heights_um[..@limits.size],
+    shim_counts: stacks[..@limits.size],
+    feet_um: pads.feet(heights_um, @limits.size),
+    foot_shim_counts: pads.feet(stacks, @limits.size),
+    conditions,
+  }
 }
 
 // Returns the margin that these heights would have, which is negative if a load breaks a limit.
-pub fn Goal.margin_n(self, shims_um: [Int]) -> Int { least_margin_n(@limits, @reports(shims_um)) }
+pub fn Goal.margin_n(self, heights_um: [Int]) -> Int {
+  least_margin_n(@limits, @reports(heights_um))
+}
 
-fn Goal.reports(self, shims_um: [Int]) -> List<LoadReport> {
-  @loadings.map(loading => loading.report(shims_um))
+fn Goal.reports(self, heights_um: [Int]) -> List<LoadReport> {
+  @loadings.map(loading => loading.report(heights_um))
 }
 
 fn stack_height_um(shims: [Shim], stack: Stack) -> Int {

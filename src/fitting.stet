@@ -1,12 +1,12 @@
-// Shims one bearing after another, each from what's left in the stock. That may miss the best
+// Shims one pad after another, each from what's left in the stock. That may miss the best
 // heights, but it wastes no time on heights that the stock can't make, as most near the ideal are.
 import random { Rng }
 import ./ceiling { Constraints, Range }
 import ./choice { Goal }
 import ./stock { Shim, Stack }
 
-// Returns a stack for each bearing, or none once they can't have the wanted margin. Each call takes
-// the bearings in another order, and rounds their heights in another way. It takes the ceilings
+// Returns a stack for each pad, or none once they can't have the wanted margin. Each call takes
+// the pads in another order, and rounds their heights in another way. It takes the ceilings
 // that it works out off `ceilings`.
 pub fn fit(
   goal: Goal,
@@ -16,27 +16,27 @@ pub fn fit(
   edit ceilings: Int,
 ) -> List<Stack>? {
   var left = copy goal.shims
-  var stacks: List<Stack> = List.filled(goal.limits.size, List.filled(left.size, 0))
-  var box = goal.limits.map(limits => Range { low: 0.0, high: F64(limits.max_shims_um) })
-  var unfitted = List.filled_by(box.size, i => i).filter(i => goal.limits[i].max_shims_um > 0)
+  var stacks: List<Stack> = List.filled(goal.pad_count(), List.filled(left.size, 0))
+  var box = List.filled_by(stacks.size, pad => Range { low: 0.0, high: F64(goal.tallest_um(pad)) })
+  var unfitted = List.filled_by(box.size, pad => pad).filter(pad => goal.tallest_um(pad) > 0)
   rng.shuffle(edit unfitted)
   loop {
-    // The bearings that are left make up for the rounding of those before them.
+    // The pads that are left make up for the rounding of those before them.
     ceilings -= 1
     ceiling = constraints.ceiling(box, wanted_n)
     if ceiling.margin < wanted_n { return none }
-    bearing = unfitted.pop() else return stacks
+    pad = unfitted.pop() else return stacks
 
-    tallest_um = goal.limits[bearing].max_shims_um
-    ideal_um = ceiling.heights[bearing].round().to_int_clamped(0, tallest_um)
+    tallest_um = goal.tallest_um(pad)
+    ideal_um = ceiling.heights[pad].round().to_int_clamped(0, tallest_um)
     (stack, height_um) = take_stack(edit left, ideal_um, tallest_um, edit rng)
-    stacks[bearing] = stack
-    box[bearing] = Range { low: F64(height_um), high: F64(height_um) }
+    stacks[pad] = stack
+    box[pad] = Range { low: F64(height_um), high: F64(height_um) }
   }
 }
 
 // Takes a stack of about the ideal height out of `left`, thickest shims first, and returns it with
-// its height. Half the time it stops at some kind, which leaves the thinner for other bearings.
+// its height. Half the time it stops at some kind, which leaves the thinner for other pads.
 fn take_stack(edit left: [Shim], ideal_um: Int, tallest_um: Int, edit rng: Rng) -> (Stack, Int) {
   kinds = List.filled_by(left.size, kind => kind).sorted_by(kind => -left[kind].thickness_um)
   last_turn = rng.between(0, 2 * kinds.size)

@@ -406,6 +406,71 @@ test "solve takes a pair for each body, or else zeros, and won't bend one" with 
   })
 }
 
+// The stock is a list of thicknesses and counts.
+fn engine_goal(line_um: Int, stock: [(Int, Int)], engine_limits: Str) -> Text {
+  main = `{"min_load_n":5000,"max_load_n":28000}`
+  line = "\{\"min_load_n\":5000,\"max_load_n\":40000,\"max_shims_um\":{line_um}}"
+  shims = stock.map(((um, count)) => "\{\"thickness_um\":{um},\"count\":{count}}").join(",")
+  `"limits":[{"min_load_n":20000,"max_load_n":80000},`
+    + "{line},{main},{main},{main}],"
+    + "\"shims\":[{shims}],\"body_limits\":[\{\"max_shims_um\":1000{engine_limits}}]"
+}
+
+fn search_engine(goal: Str) -> Text {
+  send("a", request(7, "search", engine_params(define("a", shaft_with(engine)), goal)))
+}
+
+// Returns the last choice of a search that ended `best`.
+fn best_of(reply: Str) -> Text {
+  lines = reply.lines()
+  expect reply.ends_with(ending(7, "best", lines.size - 1))
+  lines[lines.size - 2]
+}
+
+test "feet and bearings share one stock, and solve agrees with the choice" with scenarios {
+  with_server(() => {
+    best = best_of(search_engine(engine_goal(1000, [(100, 2), (300, 1)], "")))
+    expect best.contains(
+      `"margin_n":2312,"shims_um":[0,400,0,0,0],"shim_counts":[[0,0],[1,1],[0,0],[0,0],[0,0]],`
+        + `"feet_um":[[100,0]],"foot_shim_counts":[[[1,0],[0,0]]],`
+    )
+    solved = solve_engine(engine, `"shims_um":[0,400,0,0,0],"feet_um":[[100,0]],"sag_at_mm":[]`)
+    expect json.parse(best).at("choice").at("conditions").json()
+      == solved.at("result").at("conditions").json().replace(`,"sag":[]`, "")
+
+    scarcer = best_of(search_engine(engine_goal(1000, [(100, 1), (300, 1)], "")))
+    expect scarcer.contains(`"margin_n":1669,"shims_um":[0,300,0,0,0],`)
+    expect scarcer.contains(`"feet_um":[[0,0]],`)
+  })
+}
+
+test "a search needs limits for each body, and none that would bend it" with scenarios {
+  with_server(() => {
+    goal = engine_goal(0, [(100, 1)], "")
+    for (from, to, complaint) in [
+      (`,"body_limits":[{"max_shims_um":1000}]`, "", "body_limits needs one item for each"),
+      (":1000}]", `:1000},{}]`, "body_limits needs one item for each"),
+      (":1000}]", ":20001}]", `"body_limits[0].max_shims_um"`),
+      (
+        `:0},{"min_load_n"`,
+        `:0},{"max_shims_um":100,"min_load_n"`,
+        "max_shims_um has to be 0 for bearings[2]",
+      ),
+    ] {
+      reply = json.parse(search_engine(goal.replace(from, to)))
+      expect error_of(reply).starts_with("invalid: {complaint}")
+    }
+  })
+}
+
+test "with no bodies, a choice's lists for them are empty" with scenarios {
+  with_server(() => {
+    reply = send("a", request(7, "search", search_params(define("a", two_spans), 12_000)))
+    expect best_of(reply).contains(`"feet_um":[],"foot_shim_counts":[],`)
+    expect best_of(reply).count(`"flanges":[]`) == 2
+  })
+}
+
 test "a bad call is refused, and the connection carries on" with scenarios {
   with_server(() => {
     expect error_of(call("a", "polish", "\{}")) == "invalid: there's no such call"

@@ -33,11 +33,11 @@ const rounding_n = 0.501
 // passed over, because it took too long to tell whether the stock could make them.
 pub type Verdict = best | impossible | inconclusive
 
-// `ladders` has the heights that each bearing could have, lowest first.
+// `ladders` has the heights that each pad could have, lowest first.
 type Problem { goal: Goal, stock: Stock, ladders: List<List<Int>>, constraints: Constraints }
   claim @stock.shims == @goal.shims and are_ladders(@ladders, @goal)
 
-// A region has a run of each bearing's ladder, from `first` to `last` inclusive.
+// A region has a run of each pad's ladder, from `first` to `last` inclusive.
 data Rungs { first: Size, last: Size }
 type Region = List<Rungs>
 
@@ -71,9 +71,9 @@ spec fn Problem.has_sound_ceiling(self) -> Bool {
 // No use of the stock has a margin over 1% wider than `last_n`, or with none, meets the limits.
 pub spec fn Search.has_nothing_over(self, last_n: Int?) -> Bool {
   if @problem.has_sound_ceiling() {
-    every shims_um: List<Int> {
+    every heights_um: List<Int> {
       every margin_n: Int {
-        if @problem.goal.offers(shims_um, margin_n) {
+        if @problem.goal.offers(heights_um, margin_n) {
           match last_n {
             some(best_n) => 100 * margin_n <= 101 * best_n
             none => margin_n < 0
@@ -90,10 +90,9 @@ pub fn Search.new(take goal: Goal, effort: Effort = Effort {}) -> Search {
   claim if succeeds { identical(result.goal(), goal) and result.best_n is none }
 
   goal.validate()
-  tallest_um: StackHeight =
-    goal.limits.map(limits => limits.max_shims_um).max() else panic("a shaft has bearings")
-  stock = Stock(goal.shims, tallest_um)
-  ladders = goal.limits.map(limits => stock.heights_um(limits.max_shims_um))
+  tallest_um = List.filled_by(goal.pad_count(), pad => goal.tallest_um(pad))
+  stock = Stock(goal.shims, tallest_um.max() else panic("a shaft has bearings"))
+  ladders = tallest_um.map(um => stock.heights_um(um))
 
   // The shaft is tried as it stands first, so that its owner hears if that would do.
   everything = ladders.map(ladder => Rungs { first: 0, last: ladder.size - 1 })
@@ -107,7 +106,7 @@ pub fn Search.new(take goal: Goal, effort: Effort = Effort {}) -> Search {
 // load it least and most can matter.
 fn constraints_of(goal: Goal, stock: Stock) -> Constraints {
   var margins = List<Slack>()
-  for i, gains in goal.loadings[0].stiffness.influence {
+  for i, gains in goal.loadings[0].stiffness.gains {
     loads_n = goal.loadings.map(loading => loading.unshimmed_loads_n[i]).sorted_by(n => n)
     limits = goal.limits[i]
     margins.push(Slack { offset: loads_n[0] - F64(limits.min_load_n), slopes: gains })
@@ -117,7 +116,7 @@ fn constraints_of(goal: Goal, stock: Stock) -> Constraints {
     })
   }
 
-  unused = Slack { offset: F64(stock.total_um()), slopes: List.filled(goal.limits.size, -1.0) }
+  unused = Slack { offset: F64(stock.total_um()), slopes: List.filled(goal.pad_count(), -1.0) }
   Constraints { margins, others: [unused], lowering_bonus: lowering_bonus_n_per_um }
 }
 
@@ -143,9 +142,9 @@ fn Search.wanted_n(self) -> Int {
 // `judge` passes this choice, and it's over 1% better than the last.
 pub spec fn Search.may_send(self, choice: Choice) -> Bool {
   100 * choice.margin_n > 101 * (@best_n else -1)
-    and choice.shim_counts.size == @goal().limits.size
-    and (every stack in choice.shim_counts { stack.size == @goal().shims.size })
-    and @goal().judge(choice.shim_counts) returns some(judged)
+    and choice.stacks().size == @goal().pad_count()
+    and (every stack in choice.stacks() { stack.size == @goal().shims.size })
+    and @goal().judge(choice.stacks()) returns some(judged)
     and judged == choice
 }
 
@@ -211,7 +210,7 @@ fn Search.consider(edit self, edit steps: Int) -> Choice? {
     match @problem.share_out(heights_um, @effort.steps_per_sharing, edit steps) {
       :shared(stacks) => {
         choice = @problem.goal.judge(stacks) else panic("the stacks don't meet the goal")
-        if choice.shims_um != heights_um { panic("the stacks don't make their heights") }
+        if choice.heights_um() != heights_um { panic("the stacks don't make their heights") }
         @best_n = choice.margin_n
         found = choice
       }
@@ -270,22 +269,22 @@ fn Problem.promising_um(self, region: Region, wanted_n: Int) -> List<F64>? {
   if ceiling.margin < unrounded_n { none } else { ceiling.heights }
 }
 
-// The rung that's nearest to a bearing's ideal height. `shift_n` is how far the load on that
-// bearing moves when it's rounded to there.
-data Split { bearing: Size, rung: Int, is_ideal_lower: Bool, shift_n: F64 }
+// The rung that's nearest to a pad's ideal height. `shift_n` is how far a load moves when it's
+// rounded to there.
+data Split { pad: Size, rung: Int, is_ideal_lower: Bool, shift_n: F64 }
 
-// The last part is tried first, so the search settles one bearing after another near its ideal.
+// The last part is tried first, so the search settles one pad after another near its ideal.
 fn Split.parts(self, region: Region) -> List<Region> {
   claim @is_divided(region, result)
 
-  below = (region[@bearing].first, @rung - 1)
-  above = (@rung + 1, region[@bearing].last)
+  below = (region[@pad].first, @rung - 1)
+  above = (@rung + 1, region[@pad].last)
   sides = if @is_ideal_lower { [above, below] } else { [below, above] }
   var parts = List<Region>()
   for (first, last) in [sides[0], sides[1], (@rung, @rung)] {
     if first > last { continue }
     var part = copy region
-    part[@bearing] = Rungs { first, last }
+    part[@pad] = Rungs { first, last }
     parts.push(part)
   }
 
@@ -297,20 +296,29 @@ fn Problem.best_split(self, region: Region, ideal_um: [F64]) -> Split {
   claim result.is_within(region)
 
   var best: Split? = none
-  for bearing, rungs in region {
+  for pad, rungs in region {
     if rungs.first == rungs.last { continue }
-    ladder = @ladders[bearing]
-    ideal = ideal_um[bearing]
+    ladder = @ladders[pad]
+    ideal = ideal_um[pad]
     under =
       rungs.first + ladder[rungs.first + 1..rungs.last].partition_point(um => F64(um) <= ideal)
     rung = if 2.0 * ideal <= F64(ladder[under] + ladder[under + 1]) { under } else { under + 1 }
     rise_um = F64(ladder[rung]) - ideal
-    shift_n = rise_um.abs() * @goal.loadings[0].stiffness.influence[bearing][bearing]
+    shift_n = rise_um.abs() * @shift_n_per_um(pad)
     if best is some(earlier) and earlier.shift_n >= shift_n { continue }
-    best = Split { bearing, rung, is_ideal_lower: rise_um >= 0.0, shift_n }
+    best = Split { pad, rung, is_ideal_lower: rise_um >= 0.0, shift_n }
   }
 
   best else panic("a region with one point isn't split")
+}
+
+// A bearing's shims are measured by its own load, and a foot's by the load that they move most.
+fn Problem.shift_n_per_um(self, pad: Size) -> F64 {
+  gains = @goal.loadings[0].stiffness.gains
+  if pad < gains.size { return gains[pad][pad] }
+  var most = 0.0
+  for row in gains { most = max(most, row[pad].abs()) }
+  most
 }
 
 // Lets the sharing out take up to `budget` steps, and takes those that it used off `steps`.

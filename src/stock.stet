@@ -1,4 +1,5 @@
 // The shims in stock, and how to share them out so that each bearing gets a given height.
+// Here a body's foot counts as one more bearing.
 import json { Json }
 
 part proofs/stock

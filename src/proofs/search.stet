@@ -1,13 +1,13 @@
 // Why a search loses sight of no heights that would make a better choice.
 part of search
 
-// Each ladder starts at 0, rises, and has every height that its bearing could be given.
+// Each ladder starts at 0, rises, and has every height that its pad could be given.
 spec fn are_ladders(ladders: [List<Int>], goal: Goal) -> Bool {
-  ladders.size == goal.limits.size and every i, ladder in ladders {
+  ladders.size == goal.pad_count() and every i, ladder in ladders {
     ladder.size > 0 and ladder[0] == 0 and ladder.is_sorted() and every heights_um: List<Int> {
       if can_be_made(goal.shims, heights_um) {
         every um in heights_um {
-          if um <= goal.limits[i].max_shims_um { ladder.has(um) }
+          if um <= goal.tallest_um(i) { ladder.has(um) }
         }
       }
     }
@@ -104,22 +104,22 @@ proof fn unmade_holds_none(problem: Problem, region: Region, settled_um: [Int], 
 }
 
 spec fn Split.is_within(self, region: Region) -> Bool {
-  @bearing < region.size and region[@bearing].first <= @rung <= region[@bearing].last
+  @pad < region.size and region[@pad].first <= @rung <= region[@pad].last
 }
 
 spec fn Split.has_part(self, region: Region, parts: [Region], first: Int, last: Int) -> Bool {
   first > last or any part in parts {
     part.size == region.size and every i, rungs in part {
-      if i == @bearing { rungs.first == first and rungs.last == last } else { rungs == region[i] }
+      if i == @pad { rungs.first == first and rungs.last == last } else { rungs == region[i] }
     }
   }
 }
 
 spec fn Split.is_divided(self, region: Region, parts: [Region]) -> Bool {
-  @bearing < region.size
-    and @has_part(region, parts, region[@bearing].first, @rung - 1)
+  @pad < region.size
+    and @has_part(region, parts, region[@pad].first, @rung - 1)
     and @has_part(region, parts, @rung, @rung)
-    and @has_part(region, parts, @rung + 1, region[@bearing].last)
+    and @has_part(region, parts, @rung + 1, region[@pad].last)
 }
 
 proof fn parts_hold_all(problem: Problem, region: Region, split: Split, parts: [Region]) {
@@ -132,15 +132,15 @@ proof fn parts_hold_all(problem: Problem, region: Region, split: Split, parts: [
       }
     }
   } by {
-    spec ladder = problem.ladders[split.bearing]
-    spec um = heights_um[split.bearing]
+    spec ladder = problem.ladders[split.pad]
+    spec um = heights_um[split.pad]
     prove ladder.has(um)
     prove if um < ladder[split.rung] {
-      split.rung > region[split.bearing].first and um <= ladder[split.rung - 1]
+      split.rung > region[split.pad].first and um <= ladder[split.rung - 1]
     }
 
     prove if um > ladder[split.rung] {
-      split.rung < region[split.bearing].last and um >= ladder[split.rung + 1]
+      split.rung < region[split.pad].last and um >= ladder[split.rung + 1]
     }
   }
 }
