@@ -5,7 +5,7 @@ import ./loading { Loading }
 import ./pads
 import ./refusal { invalid }
 import ./report { LoadReport }
-import ./shaft { Shaft }
+import ./shaft { Body, Shaft }
 import ./stock { Shim, Stack, StackHeight, can_be_made, thickness_um }
 
 // A limit can't be negative, so a bearing that meets its limits never pulls down.
@@ -17,8 +17,14 @@ pub data Limits is Json {
   max_shims_um: StackHeight = 0,  // With 0, the bearing stays where it is.
 }
 
+pub type Allowance = Int where 0 <= it <= 1_000_000_000
+
+// Each allowance holds either way, and none sets no limit.
 pub data BodyLimits is Json {
   max_shims_um: StackHeight = 0,  // under either foot
+  max_tilt_um_per_m: Allowance? = none,
+  max_shear_n: Allowance? = none,
+  max_moment_nm: Allowance? = none,
 }
 
 pub data Goal {
@@ -63,12 +69,13 @@ pub fn Goal.validate(self) {
   }
 }
 
-// Some use of the stock makes these heights, they fit on their pads, and they leave this margin.
+// Some use of the stock makes these heights, they fit on their pads, they keep the bodies within
+// their limits, and they leave this margin.
 pub spec fn Goal.offers(self, heights_um: [Int], margin_n: Int) -> Bool {
   heights_um.size == @pad_count()
     and can_be_made(@shims, heights_um)
     and (every pad, um in heights_um { um <= @tallest_um(pad) })
-    and @margin_n(heights_um) returns actual_n
+    and @margin_n(heights_um) returns some(actual_n)
     and actual_n == margin_n
 }
 
@@ -117,6 +124,11 @@ pub fn Goal.judge(self, stacks: [Stack]) -> Choice? {
     choice.margin_n >= 0 and has_margin(@limits, choice.conditions, choice.margin_n)
   }
 
+  // No body is tilted too far, and no flange is overloaded in any condition.
+  claim if succeeds and result is some(choice) {
+    suits_bodies(@shaft().bodies, @body_limits, choice.feet_um, choice.conditions)
+  }
+
   // The margin isn't understated either.
   claim if succeeds and result is some(choice) and choice.margin_n < Int.max_value() {
     not has_margin(@limits, choice.conditions, choice.margin_n + 1)
@@ -133,10 +145,11 @@ pub fn Goal.judge(self, stacks: [Stack]) -> Choice? {
   claim if succeeds and result is some(choice) { @offers(choice.heights_um(), choice.margin_n) }
 
   // Stacks are only refused for one of those reasons.
+  spec made_um = stacks.map(stack => stack_height_um(@shims, stack))
   claim if succeeds and result is none {
     (any pad, stack in stacks { thickness_um(@shims, stack) > @tallest_um(pad) })
       or (any kind, shim in @shims { stacks.sum(stack => stack.get(kind) else 0) > shim.count })
-      or not has_margin(@limits, @reports(stacks.map(stack => stack_height_um(@shims, stack))), 0)
+      or not @is_met(made_um, @reports(made_um))
   }
 
   heights_um = stacks.map(stack => stack_height_um(@shims, stack))
@@ -150,7 +163,7 @@ pub fn Goal.judge(self, stacks: [Stack]) -> Choice? {
 
   conditions = @reports(heights_um)
   margin_n = least_margin_n(@limits, conditions)
-  if margin_n < 0 { return none }
+  if margin_n < 0 or not @keeps_body_limits(heights_um, conditions) { return none }
   Choice {
     margin_n,
     shims_um: heights_um[..@limits.size],
@@ -162,8 +175,15 @@ pub fn Goal.judge(self, stacks: [Stack]) -> Choice? {
 }
 
 // Returns the margin that these heights would have, which is negative if a load breaks a limit.
-pub fn Goal.margin_n(self, heights_um: [Int]) -> Int {
-  least_margin_n(@limits, @reports(heights_um))
+// They have none if a body breaks one.
+pub fn Goal.margin_n(self, heights_um: [Int]) -> Int? {
+  reports = @reports(heights_um)
+  if @keeps_body_limits(heights_um, reports) { least_margin_n(@limits, reports) } else { none }
+}
+
+spec fn Goal.is_met(self, heights_um: [Int], reports: [LoadReport]) -> Bool {
+  has_margin(@limits, reports, 0)
+    and suits_bodies(@shaft().bodies, @body_limits, pads.feet(heights_um, @limits.size), reports)
 }
 
 fn Goal.reports(self, heights_um: [Int]) -> List<LoadReport> {
@@ -200,4 +220,55 @@ fn least_margin_n(limits: [Limits], reports: [LoadReport]) -> Int {
   }
 
   least_n
+}
+
+spec fn suits_bodies(
+  bodies: [Body],
+  body_limits: [BodyLimits],
+  feet_um: [[Int; 2]],
+  reports: [LoadReport],
+) -> Bool {
+  every b, limits in body_limits {
+    (if limits.max_tilt_um_per_m is some(most) {
+      apart_mm = bodies[b].feet_mm[1] - bodies[b].feet_mm[0]
+      -most * apart_mm <= 1000 * (feet_um[b][1] - feet_um[b][0]) <= most * apart_mm
+    })
+      and every report in reports {
+        (if limits.max_shear_n is some(most) { -most <= report.flanges[b].shear_n <= most })
+          and (if limits.max_moment_nm is some(most) {
+            -most <= report.flanges[b].moment_nm <= most
+          })
+      }
+  }
+}
+
+fn Goal.keeps_body_limits(self, heights_um: [Int], reports: [LoadReport]) -> Bool {
+  claim result
+    == suits_bodies(@shaft().bodies, @body_limits, pads.feet(heights_um, @limits.size), reports)
+
+  feet_um = pads.feet(heights_um, @limits.size)
+  for b, limits in @body_limits {
+    if not is_within(feet_um[b][1] - feet_um[b][0], limits.max_step_um(@shaft().bodies[b])) {
+      return false
+    }
+
+    for report in reports {
+      if not is_within(report.flanges[b].shear_n, limits.max_shear_n) { return false }
+      if not is_within(report.flanges[b].moment_nm, limits.max_moment_nm) { return false }
+    }
+  }
+
+  true
+}
+
+// Returns the most that a body's two stacks may differ by. They're whole, so rounding down is
+// exact.
+pub fn BodyLimits.max_step_um(self, body: Body) -> Int? {
+  tilt_um_per_m = try @max_tilt_um_per_m
+  (tilt_um_per_m * body.feet_apart_mm()).floor_div(1000)
+}
+
+fn is_within(value: Int, limit: Int?) -> Bool {
+  most = limit else return true
+  value.abs() <= most
 }

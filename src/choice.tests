@@ -52,3 +52,34 @@ test "limits have to suit the shaft, and be in order" {
   expect short.validate() fails Refusal { code: :invalid, .. }
   expect crossed.validate() fails Refusal { code: :invalid, .. }
 }
+
+// The forward bearing is on a body, whose feet are 1.5 m apart.
+fn with_gear(limits: BodyLimits) -> Goal {
+  var shaft = bar(8000, [0, 4000, 8000])
+  shaft.bodies = [Body { name: "gear", bearings: ["at 8000"], feet_mm: [7000, 8500], flange_mm: 0 }]
+  cold = Condition { name: "cold", hull_um: [0, 0, 0] }
+  Goal {
+    loadings: loading.in_conditions(Frozen.of(Stiffness(shaft)), [cold]),
+    limits: List.filled(3, Limits { max_load_n: 20_000 }),
+    body_limits: [limits],
+    shims: [Shim { thickness_um: 1, count: 300 }],
+  }
+}
+
+fn takes_feet(limits: BodyLimits, aft_um: Int, forward_um: Int) -> Bool {
+  with_gear(limits).judge([[0], [0], [0], [aft_um], [forward_um]]) is not none
+}
+
+test "a tilt is compared exactly, either way" {
+  // This allows the stacks to differ by 100.5 µm.
+  limits = BodyLimits { max_shims_um: 1000, max_tilt_um_per_m: 67 }
+  expect takes_feet(limits, 5, 105) and takes_feet(limits, 105, 5)
+  expect not takes_feet(limits, 5, 106) and not takes_feet(limits, 106, 5)
+}
+
+test "feet can't be too tall, or together overdraw the stock" {
+  limits = BodyLimits { max_shims_um: 200 }
+  expect takes_feet(limits, 200, 100) and takes_feet(limits, 100, 200)
+  expect not takes_feet(limits, 201, 0) and not takes_feet(limits, 0, 201)
+  expect not takes_feet(limits, 150, 151)
+}

@@ -444,6 +444,46 @@ test "feet and bearings share one stock, and solve agrees with the choice" with 
   })
 }
 
+fn search_feet(engine_limits: Str) -> Text {
+  search_engine(engine_goal(0, [(100, 1), (300, 1), (500, 1)], engine_limits))
+}
+
+test "an engine may be tilted as far as its limit, and no further" with scenarios {
+  with_server(() => {
+    reply = search_feet(`,"max_tilt_um_per_m":100`)
+    expect reply.ends_with(ending(7, "best", 1))
+    expect reply.contains(`"margin_n":1604,`) and reply.contains(`"feet_um":[[0,300]]`)
+    expect search_feet(`,"max_tilt_um_per_m":99`) == ending(7, "impossible", 0)
+  })
+}
+
+test "a flange may reach its limits, but not pass them in any condition" with scenarios {
+  with_server(() => {
+    best = best_of(search_feet(`,"max_shear_n":4301`))
+    expect best.contains(`"feet_um":[[0,300]]`)
+    warm = json.parse(best).at("choice").at("conditions").item(1).at("flanges").json()
+    expect warm.contains(`"shear_n":-4301,`)
+
+    lighter = best_of(search_feet(`,"max_shear_n":4300`))
+    expect lighter.contains(`"margin_n":1094,`) and lighter.contains(`"feet_um":[[0,400]]`)
+    expect best_of(search_feet(`,"max_shear_n":4300,"max_moment_nm":5810`)) == lighter
+    expect search_feet(`,"max_shear_n":4300,"max_moment_nm":5809`) == ending(7, "impossible", 0)
+  })
+}
+
+test "a body's limits are whole numbers from 0 to a billion" with scenarios {
+  with_server(() => {
+    for field in ["max_tilt_um_per_m", "max_shear_n", "max_moment_nm"] {
+      expect search_feet(",\"{field}\":1000000000") == search_feet("")
+      expect search_feet(",\"{field}\":0") == ending(7, "impossible", 0)
+      for bad in ["-1", "0.5", "1000000001"] {
+        expect error_of(json.parse(search_feet(",\"{field}\":{bad}")))
+          .starts_with("invalid: \"body_limits[0].{field}\"")
+      }
+    }
+  })
+}
+
 test "a search needs limits for each body, and none that would bend it" with scenarios {
   with_server(() => {
     goal = engine_goal(0, [(100, 1)], "")

@@ -204,9 +204,8 @@ fn Search.consider(edit self, edit steps: Int) -> Choice? {
   claim if succeeds { @has_found(result, old self) } else { @has_found(none, old self) }
 
   heights_um = @problem.lowest_um(@pending[@pending.size - 1])
-  margin_n = @problem.goal.margin_n(heights_um)
   var found: Choice? = none
-  if margin_n >= @wanted_n() {
+  if @problem.goal.margin_n(heights_um) is some(margin_n) and margin_n >= @wanted_n() {
     match @problem.share_out(heights_um, @effort.steps_per_sharing, edit steps) {
       :shared(stacks) => {
         choice = @problem.goal.judge(stacks) else panic("the stacks don't meet the goal")

@@ -161,7 +161,7 @@ test "a search agrees with trying everything" (seats: [Seat; 4], kinds: [(Dial, 
 fn expect_kept(problem: Problem, at: [Int], edit rng: Rng) {
   heights_um = List.filled_by(at.size, i => problem.ladders[i][at[i]])
   if heights_um.sum() > problem.stock.total_um() { return }
-  margin_n = problem.goal.margin_n(heights_um)
+  margin_n = problem.goal.margin_n(heights_um) else return
   for reach in [0, 1, 3, 100] {
     region = List.filled_by(at.size, i => Rungs {
       first: max(at[i] - rng.between(0, reach), 0),
