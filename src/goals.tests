@@ -1,18 +1,22 @@
 // Random goals for a search, with stepped shafts, elastic bearings and loaded conditions.
 import random { Rng }
-import ./choice { Goal, Limits }
+import ./choice { BodyLimits, Goal, Limits }
 import ./loading { Condition }
-import ./shaft { Bearing, Load, Segment, Shaft }
+import ./pads
+import ./report { FlangeLoad }
+import ./shaft { Bearing, Body, Load, Segment, Shaft }
 import ./stiffness { Stiffness }
 import ./stock { Shim }
 
 // Up to `movable` of the bearings can be raised, each by at most `rungs` times a unit of thickness.
+// So can the feet of each body.
 pub data Scale {
   bearings: Size,
   movable: Size,
   kinds: Size,
   most_of_a_kind: Size,
   rungs: Size,
+  bodies: Size = 0,
   thickening: F64 = 1.0,  // The shaft's stiffness goes with the fourth power of this.
 }
 
@@ -40,6 +44,49 @@ fn random_shaft(edit rng: Rng, bearings: Size, thickening: F64) -> Shaft {
   }
 }
 
+// Each body has one to three bearings, which needn't be neighbors, and may be outside its feet.
+fn add_bodies(edit rng: Rng, edit shaft: Shaft, count: Size) {
+  if count == 0 { return }
+  var free = copy shaft.bearings
+  rng.shuffle(edit free)
+  for b in 0..count {
+    spare = free.size - (count - b)
+    own = free.split_off(free.size - 1 - min(rng.below(3), spare)).sorted_by(each => each.at_mm)
+    (aft_mm, forward_mm) = (own[0].at_mm, own[own.size - 1].at_mm)
+    third_mm = (forward_mm - aft_mm) / 3
+    shaft.bodies.push(Body {
+      name: "{b}",
+      bearings: own.map(bearing => bearing.name),
+      feet_mm: [aft_mm + rng.between(-700, third_mm), forward_mm + 1 + rng.between(-third_mm, 700)],
+      flange_mm: [aft_mm, aft_mm - 500, rng.below(shaft.length_mm() + 1)][rng.below(3)],
+    })
+  }
+}
+
+// Returns no limit, or one that's near `value` and may be just under it.
+fn limit_near(edit rng: Rng, value: Int) -> Int? {
+  if rng.chance(0.3) { return none }
+  max(value + [-1, 0, 0, rng.below(value / 4 + 30)][rng.below(4)], 0)
+}
+
+fn limits_near(
+  edit rng: Rng,
+  body: Body,
+  feet_um: [Int; 2],
+  flanges: [FlangeLoad],
+  max_shims_um: Int,
+) -> BodyLimits {
+  tilt_um_per_m = (1000 * (feet_um[1] - feet_um[0]).abs()).ceil_div(body.feet_apart_mm())
+  shear_n = flanges.map(flange => flange.shear_n.abs()).max() else panic("no conditions")
+  moment_nm = flanges.map(flange => flange.moment_nm.abs()).max() else panic("no conditions")
+  BodyLimits {
+    max_shims_um,
+    max_tilt_um_per_m: limit_near(edit rng, tilt_um_per_m),
+    max_shear_n: limit_near(edit rng, shear_n),
+    max_moment_nm: limit_near(edit rng, moment_nm),
+  }
+}
+
 fn random_condition(edit rng: Rng, shaft: Shaft, name: Str) -> Condition {
   Condition {
     name,
@@ -55,7 +102,8 @@ fn random_condition(edit rng: Rng, shaft: Shaft, name: Str) -> Condition {
 // The limits are set around the loads at some heights, which the stock may or may not make. So many
 // goals are only just possible, or only just impossible.
 pub fn random_goal(edit rng: Rng, scale: Scale) -> Goal {
-  shaft = random_shaft(edit rng, scale.bearings, scale.thickening)
+  var shaft = random_shaft(edit rng, scale.bearings, scale.thickening)
+  add_bodies(edit rng, edit shaft, scale.bodies)
   conditions = List.filled_by(rng.between(1, 4), c => random_condition(edit rng, shaft, "{c}"))
   loadings = loading.in_conditions(Frozen.of(Stiffness(shaft)), conditions)
 
@@ -66,17 +114,19 @@ pub fn random_goal(edit rng: Rng, scale: Scale) -> Goal {
   })
 
   var tallest_um = List.filled(scale.bearings, 0), aim_um = List.filled(scale.bearings, 0)
-  var movable = List.filled_by(scale.bearings, i => i)
+  var movable = List.filled_by(scale.bearings, i => i).filter(i => shaft.body_under(i) is none)
   rng.shuffle(edit movable)
-  for i in movable[..scale.movable] {
+  for i in movable.first_items(scale.movable) {
     tallest_um[i] = unit_um * (scale.rungs - rng.below(3)) - rng.below(2)
     aim_um[i] = unit_um * rng.below(scale.rungs)
   }
 
-  aimed = loadings.map(loading => loading.report(aim_um).bearings)
+  feet_um =
+    shaft.bodies.map(_ => [unit_um * rng.below(scale.rungs), unit_um * rng.below(scale.rungs)])
+  aimed = loadings.map(loading => loading.report(pads.join(aim_um, feet_um)))
   room_n = [1, 30, 1000, 10_000][rng.below(4)]
   limits = List.filled_by(scale.bearings, i => {
-    loads_n = aimed.map(bearings => Int(bearings[i].load_n)).sorted()
+    loads_n = aimed.map(report => Int(report.bearings[i].load_n)).sorted()
     Limits {
       min_load_n: max(loads_n[0] - rng.below(room_n), 0),
       max_load_n: max(loads_n[loads_n.size - 1] + rng.below(room_n), 0),
@@ -84,5 +134,11 @@ pub fn random_goal(edit rng: Rng, scale: Scale) -> Goal {
     }
   })
 
-  Goal { loadings, limits, shims }
+  body_limits = List.filled_by(scale.bodies, b => {
+    flanges = aimed.map(report => report.flanges[b])
+    max_shims_um = unit_um * (scale.rungs - rng.below(2)) - rng.below(2)
+    limits_near(edit rng, shaft.bodies[b], feet_um[b], flanges, max_shims_um)
+  })
+
+  Goal { loadings, limits, body_limits, shims }
 }

@@ -4,6 +4,7 @@ import random { Rng }
 import ./ceiling { Constraints, Range, Slack }
 import ./choice { Choice, Goal }
 import ./fitting
+import ./pads
 import ./stock { Sharing, StackHeight, Stock, can_be_made }
 
 part proofs/search
@@ -25,8 +26,8 @@ const steps_per_region = 500
 // search to the lowest of them, which take the least from the stock.
 const lowering_bonus_n_per_um = 1e-4
 
-// A load is rounded to whole newtons before it's judged, which can add this much to a margin. The
-// last digit covers the error in a Slack's offset.
+// A load or a moment is rounded to whole units before it's judged, which can add this much to its
+// room. The last digit covers the error in a Slack's offset.
 const rounding_n = 0.501
 
 // How a search that ran to its end came out. It's `inconclusive` if some promising heights were
@@ -102,22 +103,56 @@ pub fn Search.new(take goal: Goal, effort: Effort = Effort {}) -> Search {
   Search { problem, pending: [everything, everything.map(_ => unshimmed)], effort }
 }
 
-// Shims change a bearing's load by the same amount in every condition. So only the conditions that
-// load it least and most can matter.
 fn constraints_of(goal: Goal, stock: Stock) -> Constraints {
   var margins = List<Slack>()
   for i, gains in goal.loadings[0].stiffness.gains {
-    loads_n = goal.loadings.map(loading => loading.unshimmed_loads_n[i]).sorted_by(n => n)
+    loads_n = goal.loadings.map(loading => loading.unshimmed_loads_n[i])
     limits = goal.limits[i]
-    margins.push(Slack { offset: loads_n[0] - F64(limits.min_load_n), slopes: gains })
-    margins.push(Slack {
-      offset: F64(limits.max_load_n) - loads_n[loads_n.size - 1],
-      slopes: gains.map(gain => -gain),
-    })
+    margins.append(between(F64(limits.min_load_n), F64(limits.max_load_n), loads_n, gains))
   }
 
   unused = Slack { offset: F64(stock.total_um()), slopes: List.filled(goal.pad_count(), -1.0) }
-  Constraints { margins, others: [unused], lowering_bonus: lowering_bonus_n_per_um }
+  var others: List<Slack> = [unused]
+  for body in 0..goal.body_limits.size { others.append(body_slacks(goal, body)) }
+  Constraints { margins, others, lowering_bonus: lowering_bonus_n_per_um }
+}
+
+// A body's limits have to be met, but they're no part of the margin.
+fn body_slacks(goal: Goal, body: Size) -> List<Slack> {
+  limits = goal.body_limits[body]
+  var slacks = List<Slack>()
+  if limits.max_step_um(goal.shaft().bodies[body]) is some(most_um) {
+    var feet = List.filled(goal.body_limits.size, [0.0, 0.0])
+    feet[body] = [-1.0, 1.0]
+    step = pads.join(List.filled(goal.limits.size, 0.0), feet)
+    slacks.append(between(-F64(most_um), F64(most_um), [0.0], step))
+  }
+
+  gains = goal.loadings[0].stiffness.flange_gains[body]
+  flanges = goal.loadings.map(loading => loading.unshimmed_flanges[body])
+  if limits.max_shear_n is some(most_n) {
+    reach_n = F64(most_n) + rounding_n
+    slacks.append(between(-reach_n, reach_n, flanges.map(each => each.shear_n), gains.shear_n))
+  }
+
+  if limits.max_moment_nm is some(most_nm) {
+    reach_nm = F64(most_nm) + rounding_n
+    slacks.append(
+      between(-reach_nm, reach_nm, flanges.map(each => each.moment_nm), gains.moment_nm)
+    )
+  }
+
+  slacks
+}
+
+// Returns the room that a quantity has over `low` and under `high`. Shims change it by the same
+// amount in every condition, so only the least and the most of its unshimmed values can matter.
+fn between(low: F64, high: F64, unshimmed_values: [F64], gains: [F64]) -> List<Slack> {
+  values = unshimmed_values.sorted_by(value => value)
+  [
+    Slack { offset: values[0] - low, slopes: gains },
+    Slack { offset: high - values[values.size - 1], slopes: gains.map(gain => -gain) },
+  ]
 }
 
 // Returns none while there's more to try.

@@ -199,3 +199,33 @@ test "the ceiling never rules out heights that have the wanted margin" (seed: u6
     expect_kept(problem, at, edit rng)
   }
 }
+
+test "nor does it rule out heights that are right at their bodies' limits" (seed: u64) {
+  set_time_limit(120s)
+  var rng = random.new(seed)
+  bearings = [2, 3, 5, 8, 13, 32][rng.below(6)]
+  var goal = random_goal(edit rng, Scale {
+    bearings,
+    movable: rng.between(0, bearings),
+    kinds: rng.between(1, 12),
+    most_of_a_kind: 100,
+    rungs: 40,
+    bodies: rng.between(1, min(bearings, 8)),
+    thickening: [0.1, 1.0, 1.0, 4.0][rng.below(4)],
+  })
+
+  ladders = Search(goal).problem.ladders
+  at = ladders.map(ladder => rng.below(min(ladder.size, 9)))
+  heights_um = List.filled_by(at.size, pad => ladders[pad][at[pad]])
+  reports = goal.loadings.map(loading => loading.report(heights_um))
+  for b, feet_um in pads.feet(heights_um, bearings) {
+    apart_mm = goal.shaft().bodies[b].feet_apart_mm()
+    edit limits = goal.body_limits[b]
+    limits.max_tilt_um_per_m = (1000 * (feet_um[1] - feet_um[0]).abs()).ceil_div(apart_mm)
+    limits.max_shear_n = reports.map(report => report.flanges[b].shear_n.abs()).max()
+    limits.max_moment_nm = reports.map(report => report.flanges[b].moment_nm.abs()).max()
+  }
+
+  expect goal.margin_n(heights_um) is not none
+  expect_kept(Search(goal).problem, at, edit rng)
+}

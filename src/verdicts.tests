@@ -4,17 +4,19 @@ import ./choice { Choice, Goal }
 import ./goals { Scale, random_goal }
 import ./search { Effort, Search, Verdict }
 
-// Puts each shim in turn under each bearing, and under none.
+// Puts each shim in turn under each bearing and each foot, and under none.
 fn all_heights_um(goal: Goal) -> Set<List<Int>> {
-  var made = Set.of([List.filled(goal.limits.size, 0)])
+  tallest_um = goal.limits.map(limits => limits.max_shims_um)
+    + goal.body_limits.flat_map(limits => List.filled(2, limits.max_shims_um))
+  var made = Set.of([List.filled(tallest_um.size, 0)])
   for shim in goal.shims {
     var newest = made.keys()
     for _ in 0..shim.count {
       for heights_um in replace(edit newest, []) {
-        for bearing, limits in goal.limits {
-          if heights_um[bearing] + shim.thickness_um > limits.max_shims_um { continue }
+        for pad, most_um in tallest_um {
+          if heights_um[pad] + shim.thickness_um > most_um { continue }
           var raised = copy heights_um
-          raised[bearing] += shim.thickness_um
+          raised[pad] += shim.thickness_um
           if made.add(raised) { newest.push(raised) }
         }
       }
@@ -22,6 +24,24 @@ fn all_heights_um(goal: Goal) -> Set<List<Int>> {
   }
 
   made
+}
+
+fn is_over(value: Int, limit: Int?) -> Bool { limit is some(most) and value.abs() > most }
+
+fn breaks_a_body_limit(goal: Goal, heights_um: [Int]) -> Bool {
+  for b, limits in goal.body_limits {
+    [aft_um, forward_um, ..] = heights_um[goal.limits.size + 2 * b..] else panic("no feet")
+    feet_mm = goal.shaft().bodies[b].feet_mm
+    tilt_um_per_m = (1000 * (forward_um - aft_um).abs()).ceil_div(feet_mm[1] - feet_mm[0])
+    if is_over(tilt_um_per_m, limits.max_tilt_um_per_m) { return true }
+    for loading in goal.loadings {
+      flange = loading.report(heights_um).flanges[b]
+      if is_over(flange.shear_n, limits.max_shear_n) { return true }
+      if is_over(flange.moment_nm, limits.max_moment_nm) { return true }
+    }
+  }
+
+  false
 }
 
 // Returns the widest margin that any use of the shims has, which is negative if none will do.
@@ -38,7 +58,7 @@ fn widest_margin_n(goal: Goal) -> Int {
       if margin_n <= widest_n { break }
     }
 
-    widest_n = max(widest_n, margin_n)
+    if margin_n > widest_n and not breaks_a_body_limit(goal, heights_um) { widest_n = margin_n }
   }
 
   widest_n
@@ -50,6 +70,7 @@ fn checked_verdict(goal: Goal, effort: Effort, widest_n: Int) -> Verdict {
   while search.verdict() is none {
     choice = search.advance() else continue
     expect 0 <= choice.margin_n <= widest_n
+    expect not breaks_a_body_limit(goal, choice.heights_um())
     if last is some(earlier) { expect 100 * choice.margin_n > 101 * earlier.margin_n }
     last = choice
   }
@@ -74,6 +95,15 @@ const scales = [
   Scale { bearings: 32, movable: 3, kinds: 3, most_of_a_kind: 4, rungs: 7 },
 ]
 
+const scales_with_bodies = [
+  Scale { bearings: 2, movable: 1, kinds: 2, most_of_a_kind: 5, rungs: 6, bodies: 1 },
+  Scale { bearings: 4, movable: 0, kinds: 12, most_of_a_kind: 1000, rungs: 40, bodies: 1 },
+  Scale { bearings: 5, movable: 1, kinds: 4, most_of_a_kind: 6, rungs: 12, bodies: 1 },
+  Scale { bearings: 6, movable: 3, kinds: 4, most_of_a_kind: 5, rungs: 5, bodies: 1 },
+  Scale { bearings: 7, movable: 1, kinds: 3, most_of_a_kind: 9, rungs: 4, bodies: 2 },
+  Scale { bearings: 9, movable: 0, kinds: 3, most_of_a_kind: 6, rungs: 3, bodies: 3 },
+]
+
 fn starved(edit rng: Rng) -> Effort {
   Effort {
     steps_per_batch: 1 + rng.below(3000),
@@ -85,9 +115,9 @@ fn starved(edit rng: Rng) -> Effort {
 }
 
 // Returns the verdicts on one goal, with the usual effort and with far too little.
-fn checked_verdicts(seed: u64) -> (Verdict, Verdict) {
+fn checked_verdicts(seed: u64, among: [Scale]) -> (Verdict, Verdict) {
   var rng = random.new(seed)
-  goal = random_goal(edit rng, scales[rng.below(scales.size)])
+  goal = random_goal(edit rng, among[rng.below(among.size)])
   widest_n = widest_margin_n(goal)
   usual = checked_verdict(goal, Effort {}, widest_n)
   expect usual != :inconclusive
@@ -100,12 +130,25 @@ fn checked_verdicts(seed: u64) -> (Verdict, Verdict) {
 
 test "a verdict is true, however little effort the search may make" (seed: u64) {
   set_time_limit(120s)
-  _ = checked_verdicts(seed)
+  _ = checked_verdicts(seed, scales)
 }
 
 test "that holds for 300 fixed goals, among which each verdict is common" {
   set_time_limit(120s)
-  verdicts = List.filled_by(300, seed => checked_verdicts(u64(seed)))
+  verdicts = List.filled_by(300, seed => checked_verdicts(u64(seed), scales))
+  for verdict in Verdict.all {
+    expect verdicts.count(((_, starved)) => starved == verdict) >= 30
+  }
+}
+
+test "a verdict is true of feet and bearings together, within the bodies' limits" (seed: u64) {
+  set_time_limit(120s)
+  _ = checked_verdicts(seed, scales_with_bodies)
+}
+
+test "that holds for 300 fixed goals with bodies, among which each verdict is common" {
+  set_time_limit(120s)
+  verdicts = List.filled_by(300, seed => checked_verdicts(u64(seed), scales_with_bodies))
   for verdict in Verdict.all {
     expect verdicts.count(((_, starved)) => starved == verdict) >= 30
   }
