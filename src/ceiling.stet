@@ -19,7 +19,8 @@ pub data Constraints {
 
 pub data Range { low: F64, high: F64 }
 
-// No heights in the box have more than `margin`, and `heights` is a guess at the best of them.
+// No heights in the box have more than `margin`, and `heights` is a guess at the best of them. The
+// margin is minus infinity if it was found that none of them meets the `others`.
 pub data Ceiling { margin: F64, heights: List<F64> }
 
 // This may stop early, with a looser ceiling, once that's under `wanted`.
@@ -41,7 +42,13 @@ fn Constraints.solve(self, box: [Range], wanted: F64, lowering_bonus: F64) -> Ce
       break
     }
 
-    if not tableau.improve() { break }
+    violated = tableau.most_violated() else break
+    if tableau.tighten(violated) { continue }
+    if @is_contradiction(box, tableau.obstacles(violated)) {
+      return Ceiling { margin: -F64.infinity(), heights: box.map(range => range.low) }
+    }
+
+    break
   }
 
   first_height = @margins.size + @others.size
@@ -53,6 +60,19 @@ fn Constraints.solve(self, box: [Range], wanted: F64, lowering_bonus: F64) -> Ce
 
 // A weighted mean of the margins is at least their least, and adding others can only raise it.
 fn Constraints.weighted_ceiling(self, box: [Range], weights: [F64]) -> F64 {
+  ceiling = @weighted_most(box, weights) / weights[..@margins.size].sum()
+  if ceiling.is_nan() { F64.infinity() } else { ceiling }
+}
+
+// If a weighted sum of the others is negative all over the box, then no heights there meet them
+// all.
+fn Constraints.is_contradiction(self, box: [Range], take weights: List<F64>) -> Bool {
+  for i in 0..@margins.size { weights[i] = 0.0 }
+  @weighted_most(box, weights) < 0.0
+}
+
+// Returns the most that a weighted sum of the margins and the others could be in the box.
+fn Constraints.weighted_most(self, box: [Range], weights: [F64]) -> F64 {
   var blend = Slack { offset: 0.0, slopes: List.filled(box.size, 0.0) }, magnitude = 0.0
   for i in 0..@margins.size + @others.size {
     if weights[i] == 0.0 { continue }
@@ -61,8 +81,7 @@ fn Constraints.weighted_ceiling(self, box: [Range], weights: [F64]) -> F64 {
     magnitude += weights[i] * slack.magnitude(box)
   }
 
-  ceiling = (blend.most(box) + rounding_allowance * magnitude) / weights[..@margins.size].sum()
-  if ceiling.is_nan() { F64.infinity() } else { ceiling }
+  blend.most(box) + rounding_allowance * magnitude
 }
 
 // This is far more than the relative error of the sums here, or of those that give the loads.
@@ -143,8 +162,7 @@ fn along_axis(columns: Size, axis: Size, offset: F64, slope: F64) -> Slack {
   Slack { offset, slopes: List.filled_by(columns, j => if j == axis { slope } else { 0.0 }) }
 }
 
-// Makes the most violated row tight. Returns false if there's none, or if nothing can mend it.
-fn Tableau.improve(edit self) -> Bool {
+fn Tableau.most_violated(self) -> Int? {
   var violated: Int? = none, worst = -least_violation
   for i, row in @rows {
     if row.offset < worst * @scales[i] {
@@ -153,7 +171,11 @@ fn Tableau.improve(edit self) -> Bool {
     }
   }
 
-  entering = violated else return false
+  violated
+}
+
+// Makes a violated row tight. Returns false if nothing can mend it.
+fn Tableau.tighten(edit self, entering: Int) -> Bool {
   pivot = copy @rows[entering]
   var cheapest: Int? = none, least_cost = F64.infinity()
   for j, slope in pivot.slopes {
@@ -183,6 +205,17 @@ fn Tableau.weights(self) -> List<F64> {
   var weights = List.filled(@rows.size, 0.0)
   for column, row in @tight {
     if @margin.slopes[column] < 0.0 { weights[row] = -@margin.slopes[column] }
+  }
+
+  weights
+}
+
+// Returns weights for a row that can't be mended, and for the tight rows that are in its way.
+fn Tableau.obstacles(self, violated: Int) -> List<F64> {
+  var weights = List.filled(@rows.size, 0.0)
+  weights[violated] = 1.0
+  for column, slope in @rows[violated].slopes {
+    if slope < 0.0 { weights[@tight[column]] = -slope }
   }
 
   weights

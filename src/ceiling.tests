@@ -27,6 +27,16 @@ test "the ceiling is the best margin, wherever the box and the other constraints
   expect has_peak(limited.ceiling(square, 0.0), 2.0, [2.0, 2.0])
 }
 
+test "a box is ruled out if its heights can't meet the others, even when each alone can be met" {
+  // These want x to be at least y + 3, and y to be at least 7 and then a little more.
+  apart = Slack { offset: -3.0, slopes: [1.0, -1.0] }
+  just = Constraints { ..triangle(), others: [apart, Slack { offset: -7.0, slopes: [0.0, 1.0] }] }
+  expect has_peak(just.ceiling(square, -99.0), -5.0, [10.0, 7.0])
+
+  over = Constraints { ..just, others: [apart, Slack { offset: -7.001, slopes: [0.0, 1.0] }] }
+  expect over.ceiling(square, -99.0).margin == -F64.infinity()
+}
+
 test "a bonus for lowering breaks a tie" {
   ridge = Constraints {
     margins: [
@@ -64,6 +74,23 @@ test "no point is over the ceiling, and the guess reaches it" (rows: Rows, wante
   for x in 0..=10 {
     for y in 0..=min(10, 14 - x) {
       expect constraints.margin_at([F64(x), F64(y)]) <= min(hasty.margin, exact.margin)
+    }
+  }
+}
+
+test "a box is kept if a point meets the others, and only if its guess does" (rows: Rows) {
+  others = rows.map(row => Slack { offset: F64(3 * row[0]), slopes: [F64(row[1]), F64(row[2])] })
+  constraints = Constraints { ..triangle(), others }
+  ceiling = constraints.ceiling(square, -99.0)
+  if ceiling.margin >= -99.0 {
+    expect others.all(slack => slack.at(ceiling.heights) > -1e-5)
+  }
+
+  for x in 0..=10 {
+    for y in 0..=10 {
+      point = [F64(x), F64(y)]
+      if others.any(slack => slack.at(point) < 0.0) { continue }
+      expect constraints.margin_at(point) <= ceiling.margin
     }
   }
 }

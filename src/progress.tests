@@ -1,10 +1,10 @@
 // Checks that searches get somewhere, which no proof says. Work is counted in batches, each of
 // which takes a few milliseconds.
 import random { Rng }
-import ./choice { Goal, Limits }
+import ./choice { BodyLimits, Goal, Limits }
 import ./loading { Condition }
 import ./search { Search, Verdict }
-import ./shaft { Bearing, Load, Segment, Shaft }
+import ./shaft { Bearing, Body, Load, Segment, Shaft }
 import ./stiffness { Stiffness }
 import ./stock { Shim }
 
@@ -147,4 +147,110 @@ test "a search soon does about as well as one with only the thicker of its shims
   goal = yard_goal(edit rng, bearings, count)
   thick_n = after_batches(Goal { ..goal, shims: goal.shims[3..] }, 20).margin_n else return
   expect after_batches(goal, 40).margin_n is some(margin_n) and 100 * margin_n >= 95 * thick_n
+}
+
+fn bulk_carrier() -> Shaft {
+  Shaft {
+    segments: [
+      Segment { length_mm: 8200, diameter_mm: 520.0 },
+      Segment { length_mm: 8100, diameter_mm: 430.0 },
+      Segment { length_mm: 4600, diameter_mm: 360.0, density_kg_m3: 0.0 },
+    ],
+    bearings: [
+      Bearing { name: "aft tube", at_mm: 1500, stiffness_n_per_um: 2000.0 },
+      Bearing { name: "fwd tube", at_mm: 6900, stiffness_n_per_um: 2000.0 },
+      Bearing { name: "line", at_mm: 11_800, stiffness_n_per_um: 1000.0, height_um: -2000 },
+      Bearing { name: "m1", at_mm: 16_900, stiffness_n_per_um: 5000.0, height_um: -4000 },
+      Bearing { name: "m2", at_mm: 17_750, stiffness_n_per_um: 5000.0, height_um: -4000 },
+      Bearing { name: "m3", at_mm: 18_800, stiffness_n_per_um: 5000.0, height_um: -4000 },
+      Bearing { name: "m4", at_mm: 19_850, stiffness_n_per_um: 5000.0, height_um: -4000 },
+      Bearing { name: "m5", at_mm: 20_900, stiffness_n_per_um: 5000.0, height_um: -4000 },
+    ],
+    weights: [
+      Load { at_mm: 500, down_n: 165_000.0 },
+      Load { at_mm: 16_400, down_n: 45_000.0 },
+      Load { at_mm: 17_300, down_n: 30_000.0 },
+      Load { at_mm: 18_275, down_n: 95_000.0 },
+      Load { at_mm: 19_325, down_n: 95_000.0 },
+      Load { at_mm: 20_375, down_n: 95_000.0 },
+    ],
+    bodies: [
+      Body {
+        name: "engine",
+        bearings: ["m1", "m2", "m3", "m4", "m5"],
+        feet_mm: [16_900, 20_900],
+        flange_mm: 16_300,
+      },
+    ],
+  }
+}
+
+fn bulk_carrier_goal() -> Goal {
+  thrust = Load { at_mm: 500, moment_nm: -60_000.0 }
+  buoyancy = Load { at_mm: 500, down_n: -20_000.0 }
+  conditions = [
+    Condition { name: "cold, empty", hull_um: [0, 0, 0, 0, 0, 0, 0, 0] },
+    Condition { name: "warm, empty", hull_um: [0, 0, 0, 240, 240, 240, 240, 240], loads: [thrust] },
+    Condition {
+      name: "cold, loaded",
+      hull_um: [0, 0, -110, -459, -541, -650, -770, -900],
+      loads: [buoyancy],
+    },
+    Condition {
+      name: "warm, loaded",
+      hull_um: [0, 0, -110, -219, -301, -410, -530, -660],
+      loads: [Load { ..buoyancy, moment_nm: thrust.moment_nm }],
+    },
+  ]
+
+  outside_engine = [
+    Limits { min_load_n: 50_000, max_load_n: 420_000 },
+    Limits { min_load_n: 5000, max_load_n: 200_000 },
+    Limits { min_load_n: 10_000, max_load_n: 130_000, max_shims_um: 4000 },
+  ]
+
+  Goal {
+    loadings: loading.in_conditions(Frozen.of(Stiffness(bulk_carrier())), conditions),
+    limits: outside_engine + List.filled(5, Limits { min_load_n: 15_000, max_load_n: 290_000 }),
+    body_limits: [
+      BodyLimits {
+        max_shims_um: 4000,
+        max_tilt_um_per_m: 100,
+        max_shear_n: 30_000,
+        max_moment_nm: 40_000,
+      },
+    ],
+    shims: kit([50, 100, 200, 500, 1000], 12),
+  }
+}
+
+test "a bulk carrier's engine is soon aligned, within 1% of the best that can be done" {
+  goal = bulk_carrier_goal()
+  expect goal.margin_n([0, 0, 1200, 0, 0, 0, 0, 0, 1400, 1200]) == 19_489
+  progress = after_batches(goal, 20)
+  expect progress.verdict == :best
+  expect progress.margin_n is some(margin_n) and 19_297 <= margin_n <= 19_489
+}
+
+test "a search soon finds that a flange's limit can't be met, among billions of heights" {
+  var goal = Goal { ..bulk_carrier_goal(), shims: kit(inch_sizes_um, 1000) }
+  goal.body_limits = [
+    each(
+      BodyLimits { max_shims_um: 4000, max_shear_n: 100 },
+      BodyLimits { max_shims_um: 4000, max_moment_nm: 100 },
+    ),
+  ]
+  expect after_batches(goal, 1).verdict == :impossible
+}
+
+test "a search soon ends, however tight the engine's limits are" {
+  set_time_limit(120s)
+  var rng = random.new(u64(each(0..100))), goal = bulk_carrier_goal()
+  goal.shims = kit(catalogs_um[rng.below(catalogs_um.size)], [2, 12, 1000][rng.below(3)])
+  goal.limits[1].max_shims_um = [0, 4000][rng.below(2)]
+  edit limits = goal.body_limits[0]
+  limits.max_tilt_um_per_m = [0, 5, 30, 100][rng.below(4)]
+  limits.max_shear_n = rng.below(30_000)
+  limits.max_moment_nm = rng.below(40_000)
+  expect after_batches(goal, 200).verdict is some(:best | :impossible)
 }
