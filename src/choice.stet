@@ -47,7 +47,7 @@ pub Choice is Json
 
 pub fn Choice.heights_um(self) -> List<Int> { pads.join(@shims_um, @feet_um) }
 
-pub fn Choice.stacks(self) -> List<Stack> { pads.join(@shim_counts, @foot_shim_counts) }
+fn Choice.stacks(self) -> List<Stack> { pads.join(@shim_counts, @foot_shim_counts) }
 
 pub fn Goal.shaft(self) -> read Shaft { @loadings[0].stiffness.shaft }
 
@@ -58,7 +58,14 @@ pub fn Goal.tallest_um(self, pad: Size) -> StackHeight {
   if foot < 0 { @limits[pad].max_shims_um } else { @body_limits[foot / 2].max_shims_um }
 }
 
+// Its limits leave no room for shims under a body's own bearings.
+pub spec fn Goal.spares_bodies(self) -> Bool {
+  @shaft().is_unbent(@limits.map(limits => Int(limits.max_shims_um)))
+}
+
 pub fn Goal.validate(self) {
+  claim if succeeds { @spares_bodies() }
+
   @shaft().validate_count(@limits.size, "limits")
   @shaft().validate_body_count(@body_limits.size, "body_limits")
   @shaft().validate_unbent(@limits.map(limits => Int(limits.max_shims_um)), "max_shims_um")
@@ -84,6 +91,8 @@ pub spec fn Goal.offers(self, heights_um: [Int], margin_n: Int) -> Bool {
 pub fn Goal.judge(self, stacks: [Stack]) -> Choice? {
   require stacks.size == @pad_count(), every stack in stacks { stack.size == @shims.size }
 
+  spec made_um = stacks.map(stack => stack_height_um(@shims, stack))
+
   // Each bearing's height is that of its whole shims, and isn't over its limit.
   claim if succeeds and result is some(choice) {
     choice.stacks() == stacks
@@ -105,6 +114,11 @@ pub fn Goal.judge(self, stacks: [Stack]) -> Choice? {
       }
   }
 
+  // A body is only moved by its feet.
+  claim if succeeds and result is some(choice) and @spares_bodies() {
+    @shaft().is_unbent(choice.shims_um)
+  }
+
   // Together, the bearings and the feet use no more of any shim than there is.
   claim if succeeds and result is some(choice) {
     every kind, shim in @shims {
@@ -114,9 +128,9 @@ pub fn Goal.judge(self, stacks: [Stack]) -> Choice? {
 
   // The loads and flanges are those that `solve` gives at these heights, in every condition.
   claim if succeeds and result is some(choice) {
-    choice.conditions.size == @loadings.size and every c, loading in @loadings {
-      choice.conditions[c] == loading.report(choice.heights_um())
-    }
+    choice.heights_um() == made_um
+      and choice.conditions.size == @loadings.size
+      and every c, loading in @loadings { choice.conditions[c] == loading.report(made_um) }
   }
 
   // Every load is within its limits, with at least the stated margin.
@@ -142,10 +156,9 @@ pub fn Goal.judge(self, stacks: [Stack]) -> Choice? {
   }
 
   // So what's proved of all that a goal offers is true of every choice that could be made.
-  claim if succeeds and result is some(choice) { @offers(choice.heights_um(), choice.margin_n) }
+  claim if succeeds and result is some(choice) { @offers(made_um, choice.margin_n) }
 
   // Stacks are only refused for one of those reasons.
-  spec made_um = stacks.map(stack => stack_height_um(@shims, stack))
   claim if succeeds and result is none {
     (any pad, stack in stacks { thickness_um(@shims, stack) > @tallest_um(pad) })
       or (any kind, shim in @shims { stacks.sum(stack => stack.get(kind) else 0) > shim.count })
@@ -164,7 +177,7 @@ pub fn Goal.judge(self, stacks: [Stack]) -> Choice? {
   conditions = @reports(heights_um)
   margin_n = least_margin_n(@limits, conditions)
   if margin_n < 0 or not @keeps_body_limits(heights_um, conditions) { return none }
-  Choice {
+  choice = Choice {
     margin_n,
     shims_um: heights_um[..@limits.size],
     shim_counts: stacks[..@limits.size],
@@ -172,6 +185,10 @@ pub fn Goal.judge(self, stacks: [Stack]) -> Choice? {
     foot_shim_counts: pads.feet(stacks, @limits.size),
     conditions,
   }
+
+  prove identical(choice.heights_um(), heights_um)
+  prove identical(choice.stacks(), stacks)
+  choice
 }
 
 // Returns the margin that these heights would have, which is negative if a load breaks a limit.
@@ -228,21 +245,25 @@ spec fn suits_bodies(
   feet_um: [[Int; 2]],
   reports: [LoadReport],
 ) -> Bool {
-  every b, limits in body_limits {
-    (if limits.max_tilt_um_per_m is some(most) {
-      apart_mm = bodies[b].feet_mm[1] - bodies[b].feet_mm[0]
-      -most * apart_mm <= 1000 * (feet_um[b][1] - feet_um[b][0]) <= most * apart_mm
-    })
-      and every report in reports {
-        (if limits.max_shear_n is some(most) { -most <= report.flanges[b].shear_n <= most })
-          and (if limits.max_moment_nm is some(most) {
-            -most <= report.flanges[b].moment_nm <= most
-          })
-      }
-  }
+  bodies.size == feet_um.size == body_limits.size
+    and (every report in reports { report.flanges.size == bodies.size })
+    and every b, limits in body_limits {
+      (if limits.max_tilt_um_per_m is some(most) {
+        apart_mm = bodies[b].feet_mm[1] - bodies[b].feet_mm[0]
+        -most * apart_mm <= 1000 * (feet_um[b][1] - feet_um[b][0]) <= most * apart_mm
+      })
+        and every report in reports {
+          (if limits.max_shear_n is some(most) { -most <= report.flanges[b].shear_n <= most })
+            and (if limits.max_moment_nm is some(most) {
+              -most <= report.flanges[b].moment_nm <= most
+            })
+        }
+    }
 }
 
 fn Goal.keeps_body_limits(self, heights_um: [Int], reports: [LoadReport]) -> Bool {
+  require heights_um.size == @pad_count(), @shaft().bodies.size == @body_limits.size
+  require every report in reports { report.flanges.size == @body_limits.size }
   claim result
     == suits_bodies(@shaft().bodies, @body_limits, pads.feet(heights_um, @limits.size), reports)
 

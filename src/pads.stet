@@ -6,6 +6,13 @@ pub fn count(shaft: Shaft) -> Size { shaft.bearings.size + 2 * shaft.bodies.size
 
 // Returns an item for each pad, given one for each bearing and a pair for each body.
 pub fn join<T: Copy>(bearings: [T], feet: [[T; 2]]) -> List<T> {
+  claim result.size == bearings.size + 2 * feet.size
+  claim every i, item in bearings { identical(result[i], item) }
+  claim every b, pair in feet {
+    identical(result[bearings.size + 2 * b], pair[0])
+      and identical(result[bearings.size + 2 * b + 1], pair[1])
+  }
+
   List.filled_by(bearings.size + 2 * feet.size, pad => {
     foot = pad - bearings.size
     if foot < 0 { bearings[pad] } else { feet[foot / 2][foot % 2] }
@@ -14,6 +21,9 @@ pub fn join<T: Copy>(bearings: [T], feet: [[T; 2]]) -> List<T> {
 
 // Returns each body's pair, from a list with an item for each pad.
 pub fn feet<T: Copy>(items: [T], bearings: Size) -> List<[T; 2]> {
+  require bearings <= items.size and (items.size - bearings) % 2 == 0
+  claim identical(join(items[..bearings], result), items)
+
   List.filled_by((items.size - bearings) / 2, body => {
     [items[bearings + 2 * body], items[bearings + 2 * body + 1]]
   })

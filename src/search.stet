@@ -5,7 +5,7 @@ import ./ceiling { Constraints, Range, Slack }
 import ./choice { Choice, Goal }
 import ./fitting
 import ./pads
-import ./stock { Sharing, StackHeight, Stock, can_be_made }
+import ./stock { Sharing, Stack, Stock, can_be_made }
 
 part proofs/search
 
@@ -37,6 +37,7 @@ pub type Verdict = best | impossible | inconclusive
 // `ladders` has the heights that each pad could have, lowest first.
 type Problem { goal: Goal, stock: Stock, ladders: List<List<Int>>, constraints: Constraints }
   claim @stock.shims == @goal.shims and are_ladders(@ladders, @goal)
+  claim @goal.spares_bodies()
 
 // A region has a run of each pad's ladder, from `first` to `last` inclusive.
 data Rungs { first: Size, last: Size }
@@ -174,13 +175,16 @@ fn Search.wanted_n(self) -> Int {
   best_n + best_n / 100 + 1
 }
 
-// `judge` passes this choice, and it's over 1% better than the last.
+// `judge` passes this choice, it bends no body, and it's over 1% better than the last.
 pub spec fn Search.may_send(self, choice: Choice) -> Bool {
   100 * choice.margin_n > 101 * (@best_n else -1)
-    and choice.stacks().size == @goal().pad_count()
-    and (every stack in choice.stacks() { stack.size == @goal().shims.size })
-    and @goal().judge(choice.stacks()) returns some(judged)
-    and judged == choice
+    and @goal().shaft().is_unbent(choice.shims_um)
+    and any stacks: List<Stack> {
+      stacks.size == @goal().pad_count()
+        and (every stack in stacks { stack.size == @goal().shims.size })
+        and @goal().judge(stacks) returns some(judged)
+        and judged == choice
+    }
 }
 
 // Since `before`, it has kept to its goal, and has found just this.

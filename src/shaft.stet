@@ -150,8 +150,19 @@ pub fn Shaft.validate_body_count(self, count: Int, what: Str) {
   }
 }
 
-// Refuses shims that would bend a body. `shims_um` has an item for each bearing.
+// No bearing of a body has shims of its own. `shims_um` has an item for each bearing.
+pub spec fn Shaft.is_unbent(self, shims_um: [Int]) -> Bool {
+  shims_um.size == @bearings.size and every i, bearing in @bearings {
+    every body in @bodies {
+      if body.bearings.has(bearing.name) { shims_um[i] == 0 }
+    }
+  }
+}
+
 pub fn Shaft.validate_unbent(self, shims_um: [Int], what: Str) {
+  require shims_um.size == @bearings.size
+  claim succeeds == @is_unbent(shims_um)
+
   for i, um in shims_um {
     if um != 0 and @body_under(i) is not none {
       fail invalid("{what} has to be 0 for bearings[{i}], which only moves with its body")
