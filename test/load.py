@@ -38,10 +38,11 @@ def search_params(shaft, shims, time_limit_s):
 
 
 def check_choice(choice, shims):
-    for counts, height_um in zip(choice["shim_counts"], choice["shims_um"], strict=True):
+    stacks = sum(choice["foot_shim_counts"], choice["shim_counts"])
+    for counts, height_um in zip(stacks, sum(choice["feet_um"], choice["shims_um"]), strict=True):
         assert sum(n * shim["thickness_um"] for n, shim in zip(counts, shims)) == height_um
     for kind, shim in enumerate(shims):
-        assert sum(counts[kind] for counts in choice["shim_counts"]) <= shim["count"]
+        assert sum(counts[kind] for counts in stacks) <= shim["count"]
     assert len(choice["conditions"]) == len(CONDITIONS)
     loads_n = [each["load_n"] for report in choice["conditions"] for each in report["bearings"]]
     assert 0 <= choice["margin_n"] == min(min(loads_n) - 10_000, 120_000 - max(loads_n))
@@ -65,6 +66,27 @@ def largest_solve(client, shaft):
 
 def largest_search(client, shaft):
     client.send(1, "search", search_params(shaft, LARGEST_STOCK, 5))
+    result = next_reply(client, LARGEST_STOCK)["result"]
+    assert result["outcome"] in ("best", "timed_out") and result["choices"] > 0, result
+
+
+def most_bodies(client, _shaft):
+    bodies = [
+        {
+            "name": f"{i:100}",
+            "bearings": [bearing["name"] for bearing in SHAFT["bearings"][i : i + 3]],
+            "feet_mm": [5000 * i + 3000, 5000 * i + 12_000],
+            "flange_mm": 5000 * i + 1000,
+        }
+        for i in range(1, BEARINGS, 4)
+    ]
+    shaft = client.call("define", {**SHAFT, "bodies": bodies})["result"]["shaft"]
+    largest_solve(client, shaft)
+
+    params = search_params(shaft, LARGEST_STOCK, 5)
+    params["limits"] = [{**each, "max_shims_um": 0} if i % 4 else each for i, each in enumerate(LIMITS)]
+    most = {"max_tilt_um_per_m": 100, "max_shear_n": 30_000, "max_moment_nm": 40_000}
+    client.send(1, "search", {**params, "body_limits": [{"max_shims_um": 20_000, **most}] * 8})
     result = next_reply(client, LARGEST_STOCK)["result"]
     assert result["outcome"] in ("best", "timed_out") and result["choices"] > 0, result
 
@@ -157,6 +179,7 @@ with server() as process:
     for check in (
         largest_solve,
         largest_search,
+        most_bodies,
         time_limit,
         many_clients,
         burst_during_a_search,

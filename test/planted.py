@@ -3,7 +3,8 @@
 
 Each goal's limits are set around the loads that `solve` gives with the whole stock in use. So the
 goal is possible, and its margin is known. Such a stock is hard to share out, so these searches run
-out of steps with the budgets that a real client gets.
+out of steps with the budgets that a real client gets. A body only just meets its limits, and may
+leave a stack's worth of shims over.
 """
 import random
 import sys
@@ -17,12 +18,23 @@ def loads_in(reports):
     return [[bearing["load_n"] for bearing in report["bearings"]] for report in reports]
 
 
-def solve(client, goal, shims_um):
-    params = {"shaft": goal["shaft"], "conditions": goal["conditions"], "shims_um": shims_um}
-    return loads_in(client.call("solve", params)["result"]["conditions"])
+def solve(client, goal, shims_um, feet_um):
+    params = {key: goal[key] for key in ("shaft", "conditions")}
+    params |= {"shims_um": shims_um, "feet_um": feet_um, "sag_at_mm": []}
+    return client.call("solve", params)["result"]["conditions"]
 
 
-def plant(client, rng, margin_n):
+def body_extremes(feet_um, reports, b):
+    """Returns the least limits that a body would meet. Its feet are 1 m apart."""
+    return {
+        "max_shims_um": max(feet_um[b]),
+        "max_tilt_um_per_m": abs(feet_um[b][1] - feet_um[b][0]),
+        "max_shear_n": max(abs(report["flanges"][b]["shear_n"]) for report in reports),
+        "max_moment_nm": max(abs(report["flanges"][b]["moment_nm"]) for report in reports),
+    }
+
+
+def plant(client, rng, margin_n, bodies):
     count = rng.randint(6, 16)
     shaft = {
         "segments": [{"length_mm": 1000 * count, "diameter_mm": 400}],
@@ -39,6 +51,19 @@ def plant(client, rng, margin_n):
         for _ in range(shim["count"]):
             planted_um[rng.randrange(1, count - 1)] += shim["thickness_um"]
 
+    # Each body takes over two bearings' stacks for its feet, and carries the next bearing too.
+    shims_um, feet_um, shaft["bodies"] = planted_um.copy(), [], []
+    for i in range(count - 3, 0, -3)[:bodies]:
+        shaft["bodies"].append({
+            "name": str(i),
+            "bearings": [str(i), str(i + 1), str(i + 2)],
+            "feet_mm": [1000 * i, 1000 * (i + 1)],
+            "flange_mm": 1000 * i - 400,
+        })
+        feet_um.append(planted_um[i : i + 2])
+        shims_um[i : i + 3] = [0, 0, 0]
+        planted_um[i + 2] = 2 * planted_um[i + 1] - planted_um[i]
+
     conditions = [
         {
             "name": str(c),
@@ -49,38 +74,46 @@ def plant(client, rng, margin_n):
     ]
     defined = client.call("define", shaft)["result"]
     goal = {"shaft": defined["shaft"], "conditions": conditions, "shims": shims}
+    reports = solve(client, goal, shims_um, feet_um)
+    goal["body_limits"] = [body_extremes(feet_um, reports, b) for b in range(len(feet_um))]
     goal["limits"] = [
         {
             "min_load_n": min(loads_n) - margin_n,
             "max_load_n": max(loads_n) + margin_n,
             "max_shims_um": um + 200 if um else 0,
         }
-        for um, loads_n in zip(planted_um, zip(*solve(client, goal, planted_um)))
+        for um, loads_n in zip(shims_um, zip(*loads_in(reports)))
     ]
     return goal
 
 
 def check_choice(client, goal, choice):
     shims, limits = goal["shims"], goal["limits"]
-    for counts, um, limit in zip(choice["shim_counts"], choice["shims_um"], limits, strict=True):
+    stacks = sum(choice["foot_shim_counts"], choice["shim_counts"])
+    for counts, um in zip(stacks, sum(choice["feet_um"], choice["shims_um"]), strict=True):
         assert sum(n * shim["thickness_um"] for n, shim in zip(counts, shims, strict=True)) == um
-        assert min(counts) >= 0 and um <= limit["max_shims_um"]
-    for shim, counts in zip(shims, zip(*choice["shim_counts"])):
+        assert min(counts) >= 0
+    for um, limit in zip(choice["shims_um"], limits, strict=True):
+        assert um <= limit["max_shims_um"]
+    for shim, counts in zip(shims, zip(*stacks)):
         assert sum(counts) <= shim["count"]
 
-    solved = solve(client, goal, choice["shims_um"])
-    assert loads_in(choice["conditions"]) == solved
+    solved = solve(client, goal, choice["shims_um"], choice["feet_um"])
+    assert [report | {"sag": []} for report in choice["conditions"]] == solved
+    for b, body_limits in enumerate(goal["body_limits"]):
+        for name, extreme in body_extremes(choice["feet_um"], solved, b).items():
+            assert extreme <= body_limits[name]
     assert 0 <= choice["margin_n"] == min(
         min(load_n - limit["min_load_n"], limit["max_load_n"] - load_n)
-        for loads_n in solved
+        for loads_n in loads_in(solved)
         for load_n, limit in zip(loads_n, limits, strict=True)
     )
 
 
-with server():
+def outcomes(rounds, bodies):
     searcher, checker, rng, seen = Client(), Client(), random.Random(1), Counter()
-    for planted_n in [0, 5, 300, 3000] * 25:
-        goal, margins_n = plant(checker, rng, planted_n), []
+    for planted_n in [0, 5, 300, 3000] * rounds:
+        goal, margins_n = plant(checker, rng, planted_n, bodies), []
         message = searcher.call("search", {**goal, "time_limit_s": 2})
         while "choice" in message:
             check_choice(checker, goal, message["choice"])
@@ -94,5 +127,12 @@ with server():
         if outcome not in ("inconclusive", "timed_out"):
             assert outcome == "best" and 100 * planted_n <= 101 * margins_n[-1], (goal, message)
         seen[outcome] += 1
+    return seen
 
+
+with server():
+    seen = outcomes(25, bodies=0)
     assert seen["best"] >= 85 and seen["inconclusive"] >= 3, seen
+    for bodies in (1, 2):
+        seen = outcomes(8, bodies)
+        assert seen["best"] >= 20, seen
