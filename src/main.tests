@@ -331,6 +331,9 @@ test "a body has to suit its shaft, and the other bodies" with scenarios {
       expect error_of(reply).starts_with("invalid: {complaint}")
     }
 
+    nine = call("a", "define", shaft_with(List.filled(9, engine).join(",")))
+    expect error_of(nine).starts_with(`invalid: "bodies"`)
+
     for (from, to) in [("9000,12000", "9600,10600"), (":8000", ":11000")] {
       reply = call("a", "define", shaft_with("{engine},{gear}".replace(from, to)))
       expect reply.at("result").at("is_new").bool()

@@ -36,12 +36,11 @@ pub fn Stiffness.new(take shaft: Shaft) -> Stiffness {
     hinges.moved_loads(hinges.flexibility.solve(angles))
   })
 
+  // `lifts[p]` is how far each bearing rises for 1 µm on pad p.
   lifts = List.filled_by(pads.count(shaft), raised => {
-    pads.rises_um(shaft, List.filled_by(pads.count(shaft), pad => if pad == raised {
-      1
-    } else {
-      0
-    }))
+    var heights_um = List.filled(pads.count(shaft), 0)
+    heights_um[raised] = 1
+    pads.rises_um(shaft, heights_um)
   })
 
   gains = influence.map(row => lifts.map(lift => dot(row, lift)))
