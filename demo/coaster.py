@@ -37,6 +37,7 @@ LIMITS = [
 SHIMS = [{"thickness_um": um, "count": n} for um, n in [(50, 2), (100, 4), (250, 4), (500, 4)]]
 
 stream = socket.create_connection((sys.argv[1], int(sys.argv[2]))).makefile("rw")
+choices = []
 
 
 def call(name, params, on_choice=None):
@@ -56,6 +57,7 @@ def show_loads(reports):
 
 
 def show_choice(choice):
+    choices.append(choice)
     print(f"\nShims of {choice['shims_um']} µm leave a margin of {choice['margin_n']:,} N.")
     for bearing, counts in zip(SHAFT["bearings"], choice["shim_counts"]):
         stack = [f"{n} x {shim['thickness_um']}" for n, shim in zip(counts, SHIMS) if n]
@@ -69,3 +71,7 @@ print("Loads in newtons with no shims. A ! marks a bearing that would have to pu
 show_loads(call("solve", case)["conditions"])
 result = call("search", {**case, "limits": LIMITS, "shims": SHIMS}, show_choice)
 print(f"\nThe search ended: {result['outcome']}")
+if choices:
+    print("\nPick list for the last choice:")
+    for count, shim in zip(choices[-1]["pick_list"], SHIMS):
+        print(f"  {count} x {shim['thickness_um']} µm")

@@ -40,6 +40,7 @@ pub type Choice {
   pub readonly shim_counts: List<Stack>,
   pub readonly feet_um: List<[Int; 2]>,
   pub readonly foot_shim_counts: List<[Stack; 2]>,
+  pub readonly pick_list: List<Int>,  // how many of each kind of shim the whole job takes
   pub readonly conditions: List<LoadReport>,
 }
 
@@ -170,8 +171,9 @@ pub fn Goal.judge(self, stacks: [Stack]) -> Choice? {
     if um > @tallest_um(pad) { return none }
   }
 
+  pick_list = List.filled_by(@shims.size, kind => stacks.sum(stack => Int(stack[kind])))
   for kind, shim in @shims {
-    if stacks.sum(stack => Int(stack[kind])) > shim.count { return none }
+    if pick_list[kind] > shim.count { return none }
   }
 
   conditions = @reports(heights_um)
@@ -183,6 +185,7 @@ pub fn Goal.judge(self, stacks: [Stack]) -> Choice? {
     shim_counts: stacks[..@limits.size],
     feet_um: pads.feet(heights_um, @limits.size),
     foot_shim_counts: pads.feet(stacks, @limits.size),
+    pick_list,
     conditions,
   }
 

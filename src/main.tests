@@ -514,6 +514,22 @@ test "with no bodies, a choice's lists for them are empty" with scenarios {
   })
 }
 
+const hundred_of_each: List<(Int, Int)> = [(300, 100), (500, 100)]
+
+// Line and the engine may both be raised by `most_um`.
+fn pick_goal(most_um: Int, stock: [(Int, Int)] = hundred_of_each) -> Text {
+  engine_goal(most_um, stock, "").replace(`:1000}]`, ":{most_um}}]")
+}
+
+test "a choice's pick list adds up the plates under its bearings and feet" with scenarios {
+  with_server(() => {
+    expect best_of(search_engine(pick_goal(900))).contains(
+      `"margin_n":2593,"shims_um":[0,800,0,0,0],"shim_counts":[[0,0],[1,1],[0,0],[0,0],[0,0]],`
+        + `"feet_um":[[500,300]],"foot_shim_counts":[[[0,1],[1,0]]],"pick_list":[2,2],`
+    )
+  })
+}
+
 test "a bad call is refused, and the connection carries on" with scenarios {
   with_server(() => {
     expect error_of(call("a", "polish", "\{}")) == "invalid: there's no such call"
