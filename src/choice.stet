@@ -6,7 +6,7 @@ import ./pads
 import ./refusal { invalid }
 import ./report { LoadReport }
 import ./shaft { Body, Shaft }
-import ./stock { Shim, Stack, StackHeight, can_be_made, thickness_um }
+import ./stock { Lift, Shim, Stack, StackHeight, can_be_made, thickness_um }
 
 // A limit can't be negative, so a bearing that meets its limits never pulls down.
 pub type LoadLimit = Int where 0 <= it <= 1_000_000_000
@@ -59,6 +59,11 @@ pub fn Goal.tallest_um(self, pad: Size) -> StackHeight {
   if foot < 0 { @limits[pad].max_shims_um } else { @body_limits[foot / 2].max_shims_um }
 }
 
+// Returns what each pad asks of the stock, to have these heights.
+pub fn Goal.lifts(self, heights_um: [Int]) -> List<Lift> {
+  heights_um.map(um => Lift { um, abreast: 1 })
+}
+
 // Its limits leave no room for shims under a body's own bearings.
 pub spec fn Goal.spares_bodies(self) -> Bool {
   @shaft().is_unbent(@limits.map(limits => Int(limits.max_shims_um)))
@@ -81,7 +86,7 @@ pub fn Goal.validate(self) {
 // their limits, and they leave this margin.
 pub spec fn Goal.offers(self, heights_um: [Int], margin_n: Int) -> Bool {
   heights_um.size == @pad_count()
-    and can_be_made(@shims, heights_um)
+    and can_be_made(@shims, @lifts(heights_um))
     and (every pad, um in heights_um { um <= @tallest_um(pad) })
     and @margin_n(heights_um) returns some(actual_n)
     and actual_n == margin_n

@@ -5,7 +5,7 @@ import ./ceiling { Constraints, Range, Slack }
 import ./choice { Choice, Goal }
 import ./fitting
 import ./pads
-import ./stock { Sharing, Stack, Stock, can_be_made }
+import ./stock { Lift, Sharing, Stack, Stock, bulk_um, can_be_made, taken_um }
 
 part proofs/search
 
@@ -92,9 +92,9 @@ pub fn Search.new(take goal: Goal, effort: Effort = Effort {}) -> Search {
   claim if succeeds { identical(result.goal(), goal) and result.best_n is none }
 
   goal.validate()
-  tallest_um = List.filled_by(goal.pad_count(), pad => goal.tallest_um(pad))
-  stock = Stock(goal.shims, tallest_um.max() else panic("a shaft has bearings"))
-  ladders = tallest_um.map(um => stock.heights_um(um))
+  tallest = goal.lifts(List.filled_by(goal.pad_count(), pad => Int(goal.tallest_um(pad))))
+  stock = Stock(goal.shims, tallest)
+  ladders = tallest.map(lift => stock.heights_um(lift.um, lift.abreast))
 
   // The shaft is tried as it stands first, so that its owner hears if that would do.
   everything = ladders.map(ladder => Rungs { first: 0, last: ladder.size - 1 })
@@ -269,7 +269,7 @@ fn Search.divide(edit self, edit steps: Int) {
   region = @pending.pop() else return
   lowest_um = @problem.lowest_um(region)
   total_um = @problem.stock.total_um()
-  if lowest_um.sum() > total_um {
+  if taken_um(@problem.goal.lifts(lowest_um)) > total_um {
     proof too_tall_holds_none(@problem, region, lowest_um, total_um, wanted_n)
     return
   }
@@ -361,10 +361,10 @@ fn Problem.shift_n_per_um(self, pad: Size) -> F64 {
 
 // Lets the sharing out take up to `budget` steps, and takes those that it used off `steps`.
 fn Problem.share_out(self, heights_um: [Int], budget: Int, edit steps: Int) -> Sharing {
-  claim if result is :impossible { not can_be_made(@goal.shims, heights_um) }
+  claim if result is :impossible { not can_be_made(@goal.shims, @goal.lifts(heights_um)) }
 
   var left = budget
-  sharing = @stock.share_out(heights_um, edit left)
+  sharing = @stock.share_out(@goal.lifts(heights_um), edit left)
   steps -= budget - left
   sharing
 }

@@ -7,62 +7,100 @@ part proofs/stock
 pub type Count = Int where 0 <= it <= 1000
 pub type StackHeight = Int where 0 <= it <= 20_000
 
+const max_abreast = 8
+
+// How many stacks stand side by side under one bearing. They're all made of the same shims.
+pub type Abreast = Int where 1 <= it <= max_abreast
+
 pub data Shim is Json { thickness_um: Int where 1 <= it <= 20_000, count: Count }
 
-// How many of each kind of shim go under one bearing, in the order that the kinds were given.
+// How many of each kind of shim go in one stack, in the order that the kinds were given.
 pub type Stack = List<Count>
+
+// A lift is what one bearing asks of the stock, and a pile is all the stacks that it gets.
+pub data Lift is Ordered { um: Int, abreast: Abreast }
+pub data Pile { stack: Stack, abreast: Abreast }
 
 pub spec fn thickness_um(shims: [Shim], stack: [Int]) -> Int {
   range_list(0, shims.size).sum(kind => (stack.get(kind) else 0) * shims[kind].thickness_um)
 }
 
-// Together, these stacks use no more of any shim than there is.
-pub spec fn are_in_stock(shims: [Shim], stacks: [Stack]) -> Bool {
-  every kind, shim in shims { stacks.sum(stack => stack.get(kind) else 0) <= shim.count }
+pub spec fn Pile.plates(self, kind: Int) -> Int { @abreast * (@stack.get(kind) else 0) }
+
+// Together, these piles use no more of any shim than there is.
+pub spec fn are_in_stock(shims: [Shim], piles: [Pile]) -> Bool {
+  every kind, shim in shims { piles.sum(pile => pile.plates(kind)) <= shim.count }
 }
 
-pub spec fn makes(shims: [Shim], stacks: [Stack], heights_um: [Int]) -> Bool {
-  are_in_stock(shims, stacks)
-    and stacks.size == heights_um.size
-    and every i, stack in stacks { thickness_um(shims, stack) == heights_um[i] }
+pub spec fn makes(shims: [Shim], piles: [Pile], lifts: [Lift]) -> Bool {
+  are_in_stock(shims, piles) and piles.size == lifts.size and every i, pile in piles {
+    thickness_um(shims, pile.stack) == lifts[i].um and pile.abreast == lifts[i].abreast
+  }
 }
 
-// There's some way to give every bearing its height at once.
-pub spec fn can_be_made(shims: [Shim], heights_um: [Int]) -> Bool {
-  any stacks: List<Stack> { makes(shims, stacks, heights_um) }
+// There's some way to give every bearing its lift at once.
+pub spec fn can_be_made(shims: [Shim], lifts: [Lift]) -> Bool {
+  any piles: List<Pile> { makes(shims, piles, lifts) }
 }
+
+// Returns how thick all the shims in these lifts are together.
+pub fn taken_um(lifts: [Lift]) -> Int {
+  claim result == bulk_um(lifts)
+
+  lifts.sum(lift => lift.abreast * lift.um)
+}
+
+// `table[turn][height]` is the fewest shims that make a stack of that height from the kinds in
+// `order[turn..]`.
+type Table = List<List<u16?>>
 
 pub type Stock {
   pub readonly shims: List<Shim>,
   // Kinds are shared out scarcest first, since those are the likeliest to run out. On a tie the
   // thicker goes first, so that the thinner can make up for what it lacks.
   order: List<Int>,
-  // `fewest[turn][height]` is the fewest shims that make a height from the kinds in
-  // `order[turn..]`.
-  fewest: List<List<u16?>>,
+  // The more stacks stand abreast, the fewer shims each can have. So each number has its own table,
+  // at `abreast - 1`.
+  fewest: List<Table>,
 }
-  claim is_order(@order, @shims) and is_table(@fewest, @order, @shims, 0)
+  claim is_order(@order, @shims) and are_tables(@fewest, @order, @shims)
 
 // Sharing out is a kind of bin packing, which can take too long to settle.
 pub type Sharing = shared(List<Stack>) | impossible | undecided
 
-pub fn Stock.new(shims: [Shim], tallest_um: StackHeight) -> Stock {
+// `tallest` has the most that each bearing may ask for.
+pub fn Stock.new(shims: [Shim], tallest: [Lift]) -> Stock {
   claim result.shims == shims
 
   order = List
     .filled_by(shims.size, kind => kind)
     .sorted_by(kind => (shims[kind].count, -shims[kind].thickness_um))
   prove is_order(order, shims)
-  var fewest: List<List<u16?>> = List.filled(shims.size + 1, List.filled(tallest_um + 1, none))
-  fewest[shims.size][0] = 0
-  for turn, kind in reverse order {
-    invariant is_table(fewest, order, shims, turn)
-
-    fewest[turn] = fewest_with(shims[kind], fewest[turn + 1])
-  }
+  fewest = List.filled_by(max_abreast, at => {
+    tallest_um = tallest.filter(lift => lift.abreast == at + 1).map(lift => lift.um).max() else 0
+    table_of(shims, order, at + 1, tallest_um)
+  })
 
   Stock { shims, order, fewest }
 }
+
+fn table_of(shims: [Shim], order: [Int], abreast: Abreast, tallest_um: StackHeight) -> Table {
+  proved require is_order(order, shims)
+  claim is_table(result, order, shims, abreast, 0)
+
+  var fewest: Table = List.filled(shims.size + 1, List.filled(tallest_um + 1, none))
+  fewest[shims.size][0] = 0
+  for turn, kind in reverse order {
+    invariant is_table(fewest, order, shims, abreast, turn)
+
+    fewest[turn] = fewest_with(shims[kind].for_each_of(abreast), fewest[turn + 1])
+  }
+
+  fewest
+}
+
+// Returns as much of this kind as each of several stacks could have.
+pub fn Shim.for_each_of(self, abreast: Abreast) -> Shim { Shim { ..self, count: @count / abreast } }
 
 // Returns the fewest shims that make each height, once another kind may be used.
 fn fewest_with(shim: Shim, without: [u16?]) -> List<u16?> {
@@ -83,33 +121,34 @@ fn fewest_with(shim: Shim, without: [u16?]) -> List<u16?> {
 }
 
 // Returns the heights that one bearing could have if it had the stock to itself, lowest first.
-pub fn Stock.heights_um(self, tallest_um: StackHeight) -> List<Int> {
-  require tallest_um < @fewest[0].size
+pub fn Stock.heights_um(self, tallest_um: StackHeight, abreast: Abreast) -> List<Int> {
+  require tallest_um < @fewest[abreast - 1][0].size
   claim result.size > 0 and result[0] == 0 and result.is_sorted()
 
   // No height is left out that a bearing has in any use of the stock.
-  claim every heights_um: List<Int> {
-    if can_be_made(@shims, heights_um) {
-      every um in heights_um {
-        if um <= tallest_um { result.has(um) }
+  claim every lifts: List<Lift> {
+    if can_be_made(@shims, lifts) {
+      every lift in lifts {
+        if lift.abreast == abreast and lift.um <= tallest_um { result.has(lift.um) }
       }
     }
   }
 
   proof every_height_is_listed(self)
-  proof zero_is_listed(self, 0)
+  proof zero_is_listed(self, abreast, 0)
   all_um = List.filled_by(tallest_um + 1, um => um)
-  listed_um = all_um.filter(um => @fewest[0][um] is not none)
+  fewest = @fewest[abreast - 1][0]
+  listed_um = all_um.filter(um => fewest[um] is not none)
   prove every um in 0..=tallest_um {
-    if is_listed(@fewest[0], um) { listed_um.has(um) }
+    if is_listed(fewest, um) { listed_um.has(um) }
   }
 
   listed_um
 }
 
 pub fn Stock.total_um(self) -> Int {
-  claim every heights_um: List<Int> {
-    if can_be_made(@shims, heights_um) { heights_um.sum() <= result }
+  claim every lifts: List<Lift> {
+    if can_be_made(@shims, lifts) { bulk_um(lifts) <= result }
   } by {
     every_use_is_within_total(self)
   }
@@ -123,17 +162,17 @@ fn Stock.total_from_turn_um(self, turn: Size) -> Int {
   @order[turn..].sum(kind => @shims[kind].thickness_um * @shims[kind].count)
 }
 
-// Looks for stacks of exactly these heights. It prefers stacks of few shims. `steps` is its budget,
-// and it takes off what it uses.
-pub fn Stock.share_out(self, heights_um: [Int], edit steps: Int) -> Sharing {
-  // It only says that the heights are impossible if no use of the stock makes them.
-  claim if result is :impossible { not can_be_made(@shims, heights_um) } by {
-    made_is_finished(self, heights_um)
+// Looks for stacks that make exactly these lifts. It prefers stacks of few shims. `steps` is its
+// budget, and it takes off what it uses.
+pub fn Stock.share_out(self, lifts: [Lift], edit steps: Int) -> Sharing {
+  // It only says that the lifts are impossible if no use of the stock makes them.
+  claim if result is :impossible { not can_be_made(@shims, lifts) } by {
+    made_is_finished(self, lifts)
   }
 
   var attempt = Attempt {
-    missing_um: copy heights_um,
-    stacks: List.filled(heights_um.size, List.filled(@shims.size, 0)),
+    missing: copy lifts,
+    stacks: List.filled(lifts.size, List.filled(@shims.size, 0)),
     steps,
   }
 
@@ -149,36 +188,36 @@ pub fn Stock.share_out(self, heights_um: [Int], edit steps: Int) -> Sharing {
 }
 
 type Attempt {
-  missing_um: List<Int>,
+  missing: List<Lift>,
   stacks: List<Stack>,
   steps: Int,
-  dead_ends: Set<(Int, List<Int>)> = Set(),
+  dead_ends: Set<(Int, List<Lift>)> = Set(),
 }
 
 // Tries to finish every stack with the kinds in `order[turn..]`.
 fn Attempt.share_kinds(edit self, stock: Stock, turn: Size) -> Bool {
   proved require turn <= stock.order.size and @knows_dead_ends(stock, turn)
   claim if not result { @has_backed_out(old self, stock) }
-  claim if not result and @steps > 0 { is_dead_end(stock, turn, @missing_um) }
+  claim if not result and @steps > 0 { is_dead_end(stock, turn, @missing) }
 
-  proof too_much_is_dead_end(stock, turn, @missing_um)
-  proof order_is_ignored(stock, turn, @missing_um, @missing_um.sorted())
-  proof order_is_ignored(stock, turn, @missing_um.sorted(), @missing_um)
-  if @missing_um.all(um => um == 0) { return true }
-  if @missing_um.sum() > stock.total_from_turn_um(turn) { return false }
+  proof too_much_is_dead_end(stock, turn, @missing)
+  proof order_is_ignored(stock, turn, @missing, @missing.sorted())
+  proof order_is_ignored(stock, turn, @missing.sorted(), @missing)
+  if @missing.all(lift => lift.um == 0) { return true }
+  if taken_um(@missing) > stock.total_from_turn_um(turn) { return false }
 
-  // It doesn't matter which bearing is missing which height.
-  if not @dead_ends.add((turn, @missing_um.sorted())) { return false }
+  // It doesn't matter which bearing is missing which lift.
+  if not @dead_ends.add((turn, @missing.sorted())) { return false }
 
-  options = @missing_um.map(um => stock.counts_to_try(turn, um))
+  options = @missing.map(lift => stock.counts_to_try(turn, lift))
   @steps -= options.sum(counts => counts.size)
-  proof options_cover(stock, turn, options, @missing_um)
+  proof options_cover(stock, turn, options, @missing)
   var spare = Int(stock.shims[stock.order[turn]].count)
   for at, counts in options {
-    invariant spare
-      == stock.shims[stock.order[turn]].count - options[..at].sum(each => least_of(each))
+    invariant spare == stock.shims[stock.order[turn]].count - least_plates(options, @missing, at)
 
-    spare -= counts.min() else return false
+    least = counts.min() else return false
+    spare -= @missing[at].abreast * least
   }
 
   // allow(may-not-terminate): each call goes on to the next bearing or the next kind of shim.
@@ -195,12 +234,12 @@ fn Attempt.share_kind(
   bearing: Size,
   spare: Int,
 ) -> Bool {
-  proved require turn < stock.order.size and bearing <= options.size == @missing_um.size
+  proved require turn < stock.order.size and bearing <= options.size == @missing.size
   proved require @knows_dead_ends(stock, turn + 1)
   claim if not result { @has_backed_out(old self, stock) }
   claim if not result and @steps > 0 {
-    every stacks: List<Stack> {
-      not goes_on(stock, turn, options, bearing, spare, @missing_um, stacks)
+    every piles: List<Pile> {
+      not goes_on(stock, turn, options, bearing, spare, @missing, piles)
     }
   }
 
@@ -210,45 +249,48 @@ fn Attempt.share_kind(
   least = options[bearing].min() else panic("share_kinds saw an option for each bearing")
   for at, count in options[bearing] {
     invariant @has_backed_out(old self, stock)
-    invariant @steps <= 0 or every stacks: List<Stack> {
-      if goes_on(stock, turn, options, bearing, spare, old @missing_um, stacks) {
-        not options[bearing][..at].has(count_in(stock, turn, stacks[bearing]))
+    invariant @steps <= 0 or every piles: List<Pile> {
+      if goes_on(stock, turn, options, bearing, spare, old @missing, piles) {
+        not options[bearing][..at].has(count_in(stock, turn, piles[bearing].stack))
       }
     }
 
-    proof next_bearing(stock, turn, options, bearing, spare, @missing_um, count)
+    proof next_bearing(stock, turn, options, bearing, spare, @missing, count)
     @steps -= 1
     if @steps <= 0 { return false }
-    if count - least > spare { continue }
+    extra = @missing[bearing].abreast * (count - least)
+    if extra > spare { continue }
 
     added_um = count * stock.shims[kind].thickness_um
-    @missing_um[bearing] -= added_um
-    if @share_kind(stock, turn, options, bearing + 1, spare - (count - least)) {
+    @missing[bearing].um -= added_um
+    if @share_kind(stock, turn, options, bearing + 1, spare - extra) {
       @stacks[bearing][kind] = count
       return true
     }
 
-    @missing_um[bearing] += added_um
+    @missing[bearing].um += added_um
   }
 
   false
 }
 
-// Returns the counts of one kind that the later kinds could top up to a height, best first.
-fn Stock.counts_to_try(self, turn: Size, height_um: Int) -> List<Count> {
-  require height_um < @fewest[turn + 1].size
-  claim has_every_count(self, turn, height_um, result)
+// Returns the counts of one kind in a stack that the later kinds could top up to a lift, best
+// first.
+fn Stock.counts_to_try(self, turn: Size, lift: Lift) -> List<Count> {
+  require lift.um < @fewest[lift.abreast - 1][turn + 1].size
+  claim has_every_count(self, turn, lift, result)
 
-  shim = @shims[@order[turn]]
+  shim = @shims[@order[turn]].for_each_of(lift.abreast)
+  later = @fewest[lift.abreast - 1][turn + 1]
   var options = List<(Int, Count)>()
-  for count in 0..min(shim.count, height_um / shim.thickness_um) + 1 {
+  for count in 0..min(shim.count, lift.um / shim.thickness_um) + 1 {
     invariant every tried in 0..count {
-      if is_listed(@fewest[turn + 1], height_um - tried * shim.thickness_um) {
+      if is_listed(later, lift.um - tried * shim.thickness_um) {
         any option in options { option.1 == tried }
       }
     }
 
-    others = @fewest[turn + 1][height_um - count * shim.thickness_um] else continue
+    others = later[lift.um - count * shim.thickness_um] else continue
     options.push((count + others, count))
   }
 

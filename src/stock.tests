@@ -1,15 +1,21 @@
 fn stock_of(kinds: [(Int, Int)]) -> Stock {
-  Stock(kinds.map(((thickness_um, count)) => Shim { thickness_um, count }), 3000)
+  tallest = List.filled_by(8, at => Lift { um: 3000, abreast: at + 1 })
+  Stock(kinds.map(((thickness_um, count)) => Shim { thickness_um, count }), tallest)
 }
 
 fn share(stock: Stock, heights_um: [Int], budget: Int = 1_000_000) -> Sharing {
+  share_abreast(stock, heights_um.map(um => (um, 1)), budget)
+}
+
+// Each lift is a height and a number of stacks.
+fn share_abreast(stock: Stock, lifts: [(Int, Int)], budget: Int = 1_000_000) -> Sharing {
   var steps = budget
-  stock.share_out(heights_um, edit steps)
+  stock.share_out(lifts.map(((um, abreast)) => Lift { um, abreast }), edit steps)
 }
 
 test "a bearing's heights are those that whole shims make" {
-  expect stock_of([(300, 2), (500, 1), (50, 0)]).heights_um(1000) == [0, 300, 500, 600, 800]
-  expect stock_of([]).heights_um(1000) == [0]
+  expect stock_of([(300, 2), (500, 1), (50, 0)]).heights_um(1000, 1) == [0, 300, 500, 600, 800]
+  expect stock_of([]).heights_um(1000, 1) == [0]
 }
 
 test "with plenty in stock, a stack has as few shims as it can" {
@@ -35,6 +41,20 @@ test "thin shims make up for thick ones that run out, without a long search" {
 
 test "running out of steps isn't taken for impossible" {
   expect share(stock_of([(200, 3), (300, 2)]), [600, 300], each(0..6)) == :undecided
+}
+
+test "stacks that stand abreast only have the heights that there are shims for in each" {
+  stock = stock_of([(300, 7), (500, 3)])
+  expect stock.heights_um(1000, 3) == [0, 300, 500, 600, 800]
+  expect stock.heights_um(1000, 4) == [0, 300]
+  expect stock.heights_um(1000, 8) == [0]
+}
+
+test "each of the stacks under a bearing takes its own shims" {
+  lifts = [(600, 3), (300, 2)]
+  expect share_abreast(stock_of([(200, 9), (300, 8)]), lifts) == :shared([[0, 2], [0, 1]])
+  expect share_abreast(stock_of([(200, 9), (300, 7)]), lifts) == :shared([[3, 0], [0, 1]])
+  expect share_abreast(stock_of([(200, 8), (300, 7)]), lifts) == :impossible
 }
 
 type Few = Int where 0 <= it <= 3
@@ -67,4 +87,50 @@ test "shims are shared out whenever they can be" (kinds: [(Thin, Few); 3], wante
   expect stacks.map(stack => stack[0] * kinds[0].0 + stack[1] * kinds[1].0 + stack[2] * kinds[2].0)
     == heights_um
   for kind, (_, count) in kinds { expect stacks.sum(stack => Int(stack[kind])) <= count }
+}
+
+type Several = Int where 1 <= it <= 4
+type Dozen = Int where 0 <= it <= 12
+
+// Tries each stack of three kinds under the first bearing, and the other bearings with what's left.
+fn can_lift(kinds: [(Int, Int)], lifts: [(Int, Int)]) -> Bool {
+  (um, abreast) = lifts.first() else return true
+  for a in 0..=um {
+    for b in 0..=um {
+      for c in 0..=um {
+        if a * kinds[0].0 + b * kinds[1].0 + c * kinds[2].0 != um { continue }
+        left = List.filled_by(3, k => (kinds[k].0, kinds[k].1 - abreast * [a, b, c][k]))
+        if left.all(((_, count)) => count >= 0) and can_lift(left, lifts[1..]) { return true }
+      }
+    }
+  }
+
+  false
+}
+
+fn is_rightly_shared(kinds: [(Int, Int)], lifts: [(Int, Int)]) -> Bool {
+  sharing = share_abreast(stock_of(kinds), lifts)
+  :shared(stacks) = sharing else return sharing == :impossible and not can_lift(kinds, lifts)
+  var left = kinds.map(((_, count)) => count)
+  for i, (um, abreast) in lifts {
+    if List.filled_by(3, k => stacks[i][k] * kinds[k].0).sum() != um { return false }
+    for k in 0..3 { left[k] -= abreast * stacks[i][k] }
+  }
+
+  left.all(count => count >= 0)
+}
+
+test "so they are among stacks that stand abreast" (
+  kinds: [(Thin, Dozen); 3],
+  lifts: [(Low, Several); 3],
+) {
+  expect is_rightly_shared(
+    kinds.map(((um, count)) => (Int(um), Int(count))),
+    lifts.map(((um, abreast)) => (Int(um), Int(abreast))),
+  )
+}
+
+test "bearings of one height aren't taken for each other, if they have more or fewer stacks" {
+  stock = [(2, each(0..8)), (3, each(0..8)), (4, each(0..8))]
+  expect is_rightly_shared(stock, [(6, each(1, 2)), (6, each(1, 2)), (7, 1)])
 }

@@ -5,10 +5,8 @@ part of search
 spec fn are_ladders(ladders: [List<Int>], goal: Goal) -> Bool {
   ladders.size == goal.pad_count() and every i, ladder in ladders {
     ladder.size > 0 and ladder[0] == 0 and ladder.is_sorted() and every heights_um: List<Int> {
-      if can_be_made(goal.shims, heights_um) {
-        every um in heights_um {
-          if um <= goal.tallest_um(i) { ladder.has(um) }
-        }
+      if heights_um.size == ladders.size and can_be_made(goal.shims, goal.lifts(heights_um)) {
+        if heights_um[i] <= goal.tallest_um(i) { ladder.has(heights_um[i]) }
       }
     }
   }
@@ -73,20 +71,21 @@ proof fn too_tall_holds_none(
   total_um: Int,
   wanted_n: Int,
 ) {
-  require problem.is_lowest(region, lowest_um), lowest_um.sum() > total_um
-  require every heights_um: List<Int> {
-    if can_be_made(problem.goal.shims, heights_um) { heights_um.sum() <= total_um }
+  require problem.is_lowest(region, lowest_um), bulk_um(problem.goal.lifts(lowest_um)) > total_um
+  require every lifts: List<Lift> {
+    if can_be_made(problem.goal.shims, lifts) { bulk_um(lifts) <= total_um }
   }
 
   claim problem.lacks(region, wanted_n)
 
   prove every heights_um: List<Int> {
-    if problem.holds(region, heights_um) { heights_um.sum() > total_um }
+    if problem.holds(region, heights_um) { bulk_um(problem.goal.lifts(heights_um)) > total_um }
   }
 }
 
 proof fn unmade_holds_none(problem: Problem, region: Region, settled_um: [Int], wanted_n: Int) {
-  require not can_be_made(problem.goal.shims, settled_um), settled_um.size == region.size
+  require settled_um.size == region.size,
+    not can_be_made(problem.goal.shims, problem.goal.lifts(settled_um))
   require every i, rungs in region {
     settled_um[i] == 0
       or (rungs.first == rungs.last
@@ -97,9 +96,15 @@ proof fn unmade_holds_none(problem: Problem, region: Region, settled_um: [Int], 
   claim problem.lacks(region, wanted_n)
 
   prove every heights_um: List<Int> {
-    if problem.holds(region, heights_um) { not can_be_made(problem.goal.shims, heights_um) }
+    if problem.holds(region, heights_um) {
+      not can_be_made(problem.goal.shims, problem.goal.lifts(heights_um))
+    }
   } by {
-    stock.some_can_be_made(problem.goal.shims, heights_um, settled_um)
+    stock.some_can_be_made(
+      problem.goal.shims,
+      problem.goal.lifts(heights_um),
+      problem.goal.lifts(settled_um),
+    )
   }
 }
 

@@ -7,7 +7,7 @@ spec fn is_order(order: [Int], shims: [Shim]) -> Bool {
     and every kind in order { 0 <= kind < shims.size }
 }
 
-// The table lists every height that can be made.
+// The tables list every height that can be made.
 
 spec fn is_listed(row: [u16?], um: Int) -> Bool { 0 <= um < row.size and row[um] is not none }
 
@@ -25,14 +25,32 @@ spec fn adds_kind(row: [u16?], without: [u16?], shim: Shim) -> Bool {
   }
 }
 
-spec fn is_table(fewest: [List<u16?>], order: [Int], shims: [Shim], from: Int) -> Bool {
+spec fn is_table(
+  fewest: [List<u16?>],
+  order: [Int],
+  shims: [Shim],
+  abreast: Abreast,
+  from: Int,
+) -> Bool {
   0 <= from
     and fewest.size == order.size + 1
     and is_listed(fewest[order.size], 0)
     and every turn in from..order.size {
       0 <= order[turn] < shims.size
-        and adds_kind(fewest[turn], fewest[turn + 1], shims[order[turn]])
+        and adds_kind(fewest[turn], fewest[turn + 1], shims[order[turn]].for_each_of(abreast))
     }
+}
+
+spec fn are_tables(tables: [Table], order: [Int], shims: [Shim]) -> Bool {
+  tables.size == max_abreast
+    and every at in 0..max_abreast { is_table(tables[at], order, shims, at + 1, 0) }
+}
+
+// The table for that many stacks abreast has this height, unless it doesn't go so high.
+spec fn is_known(stock: Stock, turn: Int, abreast: Abreast, um: Int) -> Bool {
+  0 <= turn <= stock.order.size
+    and (um >= stock.fewest[abreast - 1][turn].size
+      or is_listed(stock.fewest[abreast - 1][turn], um))
 }
 
 // How many shims a stack has of the kind whose turn it is.
@@ -40,6 +58,13 @@ spec fn count_in(stock: Stock, turn: Int, stack: Stack) -> Int {
   claim result >= 0
 
   if 0 <= turn < stock.order.size { stack.get(stock.order[turn]) else 0 } else { 0 }
+}
+
+// The same for all of a pile's stacks.
+spec fn plates_in(stock: Stock, turn: Int, pile: Pile) -> Int {
+  claim result >= 0
+
+  pile.abreast * count_in(stock, turn, pile.stack)
 }
 
 spec fn shim_at(stock: Stock, turn: Int) -> Shim {
@@ -59,6 +84,10 @@ spec fn rest_um(stock: Stock, turn: Int, stack: Stack) -> Int {
   count_in(stock, turn, stack) * shim_at(stock, turn).thickness_um + rest_um(stock, turn + 1, stack)
 }
 
+spec fn gives(stock: Stock, turn: Int, pile: Pile, lift: Lift) -> Bool {
+  rest_um(stock, turn, pile.stack) == lift.um and pile.abreast == lift.abreast
+}
+
 spec fn left_um(stock: Stock, turn: Int) -> Int {
   if 0 <= turn <= stock.order.size {
     stock.order[turn..].sum(kind => stock.shims[kind].thickness_um * stock.shims[kind].count)
@@ -67,20 +96,20 @@ spec fn left_um(stock: Stock, turn: Int) -> Int {
   }
 }
 
-spec fn are_within_counts(stock: Stock, stacks: [Stack]) -> Bool {
+spec fn are_within_counts(stock: Stock, piles: [Pile]) -> Bool {
   every turn in 0..stock.order.size {
-    stacks.sum(stack => count_in(stock, turn, stack)) <= shim_at(stock, turn).count
+    piles.sum(pile => plates_in(stock, turn, pile)) <= shim_at(stock, turn).count
   }
 }
 
-spec fn finishes(stock: Stock, turn: Int, missing_um: [Int], stacks: [Stack]) -> Bool {
-  are_within_counts(stock, stacks)
-    and stacks.size == missing_um.size
-    and every i, stack in stacks { rest_um(stock, turn, stack) == missing_um[i] }
+spec fn finishes(stock: Stock, turn: Int, missing: [Lift], piles: [Pile]) -> Bool {
+  are_within_counts(stock, piles)
+    and piles.size == missing.size
+    and every i, pile in piles { gives(stock, turn, pile, missing[i]) }
 }
 
-spec fn is_dead_end(stock: Stock, turn: Int, missing_um: [Int]) -> Bool {
-  every stacks: List<Stack> { not finishes(stock, turn, missing_um, stacks) }
+spec fn is_dead_end(stock: Stock, turn: Int, missing: [Lift]) -> Bool {
+  every piles: List<Pile> { not finishes(stock, turn, missing, piles) }
 }
 
 proof fn rest_is_sum(stock: Stock, turn: Int, stack: Stack) {
@@ -101,147 +130,162 @@ proof fn rest_is_thickness(stock: Stock, stack: Stack) {
   })
 }
 
-proof fn makes_finishes(stock: Stock, heights_um: [Int], stacks: [Stack]) {
-  require makes(stock.shims, stacks, heights_um)
-  claim finishes(stock, 0, heights_um, stacks)
+proof fn makes_finishes(stock: Stock, lifts: [Lift], piles: [Pile]) {
+  require makes(stock.shims, piles, lifts)
+  claim finishes(stock, 0, lifts, piles)
 
-  prove every stack in stacks { rest_um(stock, 0, stack) == thickness_um(stock.shims, stack) } by {
-    rest_is_thickness(stock, stack)
-  }
-}
-
-proof fn made_is_finished(stock: Stock, heights_um: [Int]) {
-  claim if can_be_made(stock.shims, heights_um) { not is_dead_end(stock, 0, heights_um) }
-
-  prove every stacks: List<Stack> {
-    if makes(stock.shims, stacks, heights_um) { finishes(stock, 0, heights_um, stacks) }
+  prove every pile in piles {
+    rest_um(stock, 0, pile.stack) == thickness_um(stock.shims, pile.stack)
   } by {
-    makes_finishes(stock, heights_um, stacks)
+    rest_is_thickness(stock, pile.stack)
   }
 }
 
-proof fn zero_is_listed(stock: Stock, turn: Int) {
+proof fn made_is_finished(stock: Stock, lifts: [Lift]) {
+  claim if can_be_made(stock.shims, lifts) { not is_dead_end(stock, 0, lifts) }
+
+  prove every piles: List<Pile> {
+    if makes(stock.shims, piles, lifts) { finishes(stock, 0, lifts, piles) }
+  } by {
+    makes_finishes(stock, lifts, piles)
+  }
+}
+
+proof fn zero_is_listed(stock: Stock, abreast: Abreast, turn: Int) {
   require 0 <= turn <= stock.order.size
   decreases stock.order.size - turn
-  claim is_listed(stock.fewest[turn], 0)
+  claim is_listed(stock.fewest[abreast - 1][turn], 0)
 
-  if turn < stock.order.size { zero_is_listed(stock, turn + 1) }
+  if turn < stock.order.size { zero_is_listed(stock, abreast, turn + 1) }
 }
 
-proof fn rest_is_listed(stock: Stock, turn: Int, stacks: [Stack], i: Int) {
-  require 0 <= turn <= stock.order.size, 0 <= i < stacks.size, are_within_counts(stock, stacks)
+proof fn rest_is_listed(stock: Stock, turn: Int, piles: [Pile], i: Int) {
+  require 0 <= turn <= stock.order.size, 0 <= i < piles.size, are_within_counts(stock, piles)
   decreases stock.order.size - turn
 
-  spec um = rest_um(stock, turn, stacks[i])
-  claim if um < stock.fewest[turn].size { is_listed(stock.fewest[turn], um) }
+  spec abreast = piles[i].abreast
+  claim is_known(stock, turn, abreast, rest_um(stock, turn, piles[i].stack))
 
   if turn < stock.order.size {
-    rest_is_listed(stock, turn + 1, stacks, i)
-    prove count_in(stock, turn, stacks[i]) <= shim_at(stock, turn).count
-    prove adds_kind(stock.fewest[turn], stock.fewest[turn + 1], shim_at(stock, turn))
+    rest_is_listed(stock, turn + 1, piles, i)
+    spec shim = shim_at(stock, turn).for_each_of(abreast)
+    prove plates_in(stock, turn, piles[i]) <= shim_at(stock, turn).count
+    prove count_in(stock, turn, piles[i].stack) <= shim.count
+    prove adds_kind(stock.fewest[abreast - 1][turn], stock.fewest[abreast - 1][turn + 1], shim)
   }
 }
 
 proof fn every_height_is_listed(stock: Stock) {
-  claim every heights_um: List<Int> {
-    if can_be_made(stock.shims, heights_um) {
-      every um in heights_um { um >= stock.fewest[0].size or is_listed(stock.fewest[0], um) }
+  claim every lifts: List<Lift> {
+    if can_be_made(stock.shims, lifts) {
+      every lift in lifts { is_known(stock, 0, lift.abreast, lift.um) }
     }
   } by {
-    prove every stacks: List<Stack> {
-      if makes(stock.shims, stacks, heights_um) {
-        every um in heights_um { um >= stock.fewest[0].size or is_listed(stock.fewest[0], um) }
+    prove every piles: List<Pile> {
+      if makes(stock.shims, piles, lifts) {
+        every lift in lifts { is_known(stock, 0, lift.abreast, lift.um) }
       }
     } by {
-      makes_finishes(stock, heights_um, stacks)
-      prove every i, um in heights_um {
-        um >= stock.fewest[0].size or is_listed(stock.fewest[0], um)
-      } by {
-        rest_is_listed(stock, 0, stacks, i)
+      makes_finishes(stock, lifts, piles)
+      prove every i, lift in lifts { is_known(stock, 0, lift.abreast, lift.um) } by {
+        rest_is_listed(stock, 0, piles, i)
       }
     }
   }
 }
 
-// No use of the stock is taller in all than the stock is.
+// No use of the stock is thicker in all than the stock is.
 
-proof fn rests_are_within_total(stock: Stock, turn: Int, stacks: [Stack]) {
-  require 0 <= turn <= stock.order.size, are_within_counts(stock, stacks)
+pub spec fn bulk_um(lifts: [Lift]) -> Int { lifts.sum(lift => lift.abreast * lift.um) }
+
+spec fn rests_um(stock: Stock, turn: Int, piles: [Pile]) -> Int {
+  piles.sum(pile => pile.abreast * rest_um(stock, turn, pile.stack))
+}
+
+proof fn rests_are_within_total(stock: Stock, turn: Int, piles: [Pile]) {
+  require 0 <= turn <= stock.order.size, are_within_counts(stock, piles)
   decreases stock.order.size - turn
-  claim stacks.sum(stack => rest_um(stock, turn, stack)) <= left_um(stock, turn)
+  claim rests_um(stock, turn, piles) <= left_um(stock, turn)
 
   if turn < stock.order.size {
-    rests_are_within_total(stock, turn + 1, stacks)
-    rests_split(stock, turn, stacks)
+    rests_are_within_total(stock, turn + 1, piles)
+    rests_split(stock, turn, piles)
   }
 }
 
-proof fn rests_split(stock: Stock, turn: Int, stacks: [Stack]) {
+proof fn rests_split(stock: Stock, turn: Int, piles: [Pile]) {
   require 0 <= turn < stock.order.size
-  claim stacks.sum(stack => rest_um(stock, turn, stack))
-    == stacks.sum(stack => count_in(stock, turn, stack)) * shim_at(stock, turn).thickness_um
-      + stacks.sum(stack => rest_um(stock, turn + 1, stack))
+  claim rests_um(stock, turn, piles)
+    == piles.sum(pile => plates_in(stock, turn, pile)) * shim_at(stock, turn).thickness_um
+      + rests_um(stock, turn + 1, piles)
 }
 
-proof fn too_much_is_dead_end(stock: Stock, turn: Int, missing_um: [Int]) {
+proof fn too_much_is_dead_end(stock: Stock, turn: Int, missing: [Lift]) {
   require 0 <= turn <= stock.order.size
-  claim if missing_um.sum() > left_um(stock, turn) { is_dead_end(stock, turn, missing_um) }
+  claim if bulk_um(missing) > left_um(stock, turn) { is_dead_end(stock, turn, missing) }
 
-  prove every stacks: List<Stack> {
-    if finishes(stock, turn, missing_um, stacks) { missing_um.sum() <= left_um(stock, turn) }
+  prove every piles: List<Pile> {
+    if finishes(stock, turn, missing, piles) { bulk_um(missing) <= left_um(stock, turn) }
   } by {
-    rests_are_within_total(stock, turn, stacks)
+    rests_are_within_total(stock, turn, piles)
   }
 }
 
 proof fn every_use_is_within_total(stock: Stock) {
-  claim every heights_um: List<Int> {
-    if can_be_made(stock.shims, heights_um) { heights_um.sum() <= left_um(stock, 0) }
+  claim every lifts: List<Lift> {
+    if can_be_made(stock.shims, lifts) { bulk_um(lifts) <= left_um(stock, 0) }
   } by {
-    made_is_finished(stock, heights_um)
-    too_much_is_dead_end(stock, 0, heights_um)
+    made_is_finished(stock, lifts)
+    too_much_is_dead_end(stock, 0, lifts)
   }
 }
 
-// It doesn't matter which bearing is missing which height, since they can trade stacks.
+// It doesn't matter which bearing is missing which lift, since they can trade piles.
 
-spec fn traded(stock: Stock, turn: Int, stacks: [Stack], wanted_um: [Int]) -> List<Stack> {
-  decreases wanted_um.size
-
-  last_um = wanted_um.last() else return []
-  at = stacks.find_where(stack => rest_um(stock, turn, stack) == last_um) else return []
-  traded(stock, turn, stacks.without(at), wanted_um[..wanted_um.size - 1]) + [stacks[at]]
+spec fn rest_of(stock: Stock, turn: Int, pile: Pile) -> (Int, Int) {
+  (rest_um(stock, turn, pile.stack), pile.abreast)
 }
 
-proof fn trade(stock: Stock, turn: Int, stacks: [Stack], wanted_um: [Int]) {
-  require is_permutation(stacks.map(stack => rest_um(stock, turn, stack)), wanted_um)
-  decreases wanted_um.size
+spec fn traded(stock: Stock, turn: Int, piles: [Pile], wanted: [(Int, Int)]) -> List<Pile> {
+  decreases wanted.size
 
-  spec after = traded(stock, turn, stacks, wanted_um)
-  claim is_permutation(after, stacks)
-  claim after.size == wanted_um.size
-    and every i, stack in after { rest_um(stock, turn, stack) == wanted_um[i] }
+  last = wanted.last() else return []
+  at = piles.find_where(pile => rest_of(stock, turn, pile) == last) else return []
+  traded(stock, turn, piles.without(at), wanted[..wanted.size - 1]) + [piles[at]]
+}
 
-  spec rests_um = stacks.map(stack => rest_um(stock, turn, stack))
-  permutation_size(rests_um, wanted_um)
-  permutation_has_same_items(rests_um, wanted_um)
-  if wanted_um.last() is some(last_um)
-      and stacks.find_where(stack => rest_um(stock, turn, stack) == last_um) is some(at) {
-    prove stacks.without(at).map(stack => rest_um(stock, turn, stack)) == rests_um.without(at)
-    prove is_permutation(rests_um.without(at), wanted_um[..wanted_um.size - 1])
-    trade(stock, turn, stacks.without(at), wanted_um[..wanted_um.size - 1])
+proof fn trade(stock: Stock, turn: Int, piles: [Pile], wanted: [(Int, Int)]) {
+  require is_permutation(piles.map(pile => rest_of(stock, turn, pile)), wanted)
+  decreases wanted.size
+
+  spec after = traded(stock, turn, piles, wanted)
+  claim is_permutation(after, piles)
+  claim after.size == wanted.size
+    and every i, pile in after { rest_of(stock, turn, pile) == wanted[i] }
+
+  spec rests = piles.map(pile => rest_of(stock, turn, pile))
+  permutation_size(rests, wanted)
+  permutation_has_same_items(rests, wanted)
+  if wanted.last() is some(last)
+      and piles.find_where(pile => rest_of(stock, turn, pile) == last) is some(at) {
+    prove piles.without(at).map(pile => rest_of(stock, turn, pile)) == rests.without(at)
+    prove is_permutation(rests.without(at), wanted[..wanted.size - 1])
+    trade(stock, turn, piles.without(at), wanted[..wanted.size - 1])
   }
 }
 
-proof fn order_is_ignored(stock: Stock, turn: Int, a_um: [Int], b_um: [Int]) {
-  require is_permutation(a_um, b_um)
-  claim if is_dead_end(stock, turn, b_um) { is_dead_end(stock, turn, a_um) }
+spec fn pair_of(lift: Lift) -> (Int, Int) { (lift.um, lift.abreast) }
 
-  prove every stacks: List<Stack> {
-    if finishes(stock, turn, a_um, stacks) { not is_dead_end(stock, turn, b_um) }
+proof fn order_is_ignored(stock: Stock, turn: Int, a: [Lift], b: [Lift]) {
+  require is_permutation(a, b)
+  claim if is_dead_end(stock, turn, b) { is_dead_end(stock, turn, a) }
+
+  permutation_map(a, b, lift => pair_of(lift))
+  prove every piles: List<Pile> {
+    if finishes(stock, turn, a, piles) { not is_dead_end(stock, turn, b) }
   } by {
-    prove a_um == stacks.map(stack => rest_um(stock, turn, stack))
-    trade(stock, turn, stacks, b_um)
+    prove a.map(lift => pair_of(lift)) == piles.map(pile => rest_of(stock, turn, pile))
+    trade(stock, turn, piles, b.map(lift => pair_of(lift)))
   }
 }
 
@@ -253,7 +297,7 @@ spec fn Attempt.knows_dead_ends(self, stock: Stock, from: Int) -> Bool {
 
 spec fn Attempt.has_backed_out(self, before: Attempt, stock: Stock) -> Bool {
   @steps <= before.steps
-    and @missing_um == before.missing_um
+    and @missing == before.missing
     and (@steps <= 0 or every end in @dead_ends {
       before.dead_ends.has(end) or is_dead_end(stock, end.0, end.1)
     })
@@ -263,16 +307,26 @@ spec fn Attempt.has_backed_out(self, before: Attempt, stock: Stock) -> Bool {
 
 spec fn least_of(counts: [Count]) -> Int { counts.min() else 0 }
 
-spec fn has_every_count(stock: Stock, turn: Int, height_um: Int, counts: [Count]) -> Bool {
-  0 <= turn < stock.order.size and height_um < stock.fewest[turn + 1].size and every count: Count {
-    if count <= shim_at(stock, turn).count
-        and is_listed(
-          stock.fewest[turn + 1],
-          height_um - count * shim_at(stock, turn).thickness_um,
-        ) {
-      counts.has(count)
+// How many of one kind the bearings before `end` take with their least options.
+spec fn least_plates(options: [List<Count>], missing: [Lift], end: Int) -> Int {
+  decreases end
+
+  if not (0 < end <= options.size == missing.size) { return 0 }
+  least_plates(options, missing, end - 1) + missing[end - 1].abreast * least_of(options[end - 1])
+}
+
+spec fn has_every_count(stock: Stock, turn: Int, lift: Lift, counts: [Count]) -> Bool {
+  0 <= turn < stock.order.size
+    and lift.um < stock.fewest[lift.abreast - 1][turn + 1].size
+    and every count: Count {
+      if count <= shim_at(stock, turn).for_each_of(lift.abreast).count
+          and is_listed(
+            stock.fewest[lift.abreast - 1][turn + 1],
+            lift.um - count * shim_at(stock, turn).thickness_um,
+          ) {
+        counts.has(count)
+      }
     }
-  }
 }
 
 // How many more of one kind the bearings from `bearing` on have than their least options.
@@ -281,32 +335,32 @@ spec fn excess(
   turn: Int,
   options: [List<Count>],
   bearing: Int,
-  stacks: [Stack],
+  piles: [Pile],
 ) -> Int {
   decreases options.size - bearing
 
-  if not (0 <= bearing < options.size == stacks.size) { return 0 }
-  count_in(stock, turn, stacks[bearing])
-    - least_of(options[bearing])
-    + excess(stock, turn, options, bearing + 1, stacks)
+  if not (0 <= bearing < options.size == piles.size) { return 0 }
+  plates_in(stock, turn, piles[bearing])
+    - piles[bearing].abreast * least_of(options[bearing])
+    + excess(stock, turn, options, bearing + 1, piles)
 }
 
-// These stacks finish an attempt in which the bearings before `bearing` have had this turn's kind.
+// These piles finish an attempt in which the bearings before `bearing` have had this turn's kind.
 spec fn goes_on(
   stock: Stock,
   turn: Int,
   options: [List<Count>],
   bearing: Int,
   spare: Int,
-  missing_um: [Int],
-  stacks: [Stack],
+  missing: [Lift],
+  piles: [Pile],
 ) -> Bool {
-  are_within_counts(stock, stacks)
-    and stacks.size == missing_um.size == options.size
-    and excess(stock, turn, options, bearing, stacks) <= spare
-    and every i, stack in stacks {
-      missing_um[i] == rest_um(stock, if i < bearing { turn + 1 } else { turn }, stack)
-        and any count in options[i] { count == count_in(stock, turn, stack) }
+  are_within_counts(stock, piles)
+    and piles.size == missing.size == options.size
+    and excess(stock, turn, options, bearing, piles) <= spare
+    and every i, pile in piles {
+      gives(stock, if i < bearing { turn + 1 } else { turn }, pile, missing[i])
+        and any count in options[i] { count == count_in(stock, turn, pile.stack) }
     }
 }
 
@@ -315,41 +369,47 @@ proof fn excess_is_sum(
   turn: Int,
   options: [List<Count>],
   bearing: Int,
-  stacks: [Stack],
+  missing: [Lift],
+  piles: [Pile],
 ) {
-  require 0 <= bearing <= options.size == stacks.size
-  require every i, stack in stacks {
-    any count in options[i] { count == count_in(stock, turn, stack) }
+  require 0 <= bearing <= options.size, options.size == piles.size == missing.size
+  require every i, pile in piles {
+    pile.abreast == missing[i].abreast
+      and any count in options[i] { count == count_in(stock, turn, pile.stack) }
   }
 
   decreases options.size - bearing
   claim 0
-    <= excess(stock, turn, options, bearing, stacks)
-    == stacks[bearing..].sum(stack => count_in(stock, turn, stack))
-      - options[bearing..].sum(each => least_of(each))
+    <= excess(stock, turn, options, bearing, piles)
+    == piles[bearing..].sum(pile => plates_in(stock, turn, pile))
+      - (least_plates(options, missing, options.size) - least_plates(options, missing, bearing))
 
-  if bearing < options.size { excess_is_sum(stock, turn, options, bearing + 1, stacks) }
+  if bearing < options.size {
+    excess_is_sum(stock, turn, options, bearing + 1, missing, piles)
+  }
 }
 
-proof fn options_cover(stock: Stock, turn: Int, options: [List<Count>], missing_um: [Int]) {
-  require 0 <= turn < stock.order.size, options.size == missing_um.size
-  require every i, counts in options { has_every_count(stock, turn, missing_um[i], counts) }
+proof fn options_cover(stock: Stock, turn: Int, options: [List<Count>], missing: [Lift]) {
+  require 0 <= turn < stock.order.size, options.size == missing.size
+  require every i, counts in options { has_every_count(stock, turn, missing[i], counts) }
 
-  spec spare = shim_at(stock, turn).count - options.sum(each => least_of(each))
-  claim every stacks: List<Stack> {
-    if finishes(stock, turn, missing_um, stacks) {
-      spare >= 0 and goes_on(stock, turn, options, 0, spare, missing_um, stacks)
+  spec spare = shim_at(stock, turn).count - least_plates(options, missing, options.size)
+  claim every piles: List<Pile> {
+    if finishes(stock, turn, missing, piles) {
+      spare >= 0 and goes_on(stock, turn, options, 0, spare, missing, piles)
     }
   } by {
-    prove every i, stack in stacks {
-      any count in options[i] { count == count_in(stock, turn, stack) }
+    prove every i, pile in piles {
+      any count in options[i] { count == count_in(stock, turn, pile.stack) }
     } by {
-      rest_is_listed(stock, turn + 1, stacks, i)
-      prove count_in(stock, turn, stack) <= shim_at(stock, turn).count
-      prove has_every_count(stock, turn, missing_um[i], options[i])
+      rest_is_listed(stock, turn + 1, piles, i)
+      prove plates_in(stock, turn, pile) <= shim_at(stock, turn).count
+      prove count_in(stock, turn, pile.stack)
+        <= shim_at(stock, turn).for_each_of(pile.abreast).count
+      prove has_every_count(stock, turn, missing[i], options[i])
     }
 
-    excess_is_sum(stock, turn, options, 0, stacks)
+    excess_is_sum(stock, turn, options, 0, missing, piles)
   }
 }
 
@@ -359,44 +419,56 @@ proof fn next_bearing(
   options: [List<Count>],
   bearing: Int,
   spare: Int,
-  missing_um: [Int],
+  missing: [Lift],
   count: Count,
 ) {
-  require 0 <= turn < stock.order.size, 0 <= bearing < options.size == missing_um.size
+  require 0 <= turn < stock.order.size, 0 <= bearing < options.size == missing.size
 
-  spec left = spare - (count - least_of(options[bearing]))
-  spec after_um = missing_um.with_item_at(
-    bearing,
-    missing_um[bearing] - count * shim_at(stock, turn).thickness_um,
-  )
-  claim every stacks: List<Stack> {
-    if goes_on(stock, turn, options, bearing, spare, missing_um, stacks)
-        and count_in(stock, turn, stacks[bearing]) == count {
-      left >= 0 and goes_on(stock, turn, options, bearing + 1, left, after_um, stacks)
+  spec left = spare - missing[bearing].abreast * (count - least_of(options[bearing]))
+  spec after_um = missing[bearing].um - count * shim_at(stock, turn).thickness_um
+  claim every piles: List<Pile> {
+    if goes_on(stock, turn, options, bearing, spare, missing, piles)
+        and count_in(stock, turn, piles[bearing].stack) == count {
+      left >= 0
+        and after_um >= 0
+        and goes_on(
+          stock,
+          turn,
+          options,
+          bearing + 1,
+          left,
+          missing.with_item_at(bearing, Lift { ..missing[bearing], um: after_um }),
+          piles,
+        )
     }
   }
 }
 
-// Heights that can be made still can if some of the bearings go without.
-pub proof fn some_can_be_made(shims: [Shim], all_um: [Int], some_um: [Int]) {
-  require some_um.size == all_um.size, every i, um in some_um { um == 0 or um == all_um[i] }
-  claim if can_be_made(shims, all_um) { can_be_made(shims, some_um) }
+// Lifts that can be made still can if some of the bearings go without.
+pub proof fn some_can_be_made(shims: [Shim], all: [Lift], fewer: [Lift]) {
+  require fewer.size == all.size,
+    every i, lift in fewer {
+      lift.abreast == all[i].abreast and (lift.um == 0 or lift.um == all[i].um)
+    }
 
-  prove every stacks: List<Stack> {
-    if makes(shims, stacks, all_um) { can_be_made(shims, some_um) }
+  claim if can_be_made(shims, all) { can_be_made(shims, fewer) }
+
+  prove every piles: List<Pile> {
+    if makes(shims, piles, all) { can_be_made(shims, fewer) }
   } by {
-    spec kept = emptied(stacks, some_um)
-    prove every kind, shim in shims { kept.sum(stack => stack.get(kind) else 0) <= shim.count }
+    spec kept = emptied(piles, fewer)
+    prove every kind, shim in shims { kept.sum(pile => pile.plates(kind)) <= shim.count }
   }
 }
 
-spec fn emptied(stacks: [Stack], heights_um: [Int]) -> List<Stack> {
-  claim result.size == stacks.size
-  claim every i, stack in result {
-    if heights_um.get(i) == 0 { stack.size == 0 } else { stack == stacks[i] }
+spec fn emptied(piles: [Pile], lifts: [Lift]) -> List<Pile> {
+  claim result.size == piles.size
+  claim every i, pile in result {
+    pile.abreast == piles[i].abreast
+      and if lifts.get(i)?.um == 0 { pile.stack.size == 0 } else { pile.stack == piles[i].stack }
   }
 
-  last = stacks.last() else return []
-  kept: Stack = if heights_um.get(stacks.size - 1) == 0 { [] } else { last }
-  emptied(stacks[..stacks.size - 1], heights_um) + [kept]
+  last = piles.last() else return []
+  kept = if lifts.get(piles.size - 1)?.um == 0 { Pile { ..last, stack: [] } } else { last }
+  emptied(piles[..piles.size - 1], lifts) + [kept]
 }
