@@ -6,7 +6,7 @@ import ./pads
 import ./refusal { invalid }
 import ./report { LoadReport }
 import ./shaft { Body, Shaft }
-import ./stock { Lift, Shim, Stack, StackHeight, can_be_made, thickness_um }
+import ./stock { Abreast, Lift, Pile, Shim, Stack, StackHeight, can_be_made, thickness_um }
 
 // A limit can't be negative, so a bearing that meets its limits never pulls down.
 pub type LoadLimit = Int where 0 <= it <= 1_000_000_000
@@ -15,6 +15,7 @@ pub data Limits is Json {
   min_load_n: LoadLimit = 0,
   max_load_n: LoadLimit,
   max_shims_um: StackHeight = 0,  // With 0, the bearing stays where it is.
+  stacks: Abreast = 1,
 }
 
 pub type Allowance = Int where 0 <= it <= 1_000_000_000
@@ -22,6 +23,7 @@ pub type Allowance = Int where 0 <= it <= 1_000_000_000
 // Each allowance holds either way, and none sets no limit.
 pub data BodyLimits is Json {
   max_shims_um: StackHeight = 0,  // under either foot
+  stacks: Abreast = 1,            // at each foot
   max_tilt_um_per_m: Allowance? = none,
   max_shear_n: Allowance? = none,
   max_moment_nm: Allowance? = none,
@@ -59,9 +61,23 @@ pub fn Goal.tallest_um(self, pad: Size) -> StackHeight {
   if foot < 0 { @limits[pad].max_shims_um } else { @body_limits[foot / 2].max_shims_um }
 }
 
+pub fn Goal.abreast(self, pad: Size) -> Abreast {
+  foot = pad - @limits.size
+  if foot < 0 { @limits[pad].stacks } else { @body_limits[foot / 2].stacks }
+}
+
 // Returns what each pad asks of the stock, to have these heights.
 pub fn Goal.lifts(self, heights_um: [Int]) -> List<Lift> {
-  heights_um.map(um => Lift { um, abreast: 1 })
+  require heights_um.size == @pad_count()
+
+  List.filled_by(heights_um.size, pad => Lift { um: heights_um[pad], abreast: @abreast(pad) })
+}
+
+// Returns all that's on each pad, given one of its stacks.
+fn Goal.piles(self, stacks: [Stack]) -> List<Pile> {
+  require stacks.size == @pad_count()
+
+  List.filled_by(stacks.size, pad => Pile { stack: stacks[pad], abreast: @abreast(pad) })
 }
 
 // Its limits leave no room for shims under a body's own bearings.
@@ -92,8 +108,8 @@ pub spec fn Goal.offers(self, heights_um: [Int], margin_n: Int) -> Bool {
     and actual_n == margin_n
 }
 
-// Returns the choice that a stack on each pad makes, or none if it breaks a limit or overdraws the
-// stock.
+// Returns the choice that these stacks make, or none if it breaks a limit or overdraws the stock.
+// There's one for each pad, which stands for all that are side by side there.
 pub fn Goal.judge(self, stacks: [Stack]) -> Choice? {
   require stacks.size == @pad_count(), every stack in stacks { stack.size == @shims.size }
 
@@ -125,11 +141,15 @@ pub fn Goal.judge(self, stacks: [Stack]) -> Choice? {
     @shaft().is_unbent(choice.shims_um)
   }
 
+  // The pick list has just the plates of every stack under every bearing and foot.
+  claim if succeeds and result is some(choice) {
+    choice.pick_list.size == @shims.size
+      and every kind, picked in choice.pick_list { picked == @plates_in(choice, kind) }
+  }
+
   // Together, the bearings and the feet use no more of any shim than there is.
   claim if succeeds and result is some(choice) {
-    every kind, shim in @shims {
-      choice.stacks().sum(stack => stack.get(kind) else 0) <= shim.count
-    }
+    every kind, shim in @shims { choice.pick_list[kind] <= shim.count }
   }
 
   // The loads and flanges are those that `solve` gives at these heights, in every condition.
@@ -167,7 +187,7 @@ pub fn Goal.judge(self, stacks: [Stack]) -> Choice? {
   // Stacks are only refused for one of those reasons.
   claim if succeeds and result is none {
     (any pad, stack in stacks { thickness_um(@shims, stack) > @tallest_um(pad) })
-      or (any kind, shim in @shims { stacks.sum(stack => stack.get(kind) else 0) > shim.count })
+      or not stock.are_in_stock(@shims, @piles(stacks))
       or not @is_met(made_um, @reports(made_um))
   }
 
@@ -176,7 +196,9 @@ pub fn Goal.judge(self, stacks: [Stack]) -> Choice? {
     if um > @tallest_um(pad) { return none }
   }
 
-  pick_list = List.filled_by(@shims.size, kind => stacks.sum(stack => Int(stack[kind])))
+  piles = @piles(stacks)
+  pick_list =
+    List.filled_by(@shims.size, kind => piles.sum(pile => pile.abreast * pile.stack[kind]))
   for kind, shim in @shims {
     if pick_list[kind] > shim.count { return none }
   }
@@ -204,6 +226,23 @@ pub fn Goal.judge(self, stacks: [Stack]) -> Choice? {
 pub fn Goal.margin_n(self, heights_um: [Int]) -> Int? {
   reports = @reports(heights_um)
   if @keeps_body_limits(heights_um, reports) { least_margin_n(@limits, reports) } else { none }
+}
+
+// This counts as a fitter would, from the request and the choice's own lists.
+spec fn Goal.plates_in(self, choice: Choice, kind: Int) -> Int {
+  under_bearings = range_list(0, @limits.size).sum(i => {
+    @limits[i].stacks * (choice.shim_counts.get(i)?.get(kind) else 0)
+  })
+
+  under_feet = range_list(0, @body_limits.size).sum(b => {
+    if choice.foot_shim_counts.get(b) is some(pair) {
+      @body_limits[b].stacks * ((pair[0].get(kind) else 0) + (pair[1].get(kind) else 0))
+    } else {
+      0
+    }
+  })
+
+  under_bearings + under_feet
 }
 
 spec fn Goal.is_met(self, heights_um: [Int], reports: [LoadReport]) -> Bool {

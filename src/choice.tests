@@ -43,6 +43,14 @@ test "stacks that are too tall, or that together overdraw the stock, are refused
   expect two_spans().judge([[1, 0], [1, 0], [1, 0]]) is none
 }
 
+test "every one of the stacks under a bearing is picked, and comes out of the stock" {
+  var goal = two_spans()
+  goal.limits[0].stacks = 2
+  expect goal.judge([[1, 1], [0, 1], [0, 0]])?.pick_list == [2, 3]
+  expect goal.judge([[1, 1], [0, 1], [0, 1]]) is none
+  expect goal.judge([[2, 0], [0, 0], [0, 0]]) is none
+}
+
 test "limits have to suit the shaft, and be in order" {
   two_spans().validate()
 
@@ -82,4 +90,10 @@ test "feet can't be too tall, or together overdraw the stock" {
   expect takes_feet(limits, 200, 100) and takes_feet(limits, 100, 200)
   expect not takes_feet(limits, 201, 0) and not takes_feet(limits, 0, 201)
   expect not takes_feet(limits, 150, 151)
+}
+
+test "each foot has all of a body's stacks" {
+  limits = BodyLimits { max_shims_um: 200, stacks: 3 }
+  expect takes_feet(limits, 100, 0) and takes_feet(limits, 40, 60)
+  expect not takes_feet(limits, 101, 0) and not takes_feet(limits, 40, 61)
 }

@@ -3,7 +3,7 @@
 import random { Rng }
 import ./ceiling { Constraints, Range }
 import ./choice { Goal }
-import ./stock { Shim, Stack }
+import ./stock { Abreast, Shim, Stack }
 
 // Returns a stack for each pad, or none once they can't have the wanted margin. Each call takes
 // the pads in another order, and rounds their heights in another way. It takes the ceilings
@@ -29,15 +29,21 @@ pub fn fit(
 
     tallest_um = goal.tallest_um(pad)
     ideal_um = ceiling.heights[pad].round().to_int_clamped(0, tallest_um)
-    (stack, height_um) = take_stack(edit left, ideal_um, tallest_um, edit rng)
+    (stack, height_um) = take_stacks(edit left, goal.abreast(pad), ideal_um, tallest_um, edit rng)
     stacks[pad] = stack
     box[pad] = Range { low: F64(height_um), high: F64(height_um) }
   }
 }
 
-// Takes a stack of about the ideal height out of `left`, thickest shims first, and returns it with
-// its height. Half the time it stops at some kind, which leaves the thinner for other pads.
-fn take_stack(edit left: [Shim], ideal_um: Int, tallest_um: Int, edit rng: Rng) -> (Stack, Int) {
+// Takes equal stacks of about the ideal height out of `left`, thickest shims first, and returns one
+// with its height. Half the time it stops at some kind, which leaves the thinner for other pads.
+fn take_stacks(
+  edit left: [Shim],
+  abreast: Abreast,
+  ideal_um: Int,
+  tallest_um: Int,
+  edit rng: Rng,
+) -> (Stack, Int) {
   kinds = List.filled_by(left.size, kind => kind).sorted_by(kind => -left[kind].thickness_um)
   last_turn = rng.between(0, 2 * kinds.size)
   var stack: Stack = List.filled(left.size, 0), height_um = 0
@@ -46,8 +52,8 @@ fn take_stack(edit left: [Shim], ideal_um: Int, tallest_um: Int, edit rng: Rng) 
     may_round_up = turn == last_turn or rng.chance(0.2)
     over_um = if may_round_up { rng.below(shim.thickness_um) } else { 0 }
     room_um = max(min(ideal_um + over_um, tallest_um) - height_um, 0)
-    stack[kind] = min(shim.count, room_um / shim.thickness_um)
-    shim.count -= stack[kind]
+    stack[kind] = min(shim.count / abreast, room_um / shim.thickness_um)
+    shim.count -= abreast * stack[kind]
     height_um += stack[kind] * shim.thickness_um
   }
 

@@ -530,6 +530,108 @@ test "a choice's pick list adds up the plates under its bearings and feet" with 
   })
 }
 
+// Gives `stacks` to the first item that has this text.
+fn stacked(goal: Str, item: Str, stacks: Str) -> Text {
+  (before, after) = goal.cut_text(item)
+  "{before}\"stacks\":{stacks},{item}{after else panic("no such item")}"
+}
+
+const stern_item = `"min_load_n":20000`
+const line_item = `"max_load_n":40000`
+const m1_item = `"max_load_n":28000`
+
+fn with_stacks(goal: Str, line: Str, each_foot: Str) -> Text {
+  stacked(goal, line_item, line)
+    .replace(`"body_limits":[{`, `"body_limits":[{"stacks":` + "{each_foot},")
+}
+
+test "a pick list counts every stack, and the rest of a choice is about one" with scenarios {
+  with_server(() => {
+    single = search_engine(pick_goal(900))
+    expect search_engine(with_stacks(pick_goal(900), "1", "1")) == single
+
+    goal = with_stacks(pick_goal(900), "4", "2")
+    reply = search_engine(goal)
+    expect best_of(reply) == best_of(single).replace(`"pick_list":[2,2]`, `"pick_list":[6,6]`)
+    expect search_engine(stacked(stacked(goal, stern_item, "8"), m1_item, "8")) == reply
+  })
+}
+
+test "a pick list is in the order of the shims, with 0 for a kind that isn't used" with scenarios {
+  with_server(() => {
+    best = best_of(search_engine(with_stacks(pick_goal(1000), "4", "2")))
+    expect best.contains(`"margin_n":2906,"shims_um":[0,1000,0,0,0],`)
+    expect best.contains(`"feet_um":[[500,0]],`) and best.contains(`"pick_list":[0,10],`)
+
+    reversed = with_stacks(pick_goal(1000, hundred_of_each.reversed()), "4", "2")
+    expect best_of(search_engine(reversed)).contains(`"pick_list":[10,0],`)
+  })
+}
+
+test "the stacks of a bearing that can't be raised take nothing" with scenarios {
+  with_server(() => {
+    goal = pick_goal(900).replace(`40000,"max_shims_um":900`, `40000,"max_shims_um":0`)
+    best = best_of(search_engine(with_stacks(goal, "8", "3")))
+    expect best.contains(`"margin_n":1604,`) and best.contains(`"feet_um":[[0,300]],`)
+    expect best.contains(`"pick_list":[3,0],`)
+  })
+}
+
+test "stacks are a whole number from 1 to 8" with scenarios {
+  with_server(() => {
+    for bad in ["0", "9", "-1", "1.5", `"2"`, "null"] {
+      expect error_of(json.parse(search_engine(with_stacks(pick_goal(900), bad, "1"))))
+        .starts_with(`invalid: "limits[1].stacks"`)
+      expect error_of(json.parse(search_engine(with_stacks(pick_goal(900), "1", bad))))
+        .starts_with(`invalid: "body_limits[0].stacks"`)
+    }
+  })
+}
+
+// The aft bearing has two stacks, and the forward one has eight.
+fn search_ends(shims: Str) -> Text {
+  limits = `[{"max_load_n":20000,"max_shims_um":800,"stacks":2},{"max_load_n":20000},`
+    + `{"max_load_n":20000,"max_shims_um":500,"stacks":8}]`
+  params = json.object()
+    .put("shaft", define("a", two_spans))
+    .raw("conditions", `[{"name":"cold","hull_um":[0,0,0]}]`)
+    .raw("limits", limits)
+    .raw("shims", shims)
+  send("a", request(7, "search", params.finish()))
+}
+
+test "each choice has its own pick list, which is empty if there are no shims" with scenarios {
+  with_server(() => {
+    reply = search_ends(`[{"thickness_um":300,"count":100},{"thickness_um":500,"count":100}]`)
+    first = reply.lines()[0]
+    expect first.contains(`"margin_n":3628,"shims_um":[0,0,0],`)
+    expect first.contains(`"pick_list":[0,0],`)
+    expect best_of(reply).contains(`"margin_n":4121,"shims_um":[800,0,500],`)
+    expect best_of(reply).contains(`"pick_list":[2,10],`)
+
+    bare = search_ends("[]")
+    expect bare.ends_with(ending(7, "best", 1))
+    expect bare.contains(`"margin_n":3628,`) and bare.contains(`"pick_list":[],`)
+  })
+}
+
+test "a pick list may take the whole stock, but no more" with scenarios {
+  with_server(() => {
+    all = search_ends(`[{"thickness_um":300,"count":2},{"thickness_um":500,"count":10}]`)
+    expect best_of(all).contains(`"shims_um":[800,0,500],`)
+    expect best_of(all).contains(`"pick_list":[2,10],`)
+
+    short = search_ends(`[{"thickness_um":300,"count":3},{"thickness_um":500,"count":7}]`)
+    expect best_of(short).contains(`"shims_um":[800,0,0],`)
+    expect best_of(short).contains(`"pick_list":[2,2],`)
+
+    // The engine can only meet its limits with 300 µm under its forward foot.
+    enough = with_stacks(engine_goal(0, [(300, 3)], ""), "1", "3")
+    expect best_of(search_engine(enough)).contains(`"pick_list":[3],`)
+    expect search_engine(enough.replace(`"count":3`, `"count":2`)) == ending(7, "impossible", 0)
+  })
+}
+
 test "a bad call is refused, and the connection carries on" with scenarios {
   with_server(() => {
     expect error_of(call("a", "polish", "\{}")) == "invalid: there's no such call"

@@ -112,7 +112,14 @@ fn constraints_of(goal: Goal, stock: Stock) -> Constraints {
     margins.append(between(F64(limits.min_load_n), F64(limits.max_load_n), loads_n, gains))
   }
 
-  unused = Slack { offset: F64(stock.total_um()), slopes: List.filled(goal.pad_count(), -1.0) }
+  // Even the slope of a pad that can't move could break a tie, so its stacks aren't counted.
+  unused = Slack {
+    offset: F64(stock.total_um()),
+    slopes: List.filled_by(goal.pad_count(), pad => {
+      if goal.tallest_um(pad) == 0 { -1.0 } else { -F64(goal.abreast(pad)) }
+    }),
+  }
+
   var others: List<Slack> = [unused]
   for body in 0..goal.body_limits.size { others.append(body_slacks(goal, body)) }
   Constraints { margins, others, lowering_bonus: lowering_bonus_n_per_um }

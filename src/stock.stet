@@ -100,7 +100,7 @@ fn table_of(shims: [Shim], order: [Int], abreast: Abreast, tallest_um: StackHeig
 }
 
 // Returns as much of this kind as each of several stacks could have.
-pub fn Shim.for_each_of(self, abreast: Abreast) -> Shim { Shim { ..self, count: @count / abreast } }
+fn Shim.for_each_of(self, abreast: Abreast) -> Shim { Shim { ..self, count: @count / abreast } }
 
 // Returns the fewest shims that make each height, once another kind may be used.
 fn fewest_with(shim: Shim, without: [u16?]) -> List<u16?> {
