@@ -1,15 +1,19 @@
 import ./ceiling { Slack }
-import ./goals { Scale, random_goal }
+import ./goals { Scale, add_stacks, random_goal }
 
 test "fitted stacks fit under their bearings, and don't overdraw the stock" (seed: u64) {
   var rng = random.new(seed), ceilings = 0
   scale = Scale { bearings: 6, movable: 5, kinds: rng.below(13), most_of_a_kind: 4, rungs: 20 }
-  goal = random_goal(edit rng, scale)
+  var goal = random_goal(edit rng, scale)
+  if each(false, true) { add_stacks(edit rng, edit goal, 8) }
 
   // This wants every bearing as high as it can go.
   greedy = Constraints { margins: [Slack { offset: 0.0, slopes: List.filled(6, 1.0) }] }
   stacks = fit(goal, greedy, -1.0, edit rng, edit ceilings) else panic("any heights would do")
-  for kind, shim in goal.shims { expect stacks.sum(stack => Int(stack[kind])) <= shim.count }
+  for kind, shim in goal.shims {
+    expect List.filled_by(6, i => goal.limits[i].stacks * stacks[i][kind]).sum() <= shim.count
+  }
+
   for i, stack in stacks {
     heights_um = List.filled_by(stack.size, kind => stack[kind] * goal.shims[kind].thickness_um)
     expect heights_um.sum() <= goal.limits[i].max_shims_um

@@ -142,3 +142,13 @@ pub fn random_goal(edit rng: Rng, scale: Scale) -> Goal {
 
   Goal { loadings, limits, body_limits, shims }
 }
+
+// Gives each bearing and body up to `most` stacks, and adds to the stock so that it's still about
+// as scarce, with some shims left over from a set.
+pub fn add_stacks(edit rng: Rng, edit goal: Goal, most: Int) {
+  for edit limits in goal.limits { limits.stacks = rng.between(1, most) }
+  for edit limits in goal.body_limits { limits.stacks = rng.between(1, most) }
+  for edit shim in goal.shims {
+    shim.count = min(shim.count * rng.between(1, most) + rng.below(most), 1000)
+  }
+}

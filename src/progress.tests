@@ -254,3 +254,26 @@ test "a search soon ends, however tight the engine's limits are" {
   limits.max_moment_nm = rng.below(40_000)
   expect after_batches(goal, 200).verdict is some(:best | :impossible)
 }
+
+fn give_stacks(edit rng: Rng, edit goal: Goal) {
+  for edit limits in goal.limits { limits.stacks = rng.between(1, 8) }
+  for edit limits in goal.body_limits { limits.stacks = rng.between(1, 8) }
+}
+
+test "with plenty of shims, a search soon ends however many stacks the bearings have" {
+  set_time_limit(120s)
+  var rng = random.new(u64(each(0..60)))
+  bearings = rng.between(3, 8)
+  var goal = yard_goal(edit rng, bearings, 1000)
+  give_stacks(edit rng, edit goal)
+  expect after_batches(goal, 200).verdict == :best
+}
+
+test "a bulk carrier's search soon ends, though its stacks make the stock scarce" {
+  set_time_limit(120s)
+  var rng = random.new(u64(each(0..100))), goal = bulk_carrier_goal()
+  goal.shims = kit(catalogs_um[rng.below(catalogs_um.size)], [3, 7, 12, 30][rng.below(4)])
+  goal.limits[1].max_shims_um = [0, 4000][rng.below(2)]
+  give_stacks(edit rng, edit goal)
+  expect after_batches(goal, 200).verdict is some(:best | :impossible)
+}

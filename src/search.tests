@@ -1,6 +1,6 @@
 import random { Rng }
-import ./choice { Limits }
-import ./goals { Scale, random_goal }
+import ./choice { BodyLimits, Limits }
+import ./goals { Scale, add_stacks, random_goal }
 import ./loading { Condition }
 import ./samples { bar }
 import ./shaft { Height }
@@ -160,7 +160,7 @@ test "a search agrees with trying everything" (seats: [Seat; 4], kinds: [(Dial, 
 // Expects the ceiling to keep regions of all widths that hold these rungs.
 fn expect_kept(problem: Problem, at: [Int], edit rng: Rng) {
   heights_um = List.filled_by(at.size, i => problem.ladders[i][at[i]])
-  if heights_um.sum() > problem.stock.total_um() { return }
+  if taken_um(problem.goal.lifts(heights_um)) > problem.stock.total_um() { return }
   margin_n = problem.goal.margin_n(heights_um) else return
   for reach in [0, 1, 3, 100] {
     region = List.filled_by(at.size, i => Rungs {
@@ -178,7 +178,7 @@ test "the ceiling never rules out heights that have the wanted margin" (seed: u6
   set_time_limit(120s)
   var rng = random.new(seed)
   bearings = [2, 3, 5, 8, 13, 32][rng.below(6)]
-  goal = random_goal(edit rng, Scale {
+  var goal = random_goal(edit rng, Scale {
     bearings,
     movable: rng.between(1, bearings),
     kinds: rng.between(1, 12),
@@ -187,6 +187,7 @@ test "the ceiling never rules out heights that have the wanted margin" (seed: u6
     thickening: [0.1, 1.0, 1.0, 4.0][rng.below(4)],
   })
 
+  if each(false, true) { add_stacks(edit rng, edit goal, 8) }
   var search = Search(goal, Effort { steps_per_batch: 10_000, steps_per_sharing: 2000 })
   problem = copy search.problem
   for _ in 0..5 {
@@ -214,6 +215,7 @@ test "nor does it rule out heights that are right at their bodies' limits" (seed
     thickening: [0.1, 1.0, 1.0, 4.0][rng.below(4)],
   })
 
+  if each(false, true) { add_stacks(edit rng, edit goal, 8) }
   ladders = Search(goal).problem.ladders
   at = ladders.map(ladder => rng.below(min(ladder.size, 9)))
   heights_um = List.filled_by(at.size, pad => ladders[pad][at[pad]])
@@ -228,4 +230,25 @@ test "nor does it rule out heights that are right at their bodies' limits" (seed
 
   expect goal.margin_n(heights_um) is not none
   expect_kept(Search(goal).problem, at, edit rng)
+}
+
+test "the stacks of a pad that can't be raised change no choice" (seed: u64) {
+  set_time_limit(120s)
+  var rng = random.new(seed)
+  scale = Scale { bearings: 8, movable: 4, kinds: 4, most_of_a_kind: 3, rungs: 20, bodies: 1 }
+  var goal = random_goal(edit rng, scale)
+  goal.body_limits = [BodyLimits {}]
+  for edit limits in goal.limits {
+    limits.max_load_n += 100_000
+    limits.min_load_n /= 2
+  }
+
+  single = run(Search(goal))
+
+  goal.body_limits[0].stacks = 8
+  for edit limits in goal.limits {
+    if limits.max_shims_um == 0 { limits.stacks = 8 }
+  }
+
+  expect run(Search(goal)) == single
 }

@@ -1,23 +1,36 @@
 // Checks what searches conclude against every use of the shims, on shafts like a real ship's.
 import random { Rng }
 import ./choice { Choice, Goal }
-import ./goals { Scale, random_goal }
+import ./goals { Scale, add_stacks, random_goal }
 import ./search { Effort, Search, Verdict }
 
-// Puts each shim in turn under each bearing and each foot, and under none.
+// Returns how many stacks there are under each bearing and each foot.
+fn stacks_of(goal: Goal) -> List<Int> {
+  goal.limits.map(limits => Int(limits.stacks))
+    + goal.body_limits.flat_map(limits => List.filled(2, Int(limits.stacks)))
+}
+
+// Puts one more shim in all the stacks under each bearing and each foot, for as long as there are
+// enough.
 fn all_heights_um(goal: Goal) -> Set<List<Int>> {
   tallest_um = goal.limits.map(limits => limits.max_shims_um)
     + goal.body_limits.flat_map(limits => List.filled(2, limits.max_shims_um))
   var made = Set.of([List.filled(tallest_um.size, 0)])
+  stacks = stacks_of(goal)
   for shim in goal.shims {
-    var newest = made.keys()
-    for _ in 0..shim.count {
-      for heights_um in replace(edit newest, []) {
+    // This lists heights by how many of this kind they take, so each is first made with the fewest.
+    var taking = List.filled(shim.count + 1, List<List<Int>>())
+    taking[0] = made.keys()
+    made = Set()
+    for taken in 0..=shim.count {
+      for heights_um in replace(edit taking[taken], []) {
+        if not made.add(heights_um) { continue }
         for pad, most_um in tallest_um {
           if heights_um[pad] + shim.thickness_um > most_um { continue }
+          if taken + stacks[pad] > shim.count { continue }
           var raised = copy heights_um
           raised[pad] += shim.thickness_um
-          if made.add(raised) { newest.push(raised) }
+          taking[taken + stacks[pad]].push(raised)
         }
       }
     }
@@ -64,6 +77,20 @@ fn widest_margin_n(goal: Goal) -> Int {
   widest_n
 }
 
+// Takes each stack's plates from the stock, and expects the pick list to say what went.
+fn expect_picked(goal: Goal, choice: Choice) {
+  one_of_each = choice.shim_counts + choice.foot_shim_counts.flat_map(pair => copy pair[..])
+  var left = goal.shims.map(shim => Int(shim.count))
+  for pad, stacks in stacks_of(goal) {
+    for _ in 0..stacks {
+      for kind, count in one_of_each[pad] { left[kind] -= count }
+    }
+  }
+
+  expect left.all(count => count >= 0)
+  expect choice.pick_list == List.filled_by(left.size, kind => goal.shims[kind].count - left[kind])
+}
+
 // Runs a search to its end, and expects all that it says to be true.
 fn checked_verdict(goal: Goal, effort: Effort, widest_n: Int) -> Verdict {
   var search = Search(goal, effort), last: Choice? = none
@@ -71,6 +98,7 @@ fn checked_verdict(goal: Goal, effort: Effort, widest_n: Int) -> Verdict {
     choice = search.advance() else continue
     expect 0 <= choice.margin_n <= widest_n
     expect not breaks_a_body_limit(goal, choice.heights_um())
+    expect_picked(goal, choice)
     if last is some(earlier) { expect 100 * choice.margin_n > 101 * earlier.margin_n }
     last = choice
   }
@@ -115,9 +143,10 @@ fn starved(edit rng: Rng) -> Effort {
 }
 
 // Returns the verdicts on one goal, with the usual effort and with far too little.
-fn checked_verdicts(seed: u64, among: [Scale]) -> (Verdict, Verdict) {
+fn checked_verdicts(seed: u64, among: [Scale], has_stacks: Bool = false) -> (Verdict, Verdict) {
   var rng = random.new(seed)
-  goal = random_goal(edit rng, among[rng.below(among.size)])
+  var goal = random_goal(edit rng, among[rng.below(among.size)])
+  if has_stacks { add_stacks(edit rng, edit goal, [2, 4, 8][rng.below(3)]) }
   widest_n = widest_margin_n(goal)
   usual = checked_verdict(goal, Effort {}, widest_n)
   expect usual != :inconclusive
@@ -149,6 +178,22 @@ test "a verdict is true of feet and bearings together, within the bodies' limits
 test "that holds for 300 fixed goals with bodies, among which each verdict is common" {
   set_time_limit(120s)
   verdicts = List.filled_by(300, seed => checked_verdicts(u64(seed), scales_with_bodies))
+  for verdict in Verdict.all {
+    expect verdicts.count(((_, starved)) => starved == verdict) >= 30
+  }
+}
+
+test "a verdict is true of the plates that all the stacks take" (seed: u64) {
+  set_time_limit(120s)
+  _ = checked_verdicts(seed, scales[..] + scales_with_bodies, has_stacks: true)
+}
+
+test "that holds for 300 fixed goals with stacks, among which each verdict is common" {
+  set_time_limit(120s)
+  verdicts = List.filled_by(300, seed => {
+    checked_verdicts(u64(seed), scales[..] + scales_with_bodies, has_stacks: true)
+  })
+
   for verdict in Verdict.all {
     expect verdicts.count(((_, starved)) => starved == verdict) >= 30
   }
