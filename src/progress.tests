@@ -277,3 +277,16 @@ test "a bulk carrier's search soon ends, though its stacks make the stock scarce
   give_stacks(edit rng, edit goal)
   expect after_batches(goal, 200).verdict is some(:best | :impossible)
 }
+
+test "shims that are too few for another set of stacks don't hold a search up" {
+  set_time_limit(120s)
+  var rng = random.new(u64(each(0..60)))
+  (bearings, sets, stacks) = (rng.between(4, 8), rng.between(1, 3), rng.between(2, 8))
+  var goal = yard_goal(edit rng, bearings, sets)
+  single = after_batches(goal, 100)
+  for edit limits in goal.limits { limits.stacks = stacks }
+  for edit shim in goal.shims { shim.count = sets * stacks + stacks - 1 }
+  abreast = after_batches(goal, 200)
+  expect abreast.verdict == single.verdict == :best
+  expect 100 * (single.margin_n else 0) <= 101 * (abreast.margin_n else 0)
+}

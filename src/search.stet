@@ -112,17 +112,25 @@ fn constraints_of(goal: Goal, stock: Stock) -> Constraints {
     margins.append(between(F64(limits.min_load_n), F64(limits.max_load_n), loads_n, gains))
   }
 
-  // Even the slope of a pad that can't move could break a tie, so its stacks aren't counted.
-  unused = Slack {
-    offset: F64(stock.total_um()),
-    slopes: List.filled_by(goal.pad_count(), pad => {
-      if goal.tallest_um(pad) == 0 { -1.0 } else { -F64(goal.abreast(pad)) }
-    }),
-  }
-
-  var others: List<Slack> = [unused]
+  var others = stock_slacks(goal, stock)
   for body in 0..goal.body_limits.size { others.append(body_slacks(goal, body)) }
   Constraints { margins, others, lowering_bonus: lowering_bonus_n_per_um }
+}
+
+// The pads can't take more than the stock has, whether it's counted in single shims or in whole
+// sets of a kind. Without the sets, a search would chase heights that need the shims that are left
+// over.
+fn stock_slacks(goal: Goal, stock: Stock) -> List<Slack> {
+  // Even the slope of a pad that can't move could break a tie, so it counts as having one stack.
+  abreast = List.filled_by(goal.pad_count(), pad => {
+    if goal.tallest_um(pad) == 0 { 1 } else { Int(goal.abreast(pad)) }
+  })
+
+  largest_set = abreast.max() else panic("a shaft has bearings")
+  List.filled_by(largest_set, at => {
+    set = at + 1
+    Slack { offset: F64(stock.total_um(set)), slopes: abreast.map(stacks => -F64(stacks / set)) }
+  })
 }
 
 // A body's limits have to be met, but they're no part of the margin.
@@ -275,8 +283,8 @@ fn Search.divide(edit self, edit steps: Int) {
   wanted_n = @wanted_n()
   region = @pending.pop() else return
   lowest_um = @problem.lowest_um(region)
-  total_um = @problem.stock.total_um()
-  if taken_um(@problem.goal.lifts(lowest_um)) > total_um {
+  total_um = @problem.stock.total_um(1)
+  if taken_um(@problem.goal.lifts(lowest_um), 1) > total_um {
     proof too_tall_holds_none(@problem, region, lowest_um, total_um, wanted_n)
     return
   }

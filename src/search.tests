@@ -160,7 +160,12 @@ test "a search agrees with trying everything" (seats: [Seat; 4], kinds: [(Dial, 
 // Expects the ceiling to keep regions of all widths that hold these rungs.
 fn expect_kept(problem: Problem, at: [Int], edit rng: Rng) {
   heights_um = List.filled_by(at.size, i => problem.ladders[i][at[i]])
-  if taken_um(problem.goal.lifts(heights_um)) > problem.stock.total_um() { return }
+  lifts = problem.goal.lifts(heights_um)
+  for set in 1..=8 {
+    // It's proved that no use of the stock takes more than this.
+    if taken_um(lifts, set) > problem.stock.total_um(set) { return }
+  }
+
   margin_n = problem.goal.margin_n(heights_um) else return
   for reach in [0, 1, 3, 100] {
     region = List.filled_by(at.size, i => Rungs {

@@ -43,11 +43,11 @@ pub spec fn can_be_made(shims: [Shim], lifts: [Lift]) -> Bool {
   any piles: List<Pile> { makes(shims, piles, lifts) }
 }
 
-// Returns how thick all the shims in these lifts are together.
-pub fn taken_um(lifts: [Lift]) -> Int {
-  claim result == bulk_um(lifts)
+// Returns how much of `Stock.total_um` these lifts take, at the least.
+pub fn taken_um(lifts: [Lift], set: Abreast) -> Int {
+  claim result == bulk_um(lifts, set)
 
-  lifts.sum(lift => lift.abreast * lift.um)
+  lifts.sum(lift => lift.abreast / set * lift.um)
 }
 
 // `table[turn][height]` is the fewest shims that make a stack of that height from the kinds in
@@ -146,20 +146,37 @@ pub fn Stock.heights_um(self, tallest_um: StackHeight, abreast: Abreast) -> List
   listed_um
 }
 
-pub fn Stock.total_um(self) -> Int {
+// Counts the stock in sets of so many shims of one kind, and returns the height of one shim from
+// each whole set. With sets of 1, that's all of it. Larger sets leave out the odd shims, which are
+// no use to stacks that stand abreast.
+pub fn Stock.total_um(self, set: Abreast) -> Int {
   claim every lifts: List<Lift> {
-    if can_be_made(@shims, lifts) { bulk_um(lifts) <= result }
+    if can_be_made(@shims, lifts) { bulk_um(lifts, set) <= result }
   } by {
-    every_use_is_within_total(self)
+    every_use_is_within_total(self, set)
   }
 
-  @total_from_turn_um(0)
+  @total_from_turn_um(0, set)
 }
 
-fn Stock.total_from_turn_um(self, turn: Size) -> Int {
-  claim result == left_um(self, turn)
+fn Stock.total_from_turn_um(self, turn: Size, set: Abreast) -> Int {
+  claim result == left_um(self, turn, set)
 
-  @order[turn..].sum(kind => @shims[kind].thickness_um * @shims[kind].count)
+  @order[turn..].sum(kind => @shims[kind].thickness_um * (@shims[kind].count / set))
+}
+
+// Returns whether the kinds in `order[turn..]` are too little for these lifts, in sets of any size.
+fn Stock.is_short(self, turn: Size, lifts: [Lift]) -> Bool {
+  proved require turn <= @order.size
+  claim if result { is_dead_end(self, turn, lifts) }
+
+  largest_set = lifts.max_by(lift => lift.abreast)?.abreast else return false
+  for set in 1..=largest_set {
+    proof too_much_is_dead_end(self, turn, lifts, set)
+    if taken_um(lifts, set) > @total_from_turn_um(turn, set) { return true }
+  }
+
+  false
 }
 
 // Looks for stacks that make exactly these lifts. It prefers stacks of few shims. `steps` is its
@@ -200,11 +217,10 @@ fn Attempt.share_kinds(edit self, stock: Stock, turn: Size) -> Bool {
   claim if not result { @has_backed_out(old self, stock) }
   claim if not result and @steps > 0 { is_dead_end(stock, turn, @missing) }
 
-  proof too_much_is_dead_end(stock, turn, @missing)
   proof order_is_ignored(stock, turn, @missing, @missing.sorted())
   proof order_is_ignored(stock, turn, @missing.sorted(), @missing)
   if @missing.all(lift => lift.um == 0) { return true }
-  if taken_um(@missing) > stock.total_from_turn_um(turn) { return false }
+  if stock.is_short(turn, @missing) { return false }
 
   // It doesn't matter which bearing is missing which lift.
   if not @dead_ends.add((turn, @missing.sorted())) { return false }

@@ -57,6 +57,11 @@ test "each of the stacks under a bearing takes its own shims" {
   expect share_abreast(stock_of([(200, 8), (300, 7)]), lifts) == :impossible
 }
 
+test "shims that are too few for another set don't make the sharing out any longer" {
+  stock = stock_of([(10, 803), (11, 803), (12, 803)])
+  expect share_abreast(stock, List.filled(20, (331, 4)), 5000) == :impossible
+}
+
 type Few = Int where 0 <= it <= 3
 type Thin = Int where 1 <= it <= 6
 type Low = Int where 0 <= it <= 12

@@ -71,15 +71,15 @@ proof fn too_tall_holds_none(
   total_um: Int,
   wanted_n: Int,
 ) {
-  require problem.is_lowest(region, lowest_um), bulk_um(problem.goal.lifts(lowest_um)) > total_um
+  require problem.is_lowest(region, lowest_um), bulk_um(problem.goal.lifts(lowest_um), 1) > total_um
   require every lifts: List<Lift> {
-    if can_be_made(problem.goal.shims, lifts) { bulk_um(lifts) <= total_um }
+    if can_be_made(problem.goal.shims, lifts) { bulk_um(lifts, 1) <= total_um }
   }
 
   claim problem.lacks(region, wanted_n)
 
   prove every heights_um: List<Int> {
-    if problem.holds(region, heights_um) { bulk_um(problem.goal.lifts(heights_um)) > total_um }
+    if problem.holds(region, heights_um) { bulk_um(problem.goal.lifts(heights_um), 1) > total_um }
   }
 }
 

@@ -88,9 +88,11 @@ spec fn gives(stock: Stock, turn: Int, pile: Pile, lift: Lift) -> Bool {
   rest_um(stock, turn, pile.stack) == lift.um and pile.abreast == lift.abreast
 }
 
-spec fn left_um(stock: Stock, turn: Int) -> Int {
+spec fn left_um(stock: Stock, turn: Int, set: Abreast) -> Int {
   if 0 <= turn <= stock.order.size {
-    stock.order[turn..].sum(kind => stock.shims[kind].thickness_um * stock.shims[kind].count)
+    stock.order[turn..].sum(
+      kind => stock.shims[kind].thickness_um * (stock.shims[kind].count / set)
+    )
   } else {
     0
   }
@@ -194,49 +196,61 @@ proof fn every_height_is_listed(stock: Stock) {
   }
 }
 
-// No use of the stock is thicker in all than the stock is.
+// No use of the stock takes more whole sets than the stock has.
 
-pub spec fn bulk_um(lifts: [Lift]) -> Int { lifts.sum(lift => lift.abreast * lift.um) }
-
-spec fn rests_um(stock: Stock, turn: Int, piles: [Pile]) -> Int {
-  piles.sum(pile => pile.abreast * rest_um(stock, turn, pile.stack))
+pub spec fn bulk_um(lifts: [Lift], set: Abreast) -> Int {
+  lifts.sum(lift => lift.abreast / set * lift.um)
 }
 
-proof fn rests_are_within_total(stock: Stock, turn: Int, piles: [Pile]) {
+spec fn rests_um(stock: Stock, turn: Int, piles: [Pile], set: Abreast) -> Int {
+  piles.sum(pile => pile.abreast / set * rest_um(stock, turn, pile.stack))
+}
+
+spec fn sets_in(stock: Stock, turn: Int, piles: [Pile], set: Abreast) -> Int {
+  piles.sum(pile => pile.abreast / set * count_in(stock, turn, pile.stack))
+}
+
+proof fn sets_are_within_plates(stock: Stock, turn: Int, piles: [Pile], set: Abreast) {
+  claim sets_in(stock, turn, piles, set) * set <= piles.sum(pile => plates_in(stock, turn, pile))
+}
+
+proof fn rests_are_within_total(stock: Stock, turn: Int, piles: [Pile], set: Abreast) {
   require 0 <= turn <= stock.order.size, are_within_counts(stock, piles)
   decreases stock.order.size - turn
-  claim rests_um(stock, turn, piles) <= left_um(stock, turn)
+  claim rests_um(stock, turn, piles, set) <= left_um(stock, turn, set)
 
   if turn < stock.order.size {
-    rests_are_within_total(stock, turn + 1, piles)
-    rests_split(stock, turn, piles)
+    rests_are_within_total(stock, turn + 1, piles, set)
+    rests_split(stock, turn, piles, set)
+    sets_are_within_plates(stock, turn, piles, set)
+    prove sets_in(stock, turn, piles, set) <= shim_at(stock, turn).count / set
   }
 }
 
-proof fn rests_split(stock: Stock, turn: Int, piles: [Pile]) {
+proof fn rests_split(stock: Stock, turn: Int, piles: [Pile], set: Abreast) {
   require 0 <= turn < stock.order.size
-  claim rests_um(stock, turn, piles)
-    == piles.sum(pile => plates_in(stock, turn, pile)) * shim_at(stock, turn).thickness_um
-      + rests_um(stock, turn + 1, piles)
+  claim rests_um(stock, turn, piles, set)
+    == sets_in(stock, turn, piles, set) * shim_at(stock, turn).thickness_um
+      + rests_um(stock, turn + 1, piles, set)
 }
 
-proof fn too_much_is_dead_end(stock: Stock, turn: Int, missing: [Lift]) {
+proof fn too_much_is_dead_end(stock: Stock, turn: Int, missing: [Lift], set: Abreast) {
   require 0 <= turn <= stock.order.size
-  claim if bulk_um(missing) > left_um(stock, turn) { is_dead_end(stock, turn, missing) }
+  claim if bulk_um(missing, set) > left_um(stock, turn, set) { is_dead_end(stock, turn, missing) }
 
   prove every piles: List<Pile> {
-    if finishes(stock, turn, missing, piles) { bulk_um(missing) <= left_um(stock, turn) }
+    if finishes(stock, turn, missing, piles) { bulk_um(missing, set) <= left_um(stock, turn, set) }
   } by {
-    rests_are_within_total(stock, turn, piles)
+    rests_are_within_total(stock, turn, piles, set)
   }
 }
 
-proof fn every_use_is_within_total(stock: Stock) {
+proof fn every_use_is_within_total(stock: Stock, set: Abreast) {
   claim every lifts: List<Lift> {
-    if can_be_made(stock.shims, lifts) { bulk_um(lifts) <= left_um(stock, 0) }
+    if can_be_made(stock.shims, lifts) { bulk_um(lifts, set) <= left_um(stock, 0, set) }
   } by {
     made_is_finished(stock, lifts)
-    too_much_is_dead_end(stock, 0, lifts)
+    too_much_is_dead_end(stock, 0, lifts, set)
   }
 }
 
