@@ -52,7 +52,11 @@ pub fn taken_um(lifts: [Lift], set: Abreast) -> Int {
 
 // `table[turn][height]` is the fewest shims that make a stack of that height from the kinds in
 // `order[turn..]`.
-type Table = List<List<u16?>>
+type Table = List<List<u16>>
+
+// This marks a height that no stack has. An optional would double the tables, and a connection's
+// largest searches would then barely fit in its memory.
+const unmade: u16 = 65_535
 
 pub type Stock {
   pub readonly shims: List<Shim>,
@@ -88,7 +92,7 @@ fn table_of(shims: [Shim], order: [Int], abreast: Abreast, tallest_um: StackHeig
   proved require is_order(order, shims)
   claim is_table(result, order, shims, abreast, 0)
 
-  var fewest: Table = List.filled(shims.size + 1, List.filled(tallest_um + 1, none))
+  var fewest: Table = List.filled(shims.size + 1, List.filled(tallest_um + 1, unmade))
   fewest[shims.size][0] = 0
   for turn, kind in reverse order {
     invariant is_table(fewest, order, shims, abreast, turn)
@@ -103,17 +107,17 @@ fn table_of(shims: [Shim], order: [Int], abreast: Abreast, tallest_um: StackHeig
 fn Shim.for_each_of(self, abreast: Abreast) -> Shim { Shim { ..self, count: @count / abreast } }
 
 // Returns the fewest shims that make each height, once another kind may be used.
-fn fewest_with(shim: Shim, without: [u16?]) -> List<u16?> {
+fn fewest_with(shim: Shim, without: [u16]) -> List<u16> {
   claim adds_kind(result, without, shim)
 
-  var fewest: List<u16?> = List.filled(without.size, none)
-  for base_um, base in without {
-    others = base else continue
+  var fewest: List<u16> = List.filled(without.size, unmade)
+  for base_um, others in without {
+    if others == unmade { continue }
     most = min(shim.count, (without.size - 1 - base_um) / shim.thickness_um)
     for count in 0..most + 1 {
       edit best = fewest[base_um + count * shim.thickness_um]
-      total = others + u16(count)
-      best = min(best else total, total)
+      total = StackHeight(others + count)  // Each shim is at least 1 µm thick.
+      best = min(best, u16(total))
     }
   }
 
@@ -138,7 +142,7 @@ pub fn Stock.heights_um(self, tallest_um: StackHeight, abreast: Abreast) -> List
   proof zero_is_listed(self, abreast, 0)
   all_um = List.filled_by(tallest_um + 1, um => um)
   fewest = @fewest[abreast - 1][0]
-  listed_um = all_um.filter(um => fewest[um] is not none)
+  listed_um = all_um.filter(um => fewest[um] != unmade)
   prove every um in 0..=tallest_um {
     if is_listed(fewest, um) { listed_um.has(um) }
   }
@@ -306,7 +310,8 @@ fn Stock.counts_to_try(self, turn: Size, lift: Lift) -> List<Count> {
       }
     }
 
-    others = later[lift.um - count * shim.thickness_um] else continue
+    others = later[lift.um - count * shim.thickness_um]
+    if others == unmade { continue }
     options.push((count + others, count))
   }
 

@@ -3,6 +3,7 @@
 import sys
 import time
 from concurrent.futures import ThreadPoolExecutor
+from itertools import repeat
 
 sys.dont_write_bytecode = True
 from harness import Client, server
@@ -37,21 +38,22 @@ def search_params(shaft, shims, time_limit_s):
     }
 
 
-def check_choice(choice, shims):
+def check_choice(choice, shims, abreast):
     stacks = sum(choice["foot_shim_counts"], choice["shim_counts"])
     for counts, height_um in zip(stacks, sum(choice["feet_um"], choice["shims_um"]), strict=True):
         assert sum(n * shim["thickness_um"] for n, shim in zip(counts, shims)) == height_um
     for kind, shim in enumerate(shims):
-        assert sum(counts[kind] for counts in stacks) <= shim["count"]
+        plates = sum(n * counts[kind] for n, counts in zip(abreast, stacks))
+        assert choice["pick_list"][kind] == plates <= shim["count"]
     assert len(choice["conditions"]) == len(CONDITIONS)
     loads_n = [each["load_n"] for report in choice["conditions"] for each in report["bearings"]]
     assert 0 <= choice["margin_n"] == min(min(loads_n) - 10_000, 120_000 - max(loads_n))
 
 
-def next_reply(client, shims):
+def next_reply(client, shims, abreast=repeat(1)):
     """Checks and skips any choices, and returns the first message that isn't one."""
     while "choice" in (message := client.receive()):
-        check_choice(message["choice"], shims)
+        check_choice(message["choice"], shims, abreast)
     return message
 
 
@@ -89,6 +91,36 @@ def most_bodies(client, _shaft):
     client.send(1, "search", {**params, "body_limits": [{"max_shims_um": 20_000, **most}] * 8})
     result = next_reply(client, LARGEST_STOCK)["result"]
     assert result["outcome"] in ("best", "timed_out") and result["choices"] > 0, result
+
+
+def most_stacks(_client, _shaft):
+    """A connection has room for eight searches, each with every number of stacks and all heights."""
+    client = Client()
+    bodies = [
+        {
+            "name": str(i),
+            "bearings": [SHAFT["bearings"][i]["name"]],
+            "feet_mm": [5000 * i + 2000, 5000 * i + 3000],
+            "flange_mm": 5000 * i,
+        }
+        for i in range(1, BEARINGS, 4)
+    ]
+    shaft = client.call("define", {**SHAFT, "bodies": bodies})["result"]["shaft"]
+    shims = [{"thickness_um": um, "count": 1000} for um in (1, 2, 3, 5, 8, 13, 21, 34, 55, 89, 144, 233)]
+    params = search_params(shaft, shims, 5)
+    params["limits"] = [
+        {**each, "max_shims_um": 0 if i % 4 == 1 else 20_000, "stacks": 1 + i // 4}
+        for i, each in enumerate(LIMITS)
+    ]
+    params["body_limits"] = [{"max_shims_um": 20_000, "stacks": 1 + b} for b in range(8)]
+    for id in range(8):
+        client.send(id, "search", params)
+
+    stacks = [each["stacks"] for each in params["limits"]] + [1 + foot // 2 for foot in range(16)]
+    results = [next_reply(client, shims, stacks)["result"] for _ in range(8)]
+    assert all(result["outcome"] in ("best", "timed_out") for result in results), results
+    assert any(result["choices"] > 0 for result in results), results
+    client.close()
 
 
 def time_limit(client, shaft):
@@ -180,6 +212,7 @@ with server() as process:
         largest_solve,
         largest_search,
         most_bodies,
+        most_stacks,
         time_limit,
         many_clients,
         burst_during_a_search,

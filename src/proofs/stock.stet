@@ -9,9 +9,9 @@ spec fn is_order(order: [Int], shims: [Shim]) -> Bool {
 
 // The tables list every height that can be made.
 
-spec fn is_listed(row: [u16?], um: Int) -> Bool { 0 <= um < row.size and row[um] is not none }
+spec fn is_listed(row: [u16], um: Int) -> Bool { 0 <= um < row.size and row[um] != unmade }
 
-spec fn tops_up(row: [u16?], base_um: Int, shim: Shim, counts: Int) -> Bool {
+spec fn tops_up(row: [u16], base_um: Int, shim: Shim, counts: Int) -> Bool {
   every um in base_um..row.size {
     if (um - base_um) % shim.thickness_um == 0 and (um - base_um) / shim.thickness_um < counts {
       is_listed(row, um)
@@ -19,14 +19,14 @@ spec fn tops_up(row: [u16?], base_um: Int, shim: Shim, counts: Int) -> Bool {
   }
 }
 
-spec fn adds_kind(row: [u16?], without: [u16?], shim: Shim) -> Bool {
+spec fn adds_kind(row: [u16], without: [u16], shim: Shim) -> Bool {
   row.size == without.size and every um in 0..without.size {
-    if without[um] is not none { tops_up(row, um, shim, shim.count + 1) }
+    if without[um] != unmade { tops_up(row, um, shim, shim.count + 1) }
   }
 }
 
 spec fn is_table(
-  fewest: [List<u16?>],
+  fewest: [List<u16>],
   order: [Int],
   shims: [Shim],
   abreast: Abreast,
