@@ -34,7 +34,7 @@ def body_extremes(feet_um, reports, b):
     }
 
 
-def plant(client, rng, margin_n, bodies):
+def plant(client, rng, margin_n, bodies, has_stacks):
     count = rng.randint(6, 16)
     shaft = {
         "segments": [{"length_mm": 1000 * count, "diameter_mm": 400}],
@@ -46,14 +46,20 @@ def plant(client, rng, margin_n, bodies):
     }
     thicknesses_um = rng.sample(range(20, 200), 12)
     shims = [{"thickness_um": um, "count": rng.randint(2, 4)} for um in thicknesses_um]
+    body_starts = range(count - 3, 0, -3)[:bodies]
+    abreast = [rng.choice([2, 3, 4, 8]) if has_stacks else 1 for _ in range(count)]
+    for i in body_starts:
+        abreast[i + 1] = abreast[i]
     planted_um = [0] * count
     for shim in shims:
-        for _ in range(shim["count"]):
-            planted_um[rng.randrange(1, count - 1)] += shim["thickness_um"]
+        places = [rng.randrange(1, count - 1) for _ in range(shim["count"])]
+        shim["count"] = sum(abreast[i] for i in places)
+        for i in places:
+            planted_um[i] += shim["thickness_um"]
 
     # Each body takes over two bearings' stacks for its feet, and carries the next bearing too.
     shims_um, feet_um, shaft["bodies"] = planted_um.copy(), [], []
-    for i in range(count - 3, 0, -3)[:bodies]:
+    for i in body_starts:
         shaft["bodies"].append({
             "name": str(i),
             "bearings": [str(i), str(i + 1), str(i + 2)],
@@ -75,14 +81,17 @@ def plant(client, rng, margin_n, bodies):
     defined = client.call("define", shaft)["result"]
     goal = {"shaft": defined["shaft"], "conditions": conditions, "shims": shims}
     reports = solve(client, goal, shims_um, feet_um)
-    goal["body_limits"] = [body_extremes(feet_um, reports, b) for b in range(len(feet_um))]
+    goal["body_limits"] = [
+        body_extremes(feet_um, reports, b) | {"stacks": abreast[i]} for b, i in enumerate(body_starts)
+    ]
     goal["limits"] = [
         {
             "min_load_n": min(loads_n) - margin_n,
             "max_load_n": max(loads_n) + margin_n,
             "max_shims_um": um + 200 if um else 0,
+            "stacks": stacks,
         }
-        for um, loads_n in zip(shims_um, zip(*loads_in(reports)))
+        for um, stacks, loads_n in zip(shims_um, abreast, zip(*loads_in(reports)))
     ]
     return goal
 
@@ -95,8 +104,10 @@ def check_choice(client, goal, choice):
         assert min(counts) >= 0
     for um, limit in zip(choice["shims_um"], limits, strict=True):
         assert um <= limit["max_shims_um"]
-    for shim, counts in zip(shims, zip(*stacks)):
-        assert sum(counts) <= shim["count"]
+    abreast = [each["stacks"] for each in limits]
+    abreast += [each["stacks"] for each in goal["body_limits"] for _foot in range(2)]
+    for shim, picked, counts in zip(shims, choice["pick_list"], zip(*stacks), strict=True):
+        assert picked == sum(n * each for n, each in zip(abreast, counts, strict=True)) <= shim["count"]
 
     solved = solve(client, goal, choice["shims_um"], choice["feet_um"])
     assert [report | {"sag": []} for report in choice["conditions"]] == solved
@@ -110,10 +121,10 @@ def check_choice(client, goal, choice):
     )
 
 
-def outcomes(rounds, bodies):
+def outcomes(rounds, bodies, has_stacks=False):
     searcher, checker, rng, seen = Client(), Client(), random.Random(1), Counter()
     for planted_n in [0, 5, 300, 3000] * rounds:
-        goal, margins_n = plant(checker, rng, planted_n, bodies), []
+        goal, margins_n = plant(checker, rng, planted_n, bodies, has_stacks), []
         message = searcher.call("search", {**goal, "time_limit_s": 2})
         while "choice" in message:
             check_choice(checker, goal, message["choice"])
@@ -136,3 +147,6 @@ with server():
     for bodies in (1, 2):
         seen = outcomes(8, bodies)
         assert seen["best"] >= 20, seen
+    for bodies in (0, 1):
+        seen = outcomes(6, bodies, has_stacks=True)
+        assert seen["best"] >= 16, seen
