@@ -8,6 +8,8 @@ import ./report { LoadReport }
 import ./shaft { Body, Shaft }
 import ./stock { Abreast, Lift, Pile, Shim, Stack, StackHeight, can_be_made, thickness_um }
 
+part proofs/choice
+
 // A limit can't be negative, so a bearing that meets its limits never pulls down.
 pub type LoadLimit = Int where 0 <= it <= 1_000_000_000
 
@@ -143,8 +145,11 @@ pub fn Goal.judge(self, stacks: [Stack]) -> Choice? {
 
   // The pick list has just the plates of every stack under every bearing and foot.
   claim if succeeds and result is some(choice) {
-    choice.pick_list.size == @shims.size
-      and every kind, picked in choice.pick_list { picked == @plates_in(choice, kind) }
+    choice.pick_list.size == @shims.size and every kind, picked in choice.pick_list {
+      picked
+        == plates_under_bearings(@limits, choice.shim_counts, kind)
+          + plates_under_feet(@body_limits, choice.foot_shim_counts, kind)
+    }
   }
 
   // Together, the bearings and the feet use no more of any shim than there is.
@@ -218,6 +223,8 @@ pub fn Goal.judge(self, stacks: [Stack]) -> Choice? {
 
   prove identical(choice.heights_um(), heights_um)
   prove identical(choice.stacks(), stacks)
+  proof piles_add_up(self, piles, choice.shim_counts, choice.foot_shim_counts, choice.pick_list)
+  prove stock.makes(@shims, piles, @lifts(heights_um))
   choice
 }
 
@@ -228,21 +235,17 @@ pub fn Goal.margin_n(self, heights_um: [Int]) -> Int? {
   if @keeps_body_limits(heights_um, reports) { least_margin_n(@limits, reports) } else { none }
 }
 
-// This counts as a fitter would, from the request and the choice's own lists.
-spec fn Goal.plates_in(self, choice: Choice, kind: Int) -> Int {
-  under_bearings = range_list(0, @limits.size).sum(i => {
-    @limits[i].stacks * (choice.shim_counts.get(i)?.get(kind) else 0)
-  })
+// These count one kind of plate as a fitter would, from the request and a choice's own lists.
+spec fn plates_under_bearings(limits: [Limits], counts: [Stack], kind: Int) -> Int {
+  if counts.size != limits.size { return 0 }
+  range_list(0, limits.size).sum(i => limits[i].stacks * (counts[i].get(kind) else 0))
+}
 
-  under_feet = range_list(0, @body_limits.size).sum(b => {
-    if choice.foot_shim_counts.get(b) is some(pair) {
-      @body_limits[b].stacks * ((pair[0].get(kind) else 0) + (pair[1].get(kind) else 0))
-    } else {
-      0
-    }
+spec fn plates_under_feet(body_limits: [BodyLimits], counts: [[Stack; 2]], kind: Int) -> Int {
+  if counts.size != body_limits.size { return 0 }
+  range_list(0, body_limits.size).sum(b => {
+    body_limits[b].stacks * ((counts[b][0].get(kind) else 0) + (counts[b][1].get(kind) else 0))
   })
-
-  under_bearings + under_feet
 }
 
 spec fn Goal.is_met(self, heights_um: [Int], reports: [LoadReport]) -> Bool {
