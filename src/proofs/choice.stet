@@ -31,10 +31,6 @@ proof fn feet_add_up(piles: [Pile], limits: [BodyLimits], counts: [[Stack; 2]], 
       == piles[..2 * last].sum(pile => pile.plates(kind))
         + piles[2 * last].plates(kind)
         + piles[2 * last + 1].plates(kind)
-    prove plates_under_feet(limits, counts, kind)
-      == plates_under_feet(limits[..last], counts[..last], kind) + limits[last].stacks * (
-        (counts[last][0].get(kind) else 0) + (counts[last][1].get(kind) else 0)
-      )
   }
 }
 

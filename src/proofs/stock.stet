@@ -171,9 +171,7 @@ proof fn rest_is_listed(stock: Stock, turn: Int, piles: [Pile], i: Int) {
   if turn < stock.order.size {
     rest_is_listed(stock, turn + 1, piles, i)
     spec shim = shim_at(stock, turn).for_each_of(abreast)
-    prove plates_in(stock, turn, piles[i]) <= shim_at(stock, turn).count
     prove count_in(stock, turn, piles[i].stack) <= shim.count
-    prove adds_kind(stock.fewest[abreast - 1][turn], stock.fewest[abreast - 1][turn + 1], shim)
   }
 }
 
@@ -417,10 +415,8 @@ proof fn options_cover(stock: Stock, turn: Int, options: [List<Count>], missing:
       any count in options[i] { count == count_in(stock, turn, pile.stack) }
     } by {
       rest_is_listed(stock, turn + 1, piles, i)
-      prove plates_in(stock, turn, pile) <= shim_at(stock, turn).count
       prove count_in(stock, turn, pile.stack)
         <= shim_at(stock, turn).for_each_of(pile.abreast).count
-      prove has_every_count(stock, turn, missing[i], options[i])
     }
 
     excess_is_sum(stock, turn, options, 0, missing, piles)
