@@ -1,5 +1,5 @@
-// A pad is a place for one stack of shims. A list with an item for each pad has the bearings first,
-// and then each body's aft foot and forward foot.
+// A pad is a place for one stack of shims, or for several equal ones side by side. A list with an
+// item for each pad has the bearings first, and then each body's aft foot and forward foot.
 import ./shaft { Body, Shaft }
 
 pub fn count(shaft: Shaft) -> Size { shaft.bearings.size + 2 * shaft.bodies.size }
