@@ -106,7 +106,8 @@ def most_stacks(_client, _shaft):
         for i in range(1, BEARINGS, 4)
     ]
     shaft = client.call("define", {**SHAFT, "bodies": bodies})["result"]["shaft"]
-    shims = [{"thickness_um": um, "count": 1000} for um in (1, 2, 3, 5, 8, 13, 21, 34, 55, 89, 144, 233)]
+    sizes_um = (1, 2, 3, 5, 8, 13, 21, 34, 55, 89, 144, 233)
+    shims = [{"thickness_um": um, "count": 1000} for um in sizes_um]
     params = search_params(shaft, shims, 5)
     params["limits"] = [
         {**each, "max_shims_um": 0 if i % 4 == 1 else 20_000, "stacks": 1 + i // 4}

@@ -107,7 +107,8 @@ def check_choice(client, goal, choice):
     abreast = [each["stacks"] for each in limits]
     abreast += [each["stacks"] for each in goal["body_limits"] for _foot in range(2)]
     for shim, picked, counts in zip(shims, choice["pick_list"], zip(*stacks), strict=True):
-        assert picked == sum(n * each for n, each in zip(abreast, counts, strict=True)) <= shim["count"]
+        assert picked == sum(n * each for n, each in zip(abreast, counts, strict=True))
+        assert picked <= shim["count"]
 
     solved = solve(client, goal, choice["shims_um"], choice["feet_um"])
     assert [report | {"sag": []} for report in choice["conditions"]] == solved
