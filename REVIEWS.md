@@ -41,3 +41,49 @@ README.md or NOTES.md allows each of these, but they could hurt a user. The firs
 3. **Once a bearing lifts off, the other loads can be far out.** With `hull_um` [0,20000,0], middle reports 42,428 N, and the whole shaft weighs 19,348 N. Its neighbors are flagged, but it isn't. Should `solve` work the shaft out again without them?
 4. **Ordinary ships sometimes get no verdict.** About 1 search in 250 on up to eight bearings was still going after 2 s, or ended `inconclusive`. That happened with single stacks too, and with 200 of each size. One with eight bearings, one engine and about 20 of each inch size timed out after 150 s at 43,485 N. Without its two thinnest sizes, it ended `best` at 43,788 N in 0.2 s. In the 87 slow or inconclusive searches that I ran again for up to 20 s, leaving thin sizes out gained at most about 1%.
 5. **A client that closes its sending side gets no ending for its search,** as a script that pipes in a file of requests may do. Its `solve` calls are all answered.
+
+## 2027-01-08, again, at 665a4d9
+Two more inputs that cost time, both on ships with four bearings. I saw no wrong load or sag, no false verdict and no panic. The code hasn't changed, so bug 1 is still open.
+
+### What I tried
+- The loads and sag of 3,500 shafts, against my own finite-element model. They had stern bearings split into up to 16 supports, jacks, rubber mounts, flexible couplings, carbon tubes, and loads right on a bearing or an end. All agreed to the last digit, but for 42 that were refused as `imprecise`. Those had a very weak coupling, or a bearing of 0.001 N/µm.
+- About 110,000 searches, for speed: 10 to 24 bearings, level engines, very tight flanges, narrow load limits, and stern bearings that can be raised. I ran 11,000 again with a fifth of the `max_shims_um`, and none of those did over 1% better.
+- The timers, on a real clock: a search of 620 s and then a call, an idle client, and lines that come in pieces during a search.
+- 1,000 of the largest shafts, eight of the largest searches and two 1 MB requests, all on one connection. Making the server forget a shaft during its search, and canceling a stranger's search.
+- CRLF, a byte-order mark, deep nesting, 64-bit ids, a bad line amid a burst, a shutdown with 800 searches, and the demo.
+
+Both bugs use this stock: 1,000 each of 25, 51, 76, 127, 254, 381, 508 and 762 µm. None of README.md's reasons for a slow search applies to either.
+
+### Bug 2: asking for an unloaded flange on one engine can time out, with no choice and no verdict
+```json
+{"id":1,"call":"define","params":{"segments":[{"length_mm":15600,"diameter_mm":800}],"bearings":[{"name":"0","at_mm":1600},{"name":"1","at_mm":7400},{"name":"2","at_mm":13200},{"name":"3","at_mm":14800}],"weights":[{"at_mm":0,"down_n":320000},{"at_mm":14000,"down_n":160000}],"bodies":[{"name":"e","bearings":["2","3"],"feet_mm":[12400,15600],"flange_mm":11600}]}}
+{"id":2,"call":"search","params":{"shaft":"895564252b727abf2841013dd05b0d62","conditions":[{"name":"cold","hull_um":[0,0,0,0]}],"limits":[{"max_load_n":1000000,"max_shims_um":5000},{"max_load_n":1000000,"max_shims_um":5000},{"max_load_n":1000000},{"max_load_n":1000000}],"body_limits":[{"max_shims_um":5000,"max_shear_n":0,"max_moment_nm":0}],"shims":[{"thickness_um":25,"count":1000},{"thickness_um":51,"count":1000},{"thickness_um":76,"count":1000},{"thickness_um":127,"count":1000},{"thickness_um":254,"count":1000},{"thickness_um":381,"count":1000},{"thickness_um":508,"count":1000},{"thickness_um":762,"count":1000}]}}
+```
+
+**Right answer:** `impossible`, within a second. No heights in whole micrometers bring both the shear and the moment to 0, as a script with my own model showed in 0.2 s.
+
+**What it did:** it ended `timed_out` after the default 60 s, with no choices. Given longer, it said `impossible` after 97 s. With limits of 1, 2 or 5, it was still going after 10 s.
+
+Unlike bug 1, it isn't cured by a propeller that's 1 N or 100 N heavier. Of about 3,000 generated ships whose flange limits were 0 or 10, 36 were still going after 2 s. None was with limits of 100 or more.
+
+### Bug 3: an ordinary ship with wide limits can take a minute, or time out, to say `best`
+```json
+{"id":1,"call":"define","params":{"segments":[{"length_mm":13300,"diameter_mm":600}],"bearings":[{"name":"0","at_mm":1200},{"name":"1","at_mm":6100},{"name":"2","at_mm":11500},{"name":"3","at_mm":12700}],"weights":[{"at_mm":0,"down_n":180000},{"at_mm":12100,"down_n":90000}],"bodies":[{"name":"e","bearings":["2","3"],"feet_mm":[10900,13300],"flange_mm":10300}]}}
+{"id":2,"call":"search","params":{"shaft":"0fc35cfe7fe06189bc9116908b2bda98","conditions":[{"name":"cold","hull_um":[0,0,0,0]},{"name":"warm","hull_um":[480,130,0,0]}],"limits":[{"min_load_n":7200,"max_load_n":720000,"max_shims_um":5000},{"min_load_n":7200,"max_load_n":360000,"max_shims_um":5000},{"min_load_n":7200,"max_load_n":360000},{"min_load_n":3600,"max_load_n":360000}],"body_limits":[{"max_shims_um":5000}],"shims":[{"thickness_um":25,"count":1000},{"thickness_um":51,"count":1000},{"thickness_um":76,"count":1000},{"thickness_um":127,"count":1000},{"thickness_um":254,"count":1000},{"thickness_um":381,"count":1000},{"thickness_um":508,"count":1000},{"thickness_um":762,"count":1000}]}}
+```
+
+**Right answer:** `best`, within a second. With `down_n` 180,100 for the propeller, it ends `best` in 1 ms.
+
+**What it did:** it sent choices of 13,131 and 78,508 N, and no others. It ended `best` after 56 s in one run, and `timed_out` after 60 s in another, on a busier machine. With a longer limit, a third took 70 s.
+
+This may be bug 1 again, but the margin here is over 1,000 times as wide, and a change of 1 N or 5 N doesn't cure it. So try it after mending that one. It's rare: 3 of 30,000 ships whose bearings could all be raised were still going after 2 s.
+
+### For the owner to decide
+These follow on from the five above.
+
+6. **The last choice can be a far bigger job, for 1% more margin.** Take a 600 mm shaft that's 15,300 mm long, with 180,000 N at 0 and 90,000 N at 13,800, on bearings of 3,000 N/µm at 1200, 6200, 12900 and 14700. The hull is level, the limits are 3,600 to 360,000 N (720,000 aft), each `max_shims_um` is 10,000, and the stock is 1,000 of 100 µm. One choice has 96,709 N with 9 plates. The last has 97,799 N with 179, and raises the stern by 10 mm. The same margin can be had with 81. Should a search lower its heights before it sends them, or weigh the plates against the gain?
+7. **A stack can be many thin plates, where a few would make nearly the same height.** Bug 3's last choice is 17 plates of 25 µm, and 12 of them make one stack of 300 µm. Two plates make 305. Should there be a limit on the plates in a stack?
+8. **A choice can steepen the shaft in the stern bearing, and doesn't say so.** I took 0.3 mrad from the reference line as a limit. Of 929 generated ships that met it and their load limits with no shims, and then got a better choice, 92 broke it with their last. Should the slope be reported, or limited?
+9. **A long shaft can use all its time even with plenty of shims,** though README.md only warns of a scarce stock. Of 2,100 searches on 10 to 24 bearings, with 100 or 1,000 of each size, 45 were still going after 2 s. One with 17 bearings timed out after 100 s, and its last choice took 59 of its 4,000 plates.
+10. **One blank line ends all of a connection's searches.** It gets `invalid` with a null id, and the connection closes. Someone who's typing requests loses a search by pressing Enter twice. Should blank lines be skipped?
+11. **One client can slow everyone, and take gigabytes.** With 100 connections of eight large searches each, the server held 4 GB, and another client's search took 6 s in place of 15 ms. Should all clients together have a limit?
