@@ -632,6 +632,45 @@ test "a pick list may take the whole stock, but no more" with scenarios {
   })
 }
 
+// Aft only meets its limits with one 500 µm plate in each of its stacks.
+fn search_pedestal(counts: [Int], aft_stacks: Int, middle_stacks: Int = 1) -> Text {
+  aft = `{"min_load_n":3700,"max_load_n":20000,"max_shims_um":800,"stacks":` + "{aft_stacks}}"
+  middle = `{"max_load_n":20000,"stacks":` + "{middle_stacks}}"
+  shims = counts.map(count => "\{\"thickness_um\":500,\"count\":{count}}").join(",")
+  params = json.object()
+    .put("shaft", define("a", two_spans))
+    .raw("conditions", `[{"name":"cold","hull_um":[0,0,0]}]`)
+    .raw("limits", "[{aft},{middle},\{\"max_load_n\":20000}]")
+    .raw("shims", "[{shims}]")
+  send("a", request(7, "search", params.finish()))
+}
+
+const listed_twice =
+  "invalid: shims repeats the thickness 500 µm, so list it once, with all of its plates"
+
+test "a thickness may only be listed once, if stacks stand side by side" with scenarios {
+  with_server(() => {
+    best = best_of(search_pedestal([4], 4))
+    expect best.contains(`"margin_n":117,"shims_um":[500,0,0],`)
+    expect best.contains(`"pick_list":[4],`)
+    expect error_of(json.parse(search_pedestal([2, 2], 4))) == listed_twice
+    expect error_of(json.parse(search_pedestal([4, 0], 4))) == listed_twice
+
+    feet = with_stacks(engine_goal(0, [(500, 9), (300, 9), (500, 9)], ""), "1", "2")
+    expect error_of(json.parse(search_engine(feet))) == listed_twice
+  })
+}
+
+test "a thickness may be repeated, if only single stacks can be raised" with scenarios {
+  with_server(() => {
+    expect best_of(search_pedestal([2, 2], 1)).contains(`"margin_n":117,`)
+    expect best_of(search_pedestal([2, 2], 1, middle_stacks: 4)).contains(`"margin_n":117,`)
+
+    fixed_feet = engine_goal(1000, [(300, 1), (300, 1)], `,"stacks":2`).replace(":1000,", ":0,")
+    expect best_of(search_engine(fixed_feet)).contains(`"feet_um":[[0,0]],`)
+  })
+}
+
 test "a bad call is refused, and the connection carries on" with scenarios {
   with_server(() => {
     expect error_of(call("a", "polish", "\{}")) == "invalid: there's no such call"
