@@ -152,3 +152,10 @@ pub fn add_stacks(edit rng: Rng, edit goal: Goal, most: Int) {
     shim.count = min(shim.count * rng.between(1, most) + rng.below(most), 1000)
   }
 }
+
+// Lists each thickness once, with as many of its plates as one item may have.
+pub fn pooled(shims: [Shim]) -> List<Shim> {
+  var counts = Map<Int, Int>()
+  for shim in shims { counts.get_or_insert(shim.thickness_um, 0) += shim.count }
+  counts.map((thickness_um, count) => Shim { thickness_um, count: min(count, 1000) })
+}

@@ -1,8 +1,9 @@
 // Checks what searches conclude against every use of the shims, on shafts like a real ship's.
 import random { Rng }
 import ./choice { Choice, Goal }
-import ./goals { Scale, add_stacks, random_goal }
+import ./goals { Scale, add_stacks, pooled, random_goal }
 import ./search { Effort, Search, Verdict }
+import ./stock { Shim }
 
 // Returns how many stacks there are under each bearing and each foot.
 fn stacks_of(goal: Goal) -> List<Int> {
@@ -197,4 +198,40 @@ test "that holds for 300 fixed goals with stacks, among which each verdict is co
   for verdict in Verdict.all {
     expect verdicts.count(((_, starved)) => starved == verdict) >= 30
   }
+}
+
+// Lists each thickness in one to three items, as a store that has it in several boxes might.
+fn in_boxes(edit rng: Rng, shims: [Shim]) -> List<Shim> {
+  var boxes = List<Shim>()
+  for shim in shims {
+    var left = shim.count
+    for _ in 0..[0, 0, 1, 2][rng.below(4)] {
+      count = rng.between(0, left)
+      boxes.push(Shim { ..shim, count })
+      left -= count
+    }
+
+    boxes.push(Shim { ..shim, count: left })
+  }
+
+  rng.shuffle(edit boxes)
+  boxes
+}
+
+test "a search is refused, or is true of all the plates, however they're boxed" {
+  set_time_limit(120s)
+  var rng = random.new(u64(each(0..300)))
+  among = scales[..] + scales_with_bodies
+  var goal = random_goal(edit rng, among[rng.below(among.size)])
+  has_stacks = each(false, true)
+  if has_stacks { add_stacks(edit rng, edit goal, [2, 4, 8][rng.below(3)]) }
+  goal.shims = pooled(goal.shims)
+
+  boxed = Goal { ..goal, shims: in_boxes(edit rng, goal.shims) }
+  _ = Search(boxed) catch refusal {
+    expect refusal.code == :invalid and has_stacks and boxed.shims.size > goal.shims.size
+    return
+  }
+
+  expect checked_verdict(boxed, Effort {}, widest_margin_n(goal)) != :inconclusive
 }
