@@ -9,7 +9,7 @@ None.
 3. A bearing that would have to pull downward is always flagged, and no other is.
 4. A recommended choice uses whole shims, and no more of any thickness than I have, counting every stack under every bearing and foot.
 5. A recommended choice keeps every bearing within its limits in every condition that I gave.
-6. I'm never told that nothing works, or that a choice is the best, unless that's so.
+6. I'm never told that nothing works, or that a choice is the best, unless that's so of all the plates that I listed.
 7. Nobody's call changes another's answer, and a search that I cancel stops.
 8. Each of my requests gets exactly one result or error, unless the connection ends first.
 9. A choice never bends a body: its bearings rise along one straight line, set by whole shims that I have.
@@ -20,7 +20,6 @@ None.
 - A choice has to meet the limits on each bearing's load, on each stack's height, and on each body's tilt and flange. Bending stress and the slope in the stern bearing aren't limited.
 - The shims are one stock, with a count for each thickness, which all the bearings and feet share. For an unlimited size, give a large count.
 - A `count` is of single plates, so a pick list never asks for more than it. With a scarce stock, giving `stacks` can therefore change the choices, or make a search `impossible`.
-- Stacks that stand side by side take the same number from each item of `shims`. Two items of one thickness aren't pooled to make up a set.
 - A bearing that lifts off is flagged, with the negative load that it would need to hold the shaft down. The shaft isn't worked out again without it, so that condition's other numbers can be far from the real ones. Nothing lifts off in a choice.
 - Any shaft within the ranges is taken, even one that nobody could build, such as a 1 mm wire joined to a 6 m drum. On those, rule 1 holds less closely.
 - Loads are rounded to whole newtons before they're flagged or compared with a limit. So a pull of under half a newton is reported as 0, with no flag.

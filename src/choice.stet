@@ -98,6 +98,26 @@ pub fn Goal.validate(self) {
       fail invalid("limits[{i}] has a min_load_n that's over its max_load_n")
     }
   }
+
+  // Stacks that stand side by side all take the same number from each item. So plates that are
+  // split between two items could make up a set that a search would never try.
+  if @raises_stacks_abreast() and repeated_thickness_um(@shims) is some(um) {
+    fail invalid("shims repeats the thickness {um} µm, so list it once, with all of its plates")
+  }
+}
+
+fn Goal.raises_stacks_abreast(self) -> Bool {
+  @limits.any(limits => limits.stacks > 1 and limits.max_shims_um > 0)
+    or @body_limits.any(limits => limits.stacks > 1 and limits.max_shims_um > 0)
+}
+
+fn repeated_thickness_um(shims: [Shim]) -> Int? {
+  var seen_um = Set<Int>()
+  for shim in shims {
+    if not seen_um.add(shim.thickness_um) { return shim.thickness_um }
+  }
+
+  none
 }
 
 // Some use of the stock makes these heights, they fit on their pads, they keep the bodies within

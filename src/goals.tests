@@ -144,8 +144,9 @@ pub fn random_goal(edit rng: Rng, scale: Scale) -> Goal {
 }
 
 // Gives each bearing and body up to `most` stacks, and adds to the stock so that it's still about
-// as scarce, with some shims left over from a set.
+// as scarce, with some shims left over from a set. Such a goal may only list a thickness once.
 pub fn add_stacks(edit rng: Rng, edit goal: Goal, most: Int) {
+  goal.shims = pooled(goal.shims)
   for edit limits in goal.limits { limits.stacks = rng.between(1, most) }
   for edit limits in goal.body_limits { limits.stacks = rng.between(1, most) }
   for edit shim in goal.shims {
