@@ -5,6 +5,7 @@ import ./ceiling { Constraints, Range, Slack }
 import ./choice { Choice, Goal }
 import ./fitting
 import ./pads
+import ./region { Region, Rungs, Split, is_point }
 import ./stock { Lift, Sharing, Stack, Stock, bulk_um, can_be_made, taken_um }
 
 part proofs/search
@@ -34,14 +35,10 @@ const rounding_n = 0.501
 // passed over, because it took too long to tell whether the stock could make them.
 pub type Verdict = best | impossible | inconclusive
 
-// `ladders` has the heights that each pad could have, lowest first.
+// `ladders` has the heights that each pad could have, lowest first. A region has a run of each.
 type Problem { goal: Goal, stock: Stock, ladders: List<List<Int>>, constraints: Constraints }
   claim @stock.shims == @goal.shims and are_ladders(@ladders, @goal)
   claim @goal.spares_bodies()
-
-// A region has a run of each pad's ladder, from `first` to `last` inclusive.
-data Rungs { first: Size, last: Size }
-type Region = List<Rungs>
 
 const unshimmed = Rungs { first: 0, last: 0 }
 
@@ -250,8 +247,6 @@ fn Search.try_fitting(edit self) -> Choice? {
   found
 }
 
-fn is_point(region: Region) -> Bool { region.all(rungs => rungs.first >= rungs.last) }
-
 // Tries the heights of the next region. That stays pending if their loads can't be worked out.
 fn Search.consider(edit self, edit steps: Int) -> Choice? {
   proved require @pending.size > 0 and is_point(@pending[@pending.size - 1])
@@ -322,33 +317,12 @@ fn Problem.promising_um(self, region: Region, wanted_n: Int) -> List<F64>? {
   if ceiling.margin < unrounded_n { none } else { ceiling.heights }
 }
 
-// The rung that's nearest to a pad's ideal height. `shift_n` is how far a load moves when it's
-// rounded to there.
-data Split { pad: Size, rung: Int, is_ideal_lower: Bool, shift_n: F64 }
-
-// The last part is tried first, so the search settles one pad after another near its ideal.
-fn Split.parts(self, region: Region) -> List<Region> {
-  claim @is_divided(region, result)
-
-  below = (region[@pad].first, @rung - 1)
-  above = (@rung + 1, region[@pad].last)
-  sides = if @is_ideal_lower { [above, below] } else { [below, above] }
-  var parts = List<Region>()
-  for (first, last) in [sides[0], sides[1], (@rung, @rung)] {
-    if first > last { continue }
-    var part = copy region
-    part[@pad] = Rungs { first, last }
-    parts.push(part)
-  }
-
-  parts
-}
-
-// Splits where rounding costs the most, since that lowers the ceiling soonest.
+// Splits at the rung that's nearest to a pad's ideal height. It takes the pad where rounding to
+// there moves a load the most, since that lowers the ceiling soonest.
 fn Problem.best_split(self, region: Region, ideal_um: [F64]) -> Split {
   claim result.is_within(region)
 
-  var best: Split? = none
+  var best: Split? = none, most_n = 0.0
   for pad, rungs in region {
     if rungs.first == rungs.last { continue }
     ladder = @ladders[pad]
@@ -358,8 +332,9 @@ fn Problem.best_split(self, region: Region, ideal_um: [F64]) -> Split {
     rung = if 2.0 * ideal <= F64(ladder[under] + ladder[under + 1]) { under } else { under + 1 }
     rise_um = F64(ladder[rung]) - ideal
     shift_n = rise_um.abs() * @shift_n_per_um(pad)
-    if best is some(earlier) and earlier.shift_n >= shift_n { continue }
-    best = Split { pad, rung, is_ideal_lower: rise_um >= 0.0, shift_n }
+    if best is not none and most_n >= shift_n { continue }
+    best = Split { axis: pad, rung, is_ideal_lower: rise_um >= 0.0 }
+    most_n = shift_n
   }
 
   best else panic("a region with one point isn't split")

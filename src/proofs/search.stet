@@ -108,25 +108,6 @@ proof fn unmade_holds_none(problem: Problem, region: Region, settled_um: [Int], 
   }
 }
 
-spec fn Split.is_within(self, region: Region) -> Bool {
-  @pad < region.size and region[@pad].first <= @rung <= region[@pad].last
-}
-
-spec fn Split.has_part(self, region: Region, parts: [Region], first: Int, last: Int) -> Bool {
-  first > last or any part in parts {
-    part.size == region.size and every i, rungs in part {
-      if i == @pad { rungs.first == first and rungs.last == last } else { rungs == region[i] }
-    }
-  }
-}
-
-spec fn Split.is_divided(self, region: Region, parts: [Region]) -> Bool {
-  @pad < region.size
-    and @has_part(region, parts, region[@pad].first, @rung - 1)
-    and @has_part(region, parts, @rung, @rung)
-    and @has_part(region, parts, @rung + 1, region[@pad].last)
-}
-
 proof fn parts_hold_all(problem: Problem, region: Region, split: Split, parts: [Region]) {
   require split.is_divided(region, parts)
   require split.is_within(region)
@@ -137,15 +118,15 @@ proof fn parts_hold_all(problem: Problem, region: Region, split: Split, parts: [
       }
     }
   } by {
-    spec ladder = problem.ladders[split.pad]
-    spec um = heights_um[split.pad]
+    spec ladder = problem.ladders[split.axis]
+    spec um = heights_um[split.axis]
     prove ladder.has(um)
     prove if um < ladder[split.rung] {
-      split.rung > region[split.pad].first and um <= ladder[split.rung - 1]
+      split.rung > region[split.axis].first and um <= ladder[split.rung - 1]
     }
 
     prove if um > ladder[split.rung] {
-      split.rung < region[split.pad].last and um >= ladder[split.rung + 1]
+      split.rung < region[split.axis].last and um >= ladder[split.rung + 1]
     }
   }
 }
