@@ -98,3 +98,11 @@ fn whole_newtons(force_n: F64) -> Newtons {
   force_n.round().to_int(-max_newtons, max_newtons)
     else fail Refusal { code: :imprecise, message: "a load is over {max_newtons} N" }
 }
+
+// Returns how much can be taken off a force while it's still reported as `least_n` or more. That's
+// negative if something has to be added. It's never 0, even if the force is exactly on a half.
+pub fn room_over_n(force_n: F64, least_n: Int) -> F64 {
+  // A half is rounded away from 0, and the next float isn't. A sum becomes the nearer of the two.
+  half_n = F64(least_n) - 0.5
+  ((force_n - half_n) + (force_n - half_n.nextafter(0.0))) / 2.0
+}

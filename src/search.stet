@@ -6,6 +6,7 @@ import ./choice { Choice, Goal }
 import ./fitting
 import ./pads
 import ./region { Region, Rungs, Split, is_point }
+import ./report { room_over_n }
 import ./stock { Lift, Sharing, Stack, Stock, bulk_um, can_be_made, taken_um }
 
 part proofs/search
@@ -27,8 +28,8 @@ const steps_per_region = 500
 // search to the lowest of them, which take the least from the stock.
 const lowering_bonus_n_per_um = 1e-4
 
-// A load or a moment is rounded to whole units before it's judged, which can add this much to its
-// room. The last digit covers the error in a Slack's offset.
+// A load is rounded to whole newtons before it's judged, which can add this much to its margin.
+// The last digit covers the error in a Slack's offset.
 const rounding_n = 0.501
 
 // How a search that ran to its end came out. It's `inconclusive` if some promising heights were
@@ -144,14 +145,14 @@ fn body_slacks(goal: Goal, body: Size) -> List<Slack> {
   gains = goal.loadings[0].stiffness.flange_gains[body]
   flanges = goal.loadings.map(loading => loading.unshimmed_flanges[body])
   if limits.max_shear_n is some(most_n) {
-    reach_n = F64(most_n) + rounding_n
-    slacks.append(between(-reach_n, reach_n, flanges.map(each => each.shear_n), gains.shear_n))
+    slacks.append(
+      rounded_between(-most_n, most_n, flanges.map(each => each.shear_n), gains.shear_n)
+    )
   }
 
   if limits.max_moment_nm is some(most_nm) {
-    reach_nm = F64(most_nm) + rounding_n
     slacks.append(
-      between(-reach_nm, reach_nm, flanges.map(each => each.moment_nm), gains.moment_nm)
+      rounded_between(-most_nm, most_nm, flanges.map(each => each.moment_nm), gains.moment_nm)
     )
   }
 
@@ -165,6 +166,18 @@ fn between(low: F64, high: F64, unshimmed_values: [F64], gains: [F64]) -> List<S
   [
     Slack { offset: values[0] - low, slopes: gains },
     Slack { offset: high - values[values.size - 1], slopes: gains.map(gain => -gain) },
+  ]
+}
+
+// Does the same for a force or a moment that's rounded before it's compared with its limits.
+fn rounded_between(low: Int, high: Int, unshimmed_values: [F64], gains: [F64]) -> List<Slack> {
+  values = unshimmed_values.sorted_by(value => value)
+  [
+    Slack { offset: room_over_n(values[0], low), slopes: gains },
+    Slack {
+      offset: room_over_n(-values[values.size - 1], -high),
+      slopes: gains.map(gain => -gain),
+    },
   ]
 }
 
