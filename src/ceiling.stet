@@ -91,15 +91,21 @@ const pivots_per_column = 10
 const least_pivot = 1e-9
 const least_violation = 1e-7
 
-fn Slack.at(self, heights: [F64]) -> F64 { @offset + dot(@slopes, heights) }
+pub fn Slack.at(self, heights: [F64]) -> F64 { @offset + dot(@slopes, heights) }
 
-fn Slack.most(self, box: [Range]) -> F64 {
+pub fn Slack.most(self, box: [Range]) -> F64 {
   var total = @offset
   for j, slope in @slopes { total += max(slope * box[j].low, slope * box[j].high) }
   total
 }
 
-fn Slack.magnitude(self, box: [Range]) -> F64 {
+pub fn Slack.least(self, box: [Range]) -> F64 {
+  var total = @offset
+  for j, slope in @slopes { total += min(slope * box[j].low, slope * box[j].high) }
+  total
+}
+
+pub fn Slack.magnitude(self, box: [Range]) -> F64 {
   var total = @offset.abs()
   for j, slope in @slopes {
     total += slope.abs() * max(box[j].low.abs(), box[j].high.abs())
@@ -158,7 +164,7 @@ fn Slack.seen_from(self, corner: [F64], signs: [F64]) -> Slack {
   }
 }
 
-fn along_axis(columns: Size, axis: Size, offset: F64, slope: F64) -> Slack {
+pub fn along_axis(columns: Size, axis: Size, offset: F64, slope: F64) -> Slack {
   Slack { offset, slopes: List.filled_by(columns, j => if j == axis { slope } else { 0.0 }) }
 }
 
