@@ -1,8 +1,9 @@
 // Checks that searches get somewhere, which no proof says. Work is counted in batches, each of
 // which takes a few milliseconds.
 import random { Rng }
-import ./choice { BodyLimits, Goal, Limits }
+import ./choice { BodyLimits, Choice, Goal, Limits }
 import ./loading { Condition }
+import ./report { FlangeLoad }
 import ./search { Search, Verdict }
 import ./shaft { Bearing, Body, Load, Segment, Shaft }
 import ./stiffness { Stiffness }
@@ -289,4 +290,119 @@ test "shims that are too few for another set of stacks don't hold a search up" {
   abreast = after_batches(goal, 200)
   expect abreast.verdict == single.verdict == :best
   expect 100 * (single.margin_n else 0) <= 101 * (abreast.margin_n else 0)
+}
+
+fn steel_shaft(length_mm: Int, diameter_mm: Int, positions_mm: [Int], weights: [Load]) -> Shaft {
+  Shaft {
+    segments: [Segment { length_mm, diameter_mm: F64(diameter_mm) }],
+    bearings: positions_mm.map(at_mm => Bearing { name: "at {at_mm}", at_mm }),
+    weights,
+  }
+}
+
+fn Shaft.with_body(take self, first: Size, last: Size, feet_mm: [Int; 2], flange_mm: Int) -> Shaft {
+  bearings = @bearings[first..=last].map(bearing => bearing.name)
+  @bodies.push(Body { name: "{first}", bearings, feet_mm: [feet_mm[0], feet_mm[1]], flange_mm })
+  self
+}
+
+// There are plenty of shims, and room for 5 mm of them under all that can be raised.
+fn roomy_goal(shaft: Shaft, hulls_um: [List<Int>], loads_n: [(Int, Int)]) -> Goal {
+  conditions = List.filled_by(hulls_um.size, c => Condition {
+    name: "{c}",
+    hull_um: hulls_um[c].map(um => um),
+  })
+
+  Goal {
+    loadings: loading.in_conditions(Frozen.of(Stiffness(shaft)), conditions),
+    limits: List.filled_by(loads_n.size, i => Limits {
+      min_load_n: loads_n[i].0,
+      max_load_n: loads_n[i].1,
+      max_shims_um: if shaft.body_under(i) is none { 5000 } else { 0 },
+    }),
+    body_limits: shaft.bodies.map(_ => BodyLimits { max_shims_um: 5000 }),
+    shims: kit(inch_sizes_um, 1000),
+  }
+}
+
+// This many batches take about a quarter of a second.
+fn soon(goal: Goal) -> Progress { after_batches(goal, 100) }
+
+fn best_at(margin_n: Int) -> Progress { Progress { margin_n, verdict: :best } }
+
+const hopeless = Progress { margin_n: none, verdict: :impossible }
+
+test "a ship whose best margin falls just short of another 1% soon gets a verdict" {
+  weights = [Load { at_mm: 0, down_n: 180_000.0 }, Load { at_mm: 12_100, down_n: 90_000.0 }]
+  ship = steel_shaft(13_300, 600, [1200, 6100, 11_500, 12_700], weights)
+    .with_body(2, 3, [10_900, 13_300], 10_300)
+  loads_n = [(7200, 720_000), (7200, 360_000), (7200, 360_000), (3600, 360_000)]
+  progress = soon(roomy_goal(ship, [[0, 0, 0, 0], [480, 130, 0, 0]], loads_n))
+  expect progress.verdict == :best
+  expect progress.margin_n is some(margin_n) and 78_508 <= margin_n <= 79_293
+}
+
+fn boat(length_mm: Int, positions_mm: [Int], propeller_n: F64) -> Shaft {
+  steel_shaft(length_mm, 35, positions_mm, [Load { at_mm: 0, down_n: propeller_n }])
+}
+
+test "a boat on two bearings, whose loads no shim changes, soon gets a verdict" {
+  shaft = boat(1950, [100, 1850], 100.0)
+  (least_n, expected) = each((20, best_at(46)), (66, best_at(0)), (67, hopeless))
+  expect soon(roomy_goal(shaft, [[0, 0]], [(20, 600), (least_n, 600)])) == expected
+}
+
+test "so do boats on three and four bearings" {
+  three = boat(2700, [100, 1350, 2600], 60.0)
+  expect soon(roomy_goal(three, [[0, 0, 0], [0, 0, 200]], [(20, 600), (0, 400), (0, 600)]))
+    == best_at(63)
+
+  four = boat(3500, [100, 1250, 2300, 3400], 80.0)
+  expect soon(roomy_goal(four, [[0, 0, 0, 0]], [(0, 400), (0, 600), (20, 400), (0, 600)]))
+    == best_at(56)
+}
+
+// The flange is on a weightless overhang, half a meter from the only weight there.
+fn overhang_goal(down_n: F64, limits: BodyLimits) -> Goal {
+  var shaft = steel_shaft(12_000, 200, [1000, 5000, 9000, 13_000], [Load { at_mm: 0, down_n }])
+    .with_body(0, 0, [500, 1500], 500)
+  shaft.segments.insert(0, Segment { length_mm: 1000, diameter_mm: 200.0, density_kg_m3: 0.0 })
+  var goal = roomy_goal(shaft, [[0, 0, 0, 0]], [(0, 40_000); 4])
+  for edit bearing in goal.limits[1..] { bearing.max_shims_um = 3000 }
+  Goal {
+    ..goal,
+    body_limits: [BodyLimits { ..limits, max_shims_um: 3000 }],
+    shims: kit([50], 1000),
+  }
+}
+
+test "a flange that no shim changes, and that's exactly on a half, soon gets a verdict" {
+  expect soon(overhang_goal(1001.0, BodyLimits { max_moment_nm: 500 })) == hopeless
+  expect soon(overhang_goal(1001.0, BodyLimits { max_moment_nm: 501 })).verdict == :best
+  expect soon(overhang_goal(1000.5, BodyLimits { max_shear_n: 1000 })) == hopeless
+}
+
+fn unloaded_flange_goal(most: Int) -> Goal {
+  weights = [Load { at_mm: 0, down_n: 320_000.0 }, Load { at_mm: 14_000, down_n: 160_000.0 }]
+  ship = steel_shaft(15_600, 800, [1600, 7400, 13_200, 14_800], weights)
+    .with_body(2, 3, [12_400, 15_600], 11_600)
+  Goal {
+    ..roomy_goal(ship, [[0, 0, 0, 0]], [(0, 1_000_000); 4]),
+    body_limits: [BodyLimits { max_shims_um: 5000, max_shear_n: most, max_moment_nm: most }],
+  }
+}
+
+test "a search for an unloaded flange soon gets a verdict" {
+  expect soon(unloaded_flange_goal(each(0, 1, 5, 8))) == hopeless
+}
+
+test "a flange that can only just be unloaded enough still gets its choice" {
+  var search = Search(unloaded_flange_goal(9)), last: Choice? = none
+  for _ in 0..100 {
+    if search.verdict() is none { last = search.advance() else last }
+  }
+
+  expect search.verdict() == :best and last?.margin_n == 118_708
+  expect last?.conditions.map(report => report.flanges[0])
+    == [FlangeLoad { name: "2", shear_n: 9, moment_nm: 6 }]
 }
