@@ -1,9 +1,9 @@
 // Checks that searches get somewhere, which no proof says. Work is counted in batches, each of
 // which takes a few milliseconds.
 import random { Rng }
-import ./choice { BodyLimits, Choice, Goal, Limits }
+import ./choice { BodyLimits, Choice, Goal, Limits, LoadLimit }
 import ./loading { Condition }
-import ./report { FlangeLoad }
+import ./report { FlangeLoad, LoadReport }
 import ./search { Search, Verdict }
 import ./shaft { Bearing, Body, Load, Segment, Shaft }
 import ./stiffness { Stiffness }
@@ -405,4 +405,151 @@ test "a flange that can only just be unloaded enough still gets its choice" {
   expect search.verdict() == :best and last?.margin_n == 118_708
   expect last?.conditions.map(report => report.flanges[0])
     == [FlangeLoad { name: "2", shear_n: 9, moment_nm: 6 }]
+}
+
+// A boat or a ship on two to four bearings, whose last ones may be on an engine and a gearbox. Its
+// positions may be round numbers, which lets many heights give just the same loads.
+fn small_craft(edit rng: Rng) -> Shaft {
+  diameter_mm = [30, 40, 60, 100, 250, 400, 600, 800][rng.below(8)]
+  grid_mm = [1, 10, 50, 100][rng.below(4)]
+  span_mm = 250 * diameter_mm.isqrt()
+  count = [2, 3, 4, 4][rng.below(4)]
+  on_engine = rng.between(0, 2)
+  var positions_mm: List<Int> = [(3 * diameter_mm).round_up(grid_mm)]
+  for i in 1..count {
+    usual_mm = if i > count - on_engine { 300 + 2 * diameter_mm } else { span_mm }
+    positions_mm.push(
+      (positions_mm[i - 1] + usual_mm * rng.between(70, 120) / 100).round_up(grid_mm)
+    )
+  }
+
+  span_weight_n = F64(diameter_mm.pow(2) * span_mm / 16_500)
+  weights = ([0] + positions_mm).map(at_mm => Load { at_mm, down_n: span_weight_n * rng.float() })
+  var shaft = steel_shaft(positions_mm[count - 1] + 500, diameter_mm, positions_mm, weights)
+  var bodies = List<(Int, Int)>()
+  if on_engine > 0 { bodies.push((count - on_engine, count - 1)) }
+  if count - on_engine > 1 and rng.chance(0.2) { bodies.push((1, 1)) }
+  for (first, last) in bodies {
+    aft_mm = max(positions_mm[first] - diameter_mm.round_up(grid_mm), 0)
+    feet_mm = [aft_mm, positions_mm[last] + diameter_mm.round_up(grid_mm)]
+    shaft = shaft.with_body(first, last, feet_mm, max(aft_mm - diameter_mm, 0))
+  }
+
+  shaft
+}
+
+fn small_craft_goal(edit rng: Rng, shaft: Shaft) -> Goal {
+  hulls_um = List.filled_by(rng.between(1, 2), c => shaft.bearings.map(_ => c * rng.below(40)))
+  most_n = shaft.weight_n().to_int() else panic("it's finite")
+  var goal = roomy_goal(shaft, hulls_um, shaft.bearings.map(_ => (0, most_n)))
+  goal.shims = kit(catalogs_um[rng.below(catalogs_um.size)], 1000)
+  goal
+}
+
+// Returns the loads and flanges when each pad has a few of the two thinnest shims.
+fn planted_reports(edit rng: Rng, goal: Goal) -> List<LoadReport> {
+  heights_um = List.filled_by(goal.pad_count(), pad => {
+    if goal.tallest_um(pad) == 0 { return 0 }
+    goal.shims[..2].sum(shim => rng.below(3) * shim.thickness_um)
+  })
+
+  goal.loadings.map(loading => loading.report(heights_um))
+}
+
+test "a small craft soon gets a verdict, even if its limits ask for a little more than it has" {
+  set_time_limit(120s)
+  var rng = random.new(u64(each(0..300)))
+  var goal = small_craft_goal(edit rng, small_craft(edit rng))
+  progress = soon(goal)
+  expect progress.verdict is some(:best | :impossible)
+
+  // No heights have over 1% more margin, so the goal that's left is nearly hopeless, or quite.
+  margin_n = progress.margin_n else return
+  taken_n = margin_n + each(0, 1, margin_n / 100 + 1)
+  for edit limits in goal.limits {
+    limits.min_load_n += taken_n
+    limits.max_load_n = max(limits.max_load_n - taken_n, limits.min_load_n)
+  }
+
+  verdict = soon(goal).verdict
+  expect verdict is some(:best | :impossible)
+  if taken_n == margin_n { expect verdict == :best }
+}
+
+test "a small craft soon gets a verdict, however tight the limits on its flanges are" {
+  set_time_limit(120s)
+  var rng = random.new(u64(each(0..500)))
+  var goal = small_craft_goal(edit rng, small_craft(edit rng))
+  goal.loadings.truncate(1)
+  for edit limits in goal.body_limits {
+    limits.max_shear_n = [0, 1, 5, 20][rng.below(4)]
+    limits.max_moment_nm = [0, 1, 5, 20][rng.below(4)]
+  }
+
+  expect soon(goal).verdict is some(:best | :impossible)
+}
+
+test "it soon finds planted loads that have no room at all, and gets a verdict on nearby ones" {
+  set_time_limit(120s)
+  var rng = random.new(u64(each(0..300)))
+  var goal = small_craft_goal(edit rng, small_craft(edit rng))
+  reports = planted_reports(edit rng, goal)
+  shifted = rng.below(goal.limits.size)
+  shift_n = each(0, 1, 7)
+  for i, edit limits in goal.limits {
+    loads_n =
+      reports.map(report => report.bearings[i].load_n + if i == shifted { shift_n } else { 0 })
+    limits.min_load_n = LoadLimit.of(loads_n.sorted()[0]) else return
+    limits.max_load_n = loads_n.sorted()[loads_n.size - 1]
+  }
+
+  progress = soon(goal)
+  if shift_n == 0 { expect progress == best_at(0) }
+  expect progress.verdict is some(:best | :impossible)
+}
+
+test "it soon gets a verdict when a load is only a hair from being rounded the other way" {
+  set_time_limit(120s)
+  var rng = random.new(u64(each(0..100))), shaft = small_craft(edit rng)
+  level = [shaft.bearings.map(_ => 0)]
+  wide = shaft.bearings.map(_ => (0, 0))
+  loads_n = roomy_goal(shaft, level, wide).loadings[0].unshimmed_loads_n
+  if loads_n.any(load_n => load_n < 0.0) { return }
+
+  // A weight that's right on a bearing only adds to that one's load. Each is brought to near a
+  // half.
+  hair_n = each(-1e-4, 1e-4)
+  for i, bearing in copy shaft.bearings {
+    down_n = loads_n[i].ceil() + 0.5 + hair_n - loads_n[i]
+    shaft.weights.push(Load { at_mm: bearing.at_mm, down_n })
+  }
+
+  // Shims only move load from one bearing to another, so they can't round them all up.
+  least_n = loads_n.map(load_n => load_n.ceil().to_int_clamped() + 1)
+  goal = roomy_goal(shaft, level, least_n.map(load_n => (load_n, 1_000_000_000)))
+  expect soon(goal) == if hair_n > 0.0 { best_at(0) } else { hopeless }
+}
+
+// No shim changes what's forward of the last bearing, but the sums that give its flange don't quite
+// cancel. So with a value that's exactly on a half, they decide which way it's rounded.
+test "it soon gets a true verdict on a flange that only the last digit of a sum changes" {
+  set_time_limit(120s)
+  var rng = random.new(u64(each(0..100))), shaft = small_craft(edit rng)
+  (last, end_mm) = (shaft.bearings.size - 1, shaft.length_mm())
+  shaft.segments.push(Segment { length_mm: 500, diameter_mm: 100.0, density_kg_m3: 0.0 })
+  shaft.weights.push(Load { at_mm: end_mm + 500, down_n: 20.5 })
+  shaft.bodies.clear()
+  shaft = shaft.with_body(last, last, [shaft.bearings[last].at_mm - 100, end_mm], end_mm)
+  var goal = small_craft_goal(edit rng, shaft)
+  goal.body_limits[0].max_shear_n = 20
+
+  verdict = soon(goal).verdict
+  expect verdict is some(:best | :impossible)
+  for _ in 0..50 {
+    reports = planted_reports(edit rng, goal)
+    if reports.all(report => report.flanges[0].shear_n == 20)
+        and reports.all(report => report.bearings.all(bearing => not bearing.pulls_down)) {
+      expect verdict == :best
+    }
+  }
 }
