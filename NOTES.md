@@ -15,6 +15,7 @@ None.
 9. A choice never bends a body: its bearings rise along one straight line, set by whole shims that I have.
 10. A choice keeps every body within its limits in every condition, and `solve` gives the same loads and flanges for its `shims_um` and `feet_um`.
 11. A choice's pick list has exactly the plates that its stacks are made of, with none short and none over.
+12. On an ordinary ship or boat with up to four bearings and plenty of shims, a search ends `best` or `impossible` within seconds.
 
 ## Other rules
 - A choice has to meet the limits on each bearing's load, on each stack's height, and on each body's tilt and flange. Bending stress and the slope in the stern bearing aren't limited.

@@ -9,6 +9,8 @@ import ./ceiling { Constraints, Range, Slack, along_axis }
 import ./cholesky { dot }
 import ./region { Region, Rungs, Split, is_point }
 
+part proofs/lattice
+
 // Four bearings have at most eight pads that can be raised. With this many, and the basis's largest
 // entries, the sums that turn a point into heights still fit in an Int.
 const max_raised_pads = 12
@@ -154,21 +156,40 @@ fn Frame.restate_slack(self, slack: Slack) -> Slack {
   }
 }
 
-pub fn Walk.is_done(self) -> Bool { @pending.is_empty() }
+pub fn Walk.is_done(self) -> Bool {
+  claim if result {
+    every heights_um: List<Int> { not @leads_to(heights_um) }
+  }
+
+  @pending.is_empty()
+}
 
 // Returns some heights that it hasn't yet, or none if it's done or has run out of steps. They're on
 // their ladders, but may not meet the constraints.
 pub fn Walk.next(edit self, edit steps: Int) -> List<Int>? {
-  while steps > 0 and @pending.pop() is some(region) {
+  claim every heights_um: List<Int> {
+    if (old self).leads_to(heights_um) { @leads_to(heights_um) or result == heights_um }
+  }
+
+  while steps > 0 and not @is_done() {
+    invariant every heights_um: List<Int> {
+      if (old self).leads_to(heights_um) { @leads_to(heights_um) }
+    }
+
     steps -= steps_per_region
+    region = @pending.remove(@pending.size - 1)
     if is_point(region) {
-      return @lattice.heights_um(region.map(rungs => Int(rungs.first))) else continue
+      point = region.map(rungs => Int(rungs.first))
+      proof point_holds_one(region, point)
+      return @lattice.heights_um(point) else continue
     }
 
     axis = region.find_last_where(rungs => rungs.first < rungs.last) else panic("it's no point")
     steps -= (region[axis].last - region[axis].first) / rungs_scanned_per_step
     split = @lattice.promising_split(region, axis) else continue
-    @pending.append(split.parts(region))
+    parts = split.parts(region)
+    proof parts_hold_all(@lattice, region, split, parts)
+    @pending.append(parts)
   }
 
   none
@@ -197,7 +218,12 @@ fn Scale.has(self, units: Int) -> Bool { 0 <= units < @is_made.size and @is_made
 // Returns where to split a region, or none if it has no heights that meet the constraints. That's
 // as near to its best point as can be, while each pad that the split settles is on its ladder.
 fn Lattice.promising_split(self, region: Region, axis: Size) -> Split? {
-  ceiling = @constraints.ceiling(box_of(region), -F64.infinity())
+  claim if result is some(split) { split.is_within(region) }
+
+  // The simplex method can overlook a constraint that's only just missed.
+  box = box_of(region)
+  if @constraints.others.any(slack => slack.most(box) < 0.0) { return none }
+  ceiling = @constraints.ceiling(box, -F64.infinity())
   if ceiling.margin == -F64.infinity() { return none }
 
   corner = region.map(rungs => Int(rungs.first))

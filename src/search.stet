@@ -2,8 +2,9 @@
 // works in short batches, so that its caller can stream what it finds and stop it at any time.
 import random { Rng }
 import ./ceiling { Constraints, Range, Slack }
-import ./choice { Choice, Goal }
+import ./choice { Choice, Goal, Limits }
 import ./fitting
+import ./lattice { Start, Walk }
 import ./pads
 import ./region { Region, Rungs, Split, is_point }
 import ./report { room_over_n }
@@ -20,6 +21,9 @@ pub data Effort {
   ceilings_per_fitting: Int = 100,
   // Once this many regions are waiting, a search only goes depth first, which adds few more.
   max_open_regions: Int = 2000,
+  // Most searches have ended after this many batches, and never need a walk.
+  batches_before_walk: Int = 20,
+  steps_per_walk: Int = 100_000,
 }
 
 const steps_per_region = 500
@@ -49,13 +53,22 @@ pub type Search {
   effort: Effort,
   pub readonly best_n: Int? = none,  // the last choice's margin
   best_passed_over_n: Int = -1,
-  rng: Rng = random.new(1),  // The seed is fixed, so a goal always gets the same choices.
+  batches: Int = 0,
+  // A second way through all the heights. The search ends when either way has none left.
+  walk: Walk? = none,
+  walk_began_for_n: Int? = none,  // the margin that was wanted
+  rng: Rng = random.new(1),       // The seed is fixed, so a goal always gets the same choices.
 }
   claim (@best_n else 0) >= 0
 
   // Any heights that would make a better choice are still to be tried, or known to be passed over.
-  claim if @problem.has_sound_ceiling() {
+  claim if @problem.is_sound() {
     @problem.has_pending(@pending, max(wanted_after_n(@best_n), @best_passed_over_n + 1))
+  }
+
+  // A walk is still to come to all of them.
+  claim if @problem.has_sound_walks() and @walk is some(walk) {
+    @problem.has_ahead(walk, wanted_after_n(@best_n))
   }
 
 // The proofs of a verdict suppose this, which rests on floats and is only tested: the ceiling never
@@ -68,9 +81,25 @@ spec fn Problem.has_sound_ceiling(self) -> Bool {
   }
 }
 
+// They suppose the same of a walk: it starts with all such heights ahead of it, and never rules out
+// a region that holds one.
+spec fn Problem.has_sound_walks(self) -> Bool {
+  every wanted_n: Int {
+    if @start_walk(wanted_n) returns start {
+      match start {
+        :walk(walk) => @has_ahead(walk, wanted_n)
+        :no_heights => @has_pending([], wanted_n)
+        :too_many_pads => true
+      }
+    }
+  }
+}
+
+spec fn Problem.is_sound(self) -> Bool { @has_sound_ceiling() and @has_sound_walks() }
+
 // No use of the stock has a margin over 1% wider than `last_n`, or with none, meets the limits.
 pub spec fn Search.has_nothing_over(self, last_n: Int?) -> Bool {
-  if @problem.has_sound_ceiling() {
+  if @problem.is_sound() {
     every heights_um: List<Int> {
       every margin_n: Int {
         if @problem.goal.offers(heights_um, margin_n) {
@@ -237,7 +266,64 @@ pub fn Search.advance(edit self) -> Choice? {
   // Depth first alone could spend all its time under one poor early decision. So the next batch
   // begins with the oldest region, unless that would keep too many in memory.
   if 0 < @pending.size < @effort.max_open_regions { @pending.push(@pending.remove(0)) }
+  if @pending.is_empty() { return none }
+
+  @batches += 1
+  if @batches > @effort.batches_before_walk and @try_walking() is some(choice) { return choice }
   if @pending.is_empty() { none } else { @try_fitting() }
+}
+
+// Walks on until it has a better choice, or is out of steps. If there turns out to be no better
+// choice, it drops all that's pending. A walk is quick where the limits leave little room, but
+// unlike a region it can't rule out many heights at once for lack of stock.
+fn Search.try_walking(edit self) -> Choice? {
+  claim if succeeds { @has_found(result, old self) } else { @has_found(none, old self) }
+
+  wanted_n = @wanted_n()
+  if @walk_began_for_n != wanted_n { @begin_walk() }
+  var walk = @walk.take() else return none
+  var steps = @effort.steps_per_walk
+  while walk.next(edit steps) is some(heights_um) {
+    invariant if @problem.has_sound_walks() { @problem.has_ahead(walk, wanted_n) }
+
+    margin_n = @problem.goal.margin_n(heights_um) else continue
+    if margin_n < wanted_n { continue }
+    match @problem.share_out(heights_um, @effort.steps_per_sharing, edit steps) {
+      :shared(stacks) => {
+        choice = @problem.choice_of(stacks, heights_um)
+        @best_n = choice.margin_n
+        return choice
+      }
+      :undecided => return none  // This walk could never give a verdict now, so it's dropped.
+      :impossible => {}
+    }
+  }
+
+  if walk.is_done() { @pending.clear() } else { @walk = walk }
+  none
+}
+
+fn Search.begin_walk(edit self) {
+  claim @has_found(none, old self)
+
+  @walk_began_for_n = @wanted_n()
+  match @problem.start_walk(@wanted_n()) {
+    :walk(walk) => @walk = walk
+    :no_heights => @pending.clear()
+    :too_many_pads => {}
+  }
+}
+
+// The walk is through the heights that have the wanted margin, once their loads are rounded.
+fn Problem.start_walk(self, wanted_n: Int) -> Start {
+  var others = copy @constraints.others
+  for i, gains in @goal.loadings[0].stiffness.gains {
+    loads_n = @goal.loadings.map(loading => loading.unshimmed_loads_n[i])
+    Limits { min_load_n, max_load_n, .. } = @goal.limits[i]
+    others.append(rounded_between(min_load_n + wanted_n, max_load_n - wanted_n, loads_n, gains))
+  }
+
+  lattice.start(Constraints { ..@constraints, others }, @ladders)
 }
 
 // Returns the best of some quick fits, if that's better than the last choice. It rules nothing out,
@@ -270,8 +356,7 @@ fn Search.consider(edit self, edit steps: Int) -> Choice? {
   if @problem.goal.margin_n(heights_um) is some(margin_n) and margin_n >= @wanted_n() {
     match @problem.share_out(heights_um, @effort.steps_per_sharing, edit steps) {
       :shared(stacks) => {
-        choice = @problem.goal.judge(stacks) else panic("the stacks don't meet the goal")
-        if choice.heights_um() != heights_um { panic("the stacks don't make their heights") }
+        choice = @problem.choice_of(stacks, heights_um)
         @best_n = choice.margin_n
         found = choice
       }
@@ -370,6 +455,13 @@ fn Problem.share_out(self, heights_um: [Int], budget: Int, edit steps: Int) -> S
   sharing = @stock.share_out(@goal.lifts(heights_um), edit left)
   steps -= budget - left
   sharing
+}
+
+// The stacks were shared out for these heights, which meet the goal.
+fn Problem.choice_of(self, stacks: [Stack], heights_um: [Int]) -> Choice {
+  choice = @goal.judge(stacks) else panic("the stacks don't meet the goal")
+  if choice.heights_um() != heights_um { panic("the stacks don't make their heights") }
+  choice
 }
 
 fn Problem.lowest_um(self, region: Region) -> List<Int> {

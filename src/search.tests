@@ -1,9 +1,10 @@
 import random { Rng }
+import ./cholesky
 import ./choice { BodyLimits, Limits }
 import ./goals { Scale, add_stacks, random_goal }
-import ./loading { Condition }
+import ./loading { Condition, Loading }
 import ./samples { bar }
-import ./shaft { Height }
+import ./shaft { Height, Load }
 import ./stiffness { Stiffness }
 import ./stock { Shim }
 
@@ -235,6 +236,65 @@ test "nor does it rule out heights that are right at their bodies' limits" (seed
 
   expect goal.margin_n(heights_um) is not none
   expect_kept(Search(goal).problem, at, edit rng)
+}
+
+// Brings each load at these heights onto a half, to its last few digits. A weight that's right on a
+// rigid bearing only adds to that one's load.
+fn on_halves(loading: Loading, heights_um: [Int]) -> Condition {
+  var condition = copy loading.condition
+  for i, bearing in loading.stiffness.shaft.bearings {
+    gained_n = cholesky.dot(loading.stiffness.gains[i], heights_um.map(um => F64(um)))
+    load_n = loading.unshimmed_loads_n[i] + gained_n
+    down_n = max(load_n.ceil(), 0.0) + 0.5 - load_n
+    condition.loads.push(Load { at_mm: bearing.at_mm, down_n })
+  }
+
+  condition
+}
+
+// This is what the proofs suppose in `has_sound_walks`. Only the planted heights are sure to meet
+// these limits, and rounding decides which way their loads go.
+test "a walk never rules out heights that have no room at all" (seed: u64) {
+  set_time_limit(120s)
+  var rng = random.new(seed)
+  bearings = [2, 3, 4, 4, 5, 8, 13, 32][rng.below(8)]
+  var goal = random_goal(edit rng, Scale {
+    bearings,
+    movable: rng.between(1, 8),
+    kinds: rng.between(1, 3),
+    most_of_a_kind: 0,
+    rungs: [10, 100, 500][rng.below(3)],
+    bodies: rng.between(0, 2),
+    thickening: [0.1, 1.0, 1.0, 2.0][rng.below(4)],
+  })
+
+  for edit shim in goal.shims { shim.count = 1000 }
+  heights_um = Search(goal).problem.ladders.map(ladder => ladder[rng.below(min(ladder.size, 60))])
+  var shaft = copy goal.shaft()
+  for edit bearing in shaft.bearings { bearing.stiffness_n_per_um = none }
+  stiffness = Frozen.of(Stiffness(shaft))
+  rigid = loading.in_conditions(stiffness, [goal.loadings[0].condition])[0]
+  goal.loadings = loading.in_conditions(stiffness, [on_halves(rigid, heights_um)])
+
+  report = goal.loadings[0].report(heights_um)
+  for i, edit limits in goal.limits {
+    limits.min_load_n = report.bearings[i].load_n
+    limits.max_load_n = report.bearings[i].load_n
+  }
+
+  for b, edit limits in goal.body_limits {
+    limits.max_tilt_um_per_m = none
+    limits.max_shear_n = report.flanges[b].shear_n.abs()
+    limits.max_moment_nm = report.flanges[b].moment_nm.abs()
+  }
+
+  :walk(started) = Search(goal).problem.start_walk(0) else panic("there's no walk")
+  var walk = copy started, steps = 1_000_000
+  while walk.next(edit steps) is some(found_um) {
+    if found_um == heights_um { return }
+  }
+
+  expect not walk.is_done()
 }
 
 test "the stacks of a pad that can't be raised change no choice" (seed: u64) {

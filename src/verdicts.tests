@@ -143,6 +143,16 @@ fn starved(edit rng: Rng) -> Effort {
   }
 }
 
+// The walk does nearly all the work, in turns of any length.
+fn walking(edit rng: Rng) -> Effort {
+  Effort {
+    steps_per_batch: 1,
+    ceilings_per_fitting: 0,
+    batches_before_walk: 0,
+    steps_per_walk: [2000, 100_000][rng.below(2)],
+  }
+}
+
 // Returns the verdicts on one goal, with the usual effort and with far too little.
 fn checked_verdicts(seed: u64, among: [Scale], has_stacks: Bool = false) -> (Verdict, Verdict) {
   var rng = random.new(seed)
@@ -155,7 +165,11 @@ fn checked_verdicts(seed: u64, among: [Scale], has_stacks: Bool = false) -> (Ver
   expect hasty == usual
   expect checked_verdict(goal, Effort { steps_per_batch: 1, ceilings_per_fitting: 5 }, widest_n)
     == usual
-  (usual, checked_verdict(goal, starved(edit rng), widest_n))
+  starved_verdict = checked_verdict(goal, starved(edit rng), widest_n)
+  walk = walking(edit rng)
+  expect checked_verdict(goal, walk, widest_n) == usual
+  _ = checked_verdict(goal, Effort { ..walk, steps_per_sharing: rng.below(60) }, widest_n)
+  (usual, starved_verdict)
 }
 
 test "a verdict is true, however little effort the search may make" (seed: u64) {

@@ -43,6 +43,14 @@ spec fn Problem.has_pending(self, pending: [Region], wanted_n: Int) -> Bool {
   }
 }
 
+spec fn Problem.has_ahead(self, walk: Walk, wanted_n: Int) -> Bool {
+  every heights_um: List<Int> {
+    every margin_n: Int {
+      if @goal.offers(heights_um, margin_n) and margin_n >= wanted_n { walk.leads_to(heights_um) }
+    }
+  }
+}
+
 proof fn all_is_held(problem: Problem, everything: Region) {
   require everything.size == problem.ladders.size
   require every i, rungs in everything {
