@@ -4,8 +4,11 @@
 A scene in src/main.tests can only close both sides of a connection.
 """
 import json
+import random
 import socket
 import sys
+import time
+from concurrent.futures import ThreadPoolExecutor
 
 sys.dont_write_bytecode = True
 from harness import Client, server
@@ -36,10 +39,11 @@ def lines_of(requests):
     )
 
 
-def pipe(text):
+def pipe(text, pause_s=0):
     """Returns all the messages that come before the connection closes."""
     client = Client()
     client.socket.sendall(text.encode())
+    time.sleep(pause_s)
     client.socket.shutdown(socket.SHUT_WR)
     messages = [json.loads(line) for line in client.lines]
     client.close()
@@ -60,6 +64,17 @@ def endings(messages, count):
     return [heard[-1] for heard in about]
 
 
+def any_script(rng, search, solve):
+    """Pipes in any mix of calls. The input may lack its last newline, or stop partway through a line."""
+    requests = []
+    for id in range(rng.randint(1, 14)):
+        cancel, refused = ("cancel", {"search": id - rng.randint(1, 3)}), ("search", {})
+        requests.append(rng.choice([search] * 6 + [solve, cancel, refused, ("define", SHIP)]))
+    text = lines_of(requests)
+    text = rng.choice([text, text, text[:-1], text + '{"id":99,"call":"sol'])
+    endings(pipe(text, rng.choice([0, 0, 0.005, 0.1])), len(requests))
+
+
 with server():
     shaft = Client().call("define", SHIP)["result"]["shaft"]
     solve = ("solve", {"shaft": shaft, "conditions": CONDITIONS})
@@ -67,3 +82,5 @@ with server():
     search = ("search", solve[1] | limits)
     for requests in ([search], [search] * 8 + [solve]):
         assert all("result" in each for each in endings(pipe(lines_of(requests)), len(requests)))
+    with ThreadPoolExecutor(4) as pool:
+        list(pool.map(lambda seed: any_script(random.Random(seed), search, solve), range(80)))
