@@ -11,7 +11,7 @@ None.
 5. A recommended choice keeps every bearing within its limits in every condition that I gave.
 6. I'm never told that nothing works, or that a choice is the best, unless that's so of all the plates that I listed.
 7. Nobody's call changes another's answer, and a search that I cancel stops.
-8. Each of my requests gets exactly one result or error, unless the connection ends first.
+8. Each of my requests gets exactly one result or error, unless the connection ends first. Closing my sending side doesn't end it, while I'm still reading.
 9. A choice never bends a body: its bearings rise along one straight line, set by whole shims that I have.
 10. A choice keeps every body within its limits in every condition, and `solve` gives the same loads and flanges for its `shims_um` and `feet_um`.
 11. A choice's pick list has exactly the plates that its stacks are made of, with none short and none over.
@@ -32,7 +32,7 @@ None.
 - Bearings have different names and positions, and the conditions in one call have different names. A shaft is at most 1 km long, and a foot is from 0 to 1 km forward of its aft end. src/shaft.stet has the other ranges.
 - A body's bearings needn't be neighbors, and may be named in any order, though another order gives another id. Its flange may be anywhere on the shaft.
 - The server remembers the 1,000 shafts that were used last, until it stops. Anyone who has a shaft's id can use it. So other clients can make it forget mine, which rule 7 allows: my next call gets `unknown_shaft` and never a wrong number, and defining the shaft again gives the same id.
-- A client that closes its sending side has left, and its searches stop with no result.
+- When a client closes its sending side, its last request is answered even if it lacks a newline. Any other unfinished line is ignored.
 - Only a connection has a limit on searches, and all clients together have none. All searches share the cores while their time limits run.
 - A line that isn't a request, or that reuses the id of a running search, closes the connection.
 - A connection with no search is closed after 10 silent minutes, and any connection after a minute's silence partway through a line.

@@ -78,6 +78,18 @@ pub fn Searches.cancel(edit self, id: Int) -> Turn? {
   Turn { id, ending: @running.remove(position).ending(:canceled) }
 }
 
+// Returns the last turn of each search.
+pub fn Searches.cancel_all(edit self) -> List<Turn> {
+  // They all stop, and each says so once.
+  claim @is_empty() and result.size == (old @running).size
+  claim every i, turn in result {
+    turn.id == (old @running)[i].id and turn.outcome() == :canceled
+  }
+
+  replace(edit @running, [])
+    .map(running => Turn { id: running.id, ending: running.ending(:canceled) })
+}
+
 // Gives the next search its turn, on another core. It only fails if the connection is ending.
 pub fn Searches.advance(edit self) -> Turn {
   require not @is_empty()

@@ -29,17 +29,17 @@ pub fn handle_connection(edit connection: listener.Connection) {
   var searches = Searches(), next_turn_at = Clock.monotonic()
   loop {
     connection.mark_idle()  // A shutdown doesn't wait for a connection that is between messages.
-    if next_line(edit connection, searches) is some(line) {
+    next = next_line(edit connection, searches) catch :closed {
+      return finish(edit connection, searches)
+    }
+
+    if next is some(line) {
       // A bad line closes the connection, since the client may be speaking some other protocol.
       request = read_request(line, searches) catch refusal {
         return connection.send(wire.error_line(none, refusal))
       }
 
-      reply = answer(request, edit searches) catch Refusal(refusal) {
-        wire.error_line(request.id, refusal)
-      }
-
-      connection.send(reply)
+      connection.send(reply(request, edit searches))
       if Clock.monotonic() < next_turn_at { continue }
     }
 
@@ -54,6 +54,14 @@ pub fn handle_connection(edit connection: listener.Connection) {
       connection.send(turn.lines())
     }
   }
+}
+
+// The client has nothing more to send, but may still be reading, so every request gets its ending.
+fn finish(edit connection: listener.Connection, take searches: Searches) {
+  // The last request may lack its newline. Anything else that's left was cut off, and is ignored.
+  last: Request? = read_request(connection.buffered(), searches) catch _ { none }
+  if last is some(request) { connection.send(reply(request, edit searches)) }
+  for turn in searches.cancel_all() { connection.send(turn.lines()) }
 }
 
 // Waits for a line, unless there's a search to get on with.
@@ -73,6 +81,12 @@ fn read_request(line: [u8], searches: Searches) -> Request {
   // Any reply with this id would look like the end of that search.
   if searches.has(request.id) { fail invalid("id {request.id} belongs to a running search") }
   request
+}
+
+fn reply(request: Request, edit searches: Searches) -> Text {
+  proved require not searches.has(request.id)
+
+  answer(request, edit searches) catch Refusal(refusal) { wire.error_line(request.id, refusal) }
 }
 
 // Returns the lines that can be sent at once.
