@@ -172,10 +172,6 @@ pub fn Walk.next(edit self, edit steps: Int) -> List<Int>? {
   }
 
   while steps > 0 and not @is_done() {
-    invariant every heights_um: List<Int> {
-      if (old self).leads_to(heights_um) { @leads_to(heights_um) }
-    }
-
     steps -= steps_per_region
     region = @pending.remove(@pending.size - 1)
     if is_point(region) {

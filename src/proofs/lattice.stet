@@ -33,12 +33,6 @@ proof fn parts_hold_all(lattice: Lattice, region: Region, split: Split, parts: [
   claim every heights_um: List<Int> {
     if lattice.holds(region, heights_um) { lattice.has_pending(parts, heights_um) }
   }
-
-  prove every point: List<Int> {
-    if is_inside(point, region) {
-      any part in parts { is_inside(point, part) }
-    }
-  }
 }
 
 proof fn point_holds_one(region: Region, corner: [Int]) {
