@@ -325,7 +325,7 @@ fn roomy_goal(shaft: Shaft, hulls_um: [List<Int>], loads_n: [(Int, Int)]) -> Goa
   }
 }
 
-// This many batches take about a quarter of a second.
+// This many batches take well under a second.
 fn soon(goal: Goal) -> Progress { after_batches(goal, 100) }
 
 fn best_at(margin_n: Int) -> Progress { Progress { margin_n, verdict: :best } }
@@ -405,6 +405,25 @@ test "a flange that can only just be unloaded enough still gets its choice" {
   expect search.verdict() == :best and last?.margin_n == 118_708
   expect last?.conditions.map(report => report.flanges[0])
     == [FlangeLoad { name: "2", shear_n: 9, moment_nm: 6 }]
+}
+
+// It has too many pads for a walk, and stalls if the ceiling's flanges get just their exact room.
+test "a long, light shaft with an unloaded flange soon gets a verdict" {
+  positions_mm = [
+    100, 1300, 2850, 3900, 5050, 6700, 8450, 9550, 10_950, 12_450, 14_050, 15_650, 16_950, 18_750,
+    19_100,
+  ]
+  weights = [Load { at_mm: 0, down_n: 35.0 }, Load { at_mm: 18_925, down_n: 54.0 }]
+  shaft = steel_shaft(19_150, 30, positions_mm, weights).with_body(13, 14, [18_750, 19_150], 18_650)
+  bent_um = [0, 0, -3, -6, -10, -18, -29, -37, -48, -62, -80, -99, -116, -142, -148]
+  least_n = [16, 0, 0, 16, 0, 0, 4, 16, 0, 4, 4, 4, 0, 16, 0]
+  most_n = [410, 328, 246, 246, 246, 246, 246, 164, 328, 164, 246, 246, 328, 164, 246]
+  loads_n = List.filled_by(15, i => (least_n[i], most_n[i]))
+  var goal = roomy_goal(shaft, [List.filled(15, 0), copy bent_um[..]], loads_n)
+  for edit limits in goal.limits[..13] { limits.max_shims_um = 10_000 }
+  goal.body_limits = [BodyLimits { max_shims_um: 10_000, max_shear_n: 0, max_moment_nm: 0 }]
+  goal.shims = kit([51, 127, 254, 635], 1000)
+  expect soon(goal) == best_at(29)
 }
 
 // A boat or a ship on two to four bearings, whose last ones may be on an engine and a gearbox. Its

@@ -2,7 +2,7 @@
 // works in short batches, so that its caller can stream what it finds and stop it at any time.
 import random { Rng }
 import ./ceiling { Constraints, Range, Slack }
-import ./choice { Choice, Goal, Limits }
+import ./choice { Choice, Goal }
 import ./fitting
 import ./lattice { Start, Walk }
 import ./pads
@@ -32,8 +32,8 @@ const steps_per_region = 500
 // search to the lowest of them, which take the least from the stock.
 const lowering_bonus_n_per_um = 1e-4
 
-// A load is rounded to whole newtons before it's judged, which can add this much to its margin.
-// The last digit covers the error in a Slack's offset.
+// A load or a moment is rounded to whole units before it's judged, which can add this much to its
+// room. The last digit covers the error in a Slack's offset.
 const rounding_n = 0.501
 
 // How a search that ran to its end came out. It's `inconclusive` if some promising heights were
@@ -132,13 +132,7 @@ pub fn Search.new(take goal: Goal, effort: Effort = Effort {}) -> Search {
 }
 
 fn constraints_of(goal: Goal, stock: Stock) -> Constraints {
-  var margins = List<Slack>()
-  for i, gains in goal.loadings[0].stiffness.gains {
-    loads_n = goal.loadings.map(loading => loading.unshimmed_loads_n[i])
-    limits = goal.limits[i]
-    margins.append(between(F64(limits.min_load_n), F64(limits.max_load_n), loads_n, gains))
-  }
-
+  margins = load_windows(goal, 0).flat_map(window => window.slacks(0.0))
   var others = stock_slacks(goal, stock)
   for body in 0..goal.body_limits.size { others.append(body_slacks(goal, body)) }
   Constraints { margins, others, lowering_bonus: lowering_bonus_n_per_um }
@@ -168,45 +162,70 @@ fn body_slacks(goal: Goal, body: Size) -> List<Slack> {
     var feet = List.filled(goal.body_limits.size, [0.0, 0.0])
     feet[body] = [-1.0, 1.0]
     step = pads.join(List.filled(goal.limits.size, 0.0), feet)
-    slacks.append(between(-F64(most_um), F64(most_um), [0.0], step))
+    tilt = Window { low: -most_um, high: most_um, unshimmed: [0.0], gains: step }
+    slacks.append(tilt.slacks(0.0))
   }
 
+  slacks + flange_windows(goal, body).flat_map(window => window.slacks(rounding_n))
+}
+
+// A quantity that has to stay from `low` to `high`. Shims change it by the same amount in every
+// condition, so only the least and the most of its unshimmed values can matter.
+data Window { low: Int, high: Int, unshimmed: List<F64>, gains: List<F64> }
+
+fn load_windows(goal: Goal, margin_n: Int) -> List<Window> {
+  List.filled_by(goal.limits.size, i => Window {
+    low: goal.limits[i].min_load_n + margin_n,
+    high: goal.limits[i].max_load_n - margin_n,
+    unshimmed: goal.loadings.map(loading => loading.unshimmed_loads_n[i]),
+    gains: goal.loadings[0].stiffness.gains[i],
+  })
+}
+
+fn flange_windows(goal: Goal, body: Size) -> List<Window> {
+  limits = goal.body_limits[body]
   gains = goal.loadings[0].stiffness.flange_gains[body]
   flanges = goal.loadings.map(loading => loading.unshimmed_flanges[body])
+  var windows = List<Window>()
   if limits.max_shear_n is some(most_n) {
-    slacks.append(
-      rounded_between(-most_n, most_n, flanges.map(each => each.shear_n), gains.shear_n)
-    )
+    shears_n = flanges.map(each => each.shear_n)
+    windows.push(Window { low: -most_n, high: most_n, unshimmed: shears_n, gains: gains.shear_n })
   }
 
   if limits.max_moment_nm is some(most_nm) {
-    slacks.append(
-      rounded_between(-most_nm, most_nm, flanges.map(each => each.moment_nm), gains.moment_nm)
-    )
+    moments_nm = flanges.map(each => each.moment_nm)
+    windows.push(Window {
+      low: -most_nm,
+      high: most_nm,
+      unshimmed: moments_nm,
+      gains: gains.moment_nm,
+    })
   }
 
-  slacks
+  windows
 }
 
-// Returns the room that a quantity has over `low` and under `high`. Shims change it by the same
-// amount in every condition, so only the least and the most of its unshimmed values can matter.
-fn between(low: F64, high: F64, unshimmed_values: [F64], gains: [F64]) -> List<Slack> {
-  values = unshimmed_values.sorted_by(value => value)
-  [
-    Slack { offset: values[0] - low, slopes: gains },
-    Slack { offset: high - values[values.size - 1], slopes: gains.map(gain => -gain) },
-  ]
+// Returns the room that the quantity has on each side, if it may go `beyond` its limits.
+fn Window.slacks(self, beyond: F64) -> List<Slack> {
+  (least, most) = @extremes()
+  @sides(least - (F64(@low) - beyond), F64(@high) + beyond - most)
 }
 
-// Does the same for a force or a moment that's rounded before it's compared with its limits.
-fn rounded_between(low: Int, high: Int, unshimmed_values: [F64], gains: [F64]) -> List<Slack> {
-  values = unshimmed_values.sorted_by(value => value)
+// Returns just the room that it has if it's rounded before it's compared with its limits.
+fn Window.rounded_slacks(self) -> List<Slack> {
+  (least, most) = @extremes()
+  @sides(room_over_n(least, @low), room_over_n(-most, -@high))
+}
+
+fn Window.extremes(self) -> (F64, F64) {
+  values = @unshimmed.sorted_by(value => value)
+  (values[0], values[values.size - 1])
+}
+
+fn Window.sides(self, over_low: F64, under_high: F64) -> List<Slack> {
   [
-    Slack { offset: room_over_n(values[0], low), slopes: gains },
-    Slack {
-      offset: room_over_n(-values[values.size - 1], -high),
-      slopes: gains.map(gain => -gain),
-    },
+    Slack { offset: over_low, slopes: @gains },
+    Slack { offset: under_high, slopes: @gains.map(gain => -gain) },
   ]
 }
 
@@ -314,15 +333,11 @@ fn Search.begin_walk(edit self) {
   }
 }
 
-// The walk is through the heights that have the wanted margin, once their loads are rounded.
+// The walk is through the heights that have the wanted margin, once loads and flanges are rounded.
 fn Problem.start_walk(self, wanted_n: Int) -> Start {
-  var others = copy @constraints.others
-  for i, gains in @goal.loadings[0].stiffness.gains {
-    loads_n = @goal.loadings.map(loading => loading.unshimmed_loads_n[i])
-    Limits { min_load_n, max_load_n, .. } = @goal.limits[i]
-    others.append(rounded_between(min_load_n + wanted_n, max_load_n - wanted_n, loads_n, gains))
-  }
-
+  var windows = load_windows(@goal, wanted_n)
+  for body in 0..@goal.body_limits.size { windows.append(flange_windows(@goal, body)) }
+  others = @constraints.others + windows.flat_map(window => window.rounded_slacks())
   lattice.start(Constraints { ..@constraints, others }, @ladders)
 }
 
