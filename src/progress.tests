@@ -382,6 +382,17 @@ test "a flange that no shim changes, and that's exactly on a half, soon gets a v
   expect soon(overhang_goal(1000.5, BodyLimits { max_shear_n: 1000 })) == hopeless
 }
 
+// At the last bearing, the moment is -5.5 N m plus the last digits of some sums. With many good
+// heights, that's exactly midway between -5.5 and the next float.
+test "so does one whose last digit ties" {
+  var shaft = steel_shaft(3850, 35, [1000, 2450, 3850], [Load { at_mm: 4350, down_n: 11.0 }])
+    .with_body(2, 2, [3350, 4350], 3850)
+  shaft.segments.push(Segment { length_mm: 1000, diameter_mm: 35.0, density_kg_m3: 0.0 })
+  var goal = roomy_goal(shaft, [[0, 0, 0]], [(0, 1_000_000); 3])
+  goal.body_limits[0].max_moment_nm = 5
+  expect soon(goal) == best_at(61)
+}
+
 fn unloaded_flange_goal(most: Int) -> Goal {
   weights = [Load { at_mm: 0, down_n: 320_000.0 }, Load { at_mm: 14_000, down_n: 160_000.0 }]
   ship = steel_shaft(15_600, 800, [1600, 7400, 13_200, 14_800], weights)

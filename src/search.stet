@@ -214,7 +214,7 @@ fn Window.slacks(self, beyond: F64) -> List<Slack> {
 // Returns just the room that it has if it's rounded before it's compared with its limits.
 fn Window.rounded_slacks(self) -> List<Slack> {
   (least, most) = @extremes()
-  @sides(room_over_n(least, @low), room_over_n(-most, -@high))
+  @sides(room_over_n(least, @low, @gains), room_over_n(-most, -@high, @gains))
 }
 
 fn Window.extremes(self) -> (F64, F64) {
