@@ -1,4 +1,5 @@
 # Reviews
+Bugs 1 to 3 have since been mended, and so have questions 1 and 5. The owner has left the behavior in the other questions as it is.
 
 ## 2027-01-08, at 80ebe6d
 One bug, which costs time. I saw no wrong load, bad choice, wrong pick list or false verdict.
