@@ -7,7 +7,7 @@ import server/scenarios { checkpoint, send_sigterm, wait, write_bytes }
 const two_spans = `{"segments":[{"length_mm":8000,"diameter_mm":200}],"bearings":[`
   + `{"name":"aft","at_mm":0},{"name":"middle","at_mm":4000},{"name":"forward","at_mm":8000}]}`
 
-fn with_server(scenario: fn()) {
+pub fn with_server(scenario: fn()) {
   scenarios.run(main, settings: ["--listen", "127.0.0.1:8090"], scenario)
 }
 
@@ -28,35 +28,6 @@ fn is_closed(connection: Str) -> Bool { write_bytes(connection, "", 1s).is_close
 
 fn error_of(reply: json.Doc) -> Text {
   "{reply.at("error").at("code").text()}: {reply.at("error").at("message").text()}"
-}
-
-test "a shaft's id depends on what it is, and not on how it's written" with scenarios {
-  with_server(() => {
-    first = call("a", "define", two_spans)
-    expect first.at("result").at("weight_n").int() == 19_348
-    middle = first.at("result").at("influence_n_per_um").item(1).item(1).float()
-    expect (middle - 1.5168).abs() < 1e-4
-    id = first.at("result").at("shaft").text()
-    overhung = call("a", "define", two_spans.replace(`"length_mm":8000`, `"length_mm":8500`))
-    expect overhung.at("result").at("length_mm").int() == 8500
-
-    same = call("b", "define", two_spans.replace(":200", `: 200.0, "bore_mm": 0`))
-    expect same.at("result").at("shaft").text() == id
-
-    other = call("b", "define", two_spans.replace(":200", ":201"))
-    expect other.at("result").at("shaft").text() != id
-  })
-}
-
-test "of the clients that define a shaft at once, only one finds it new" with scenarios {
-  with_server(() => {
-    replies = simulate(only: [], () => {
-      tasks.map_index(3, i => send("client-{i}", request(1, "define", two_spans)))
-    })
-
-    expect replies.count(reply => reply.contains(`"is_new":true`)) == 1
-    expect replies.count(reply => reply.contains(`"is_new":false`)) == 2
-  })
 }
 
 fn define(connection: Str, shaft: Str) -> Text {
@@ -306,49 +277,6 @@ fn shaft_with(bodies: Str) -> Text {
     + `"weights":[{"at_mm":0,"down_n":30000},{"at_mm":8000,"down_n":9000},`
     + `{"at_mm":9150,"down_n":20000},{"at_mm":10250,"down_n":20000}],`
     + "\"bodies\":[{bodies}]}"
-}
-
-test "a body has to suit its shaft, and the other bodies" with scenarios {
-  with_server(() => {
-    gear = `{"name":"gear","bearings":["line"],"feet_mm":[4000,4500],"flange_mm":0}`
-    too_far = "is further outside the feet than they are apart"
-    out_of_order = "bodies[0].feet_mm needs two different positions, aft first"
-    for (from, to, complaint) in [
-      (`"m3"`, `"m4"`, "bodies[0].bearings[2] isn't the name of a bearing"),
-      (`"m1","m2","m3"`, "", `"bodies[0].bearings"`),
-      (`"m2"`, `"m1"`, "bodies[0].bearings[1] is already on a body"),
-      (`"line"`, `"m3"`, "bodies[1].bearings[0] is already on a body"),
-      (`"gear"`, `"engine"`, "bodies[1] has the name of an earlier one"),
-      ("9000,12000", "9000,9000", out_of_order),
-      ("9000,12000", "12000,9000", out_of_order),
-      ("9000,12000", "9000", `"bodies[0].feet_mm"`),
-      ("9000,12000", "9000,12000,13000", `"bodies[0].feet_mm`),
-      ("9000,12000", "9601,10601", "bodies[0].bearings[0] {too_far}"),
-      ("4000,4500", "3999,4499", "bodies[1].bearings[0] {too_far}"),
-      (":8000", ":11001", "bodies[0].flange_mm is past the end of the shaft"),
-    ] {
-      reply = call("a", "define", shaft_with("{engine},{gear}".replace(from, to)))
-      expect error_of(reply).starts_with("invalid: {complaint}")
-    }
-
-    nine = call("a", "define", shaft_with(List.filled(9, engine).join(",")))
-    expect error_of(nine).starts_with(`invalid: "bodies"`)
-
-    for (from, to) in [("9000,12000", "9600,10600"), (":8000", ":11000")] {
-      reply = call("a", "define", shaft_with("{engine},{gear}".replace(from, to)))
-      expect reply.at("result").at("is_new").bool()
-    }
-  })
-}
-
-test "a shaft with no bodies has the id that it always had" with scenarios {
-  with_server(() => {
-    for shaft in [two_spans, two_spans.replace(`"bearings"`, `"bodies":[],"bearings"`)] {
-      expect define("a", shaft) == "46491962853faed4bd99bbbb45ff5f49"
-    }
-
-    expect define("a", shaft_with(engine)) != define("a", shaft_with(""))
-  })
 }
 
 // The parameters of a call about that shaft when cold and warm, with `rest` as its other fields.
@@ -668,23 +596,6 @@ test "a thickness may be repeated, if only single stacks can be raised" with sce
 
     fixed_feet = engine_goal(1000, [(300, 1), (300, 1)], `,"stacks":2`).replace(":1000,", ":0,")
     expect best_of(search_engine(fixed_feet)).contains(`"feet_um":[[0,0]],`)
-  })
-}
-
-test "a bad call is refused, and the connection carries on" with scenarios {
-  with_server(() => {
-    expect error_of(call("a", "polish", "\{}")) == "invalid: there's no such call"
-    expect error_of(call("a", "define", two_spans.replace(":4000", ":9000")))
-      == "invalid: bearings[1] is past the end of the shaft"
-
-    for bad in [`:0`, `:1e999`, `:"NaN"`] {
-      reply = call("a", "define", two_spans.replace(":200", bad))
-      expect error_of(reply).starts_with(`invalid: "segments[0].diameter_mm"`)
-    }
-
-    misspelled = call("a", "define", two_spans.replace(":200", `:200,"bore":5`))
-    expect error_of(misspelled).contains("Did you mean bore_mm?")
-    expect call("a", "define", two_spans).at("result").at("is_new").bool()
   })
 }
 

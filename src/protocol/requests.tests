@@ -1,0 +1,66 @@
+// The parameters of each call, as README.md describes them. These aren't the server's own types, so
+// they pin the protocol's names, and can hold values that are out of range. A none isn't sent.
+import json { Json, Tree }
+
+pub data Segment is Json { length_mm: Int, diameter_mm: Int, modulus_gpa: Int? = none }
+pub data Bearing is Json { name: Text, at_mm: Int, stiffness_n_per_um: Int? = none }
+pub data Load is Json { at_mm: Int, down_n: Int? = none, moment_nm: Int? = none }
+pub data Body is Json { name: Text, bearings: List<Text>, feet_mm: List<Int>, flange_mm: Int }
+
+pub data Shaft is Json {
+  segments: List<Segment>,
+  bearings: List<Bearing>,
+  weights: List<Load>? = none,
+  bodies: List<Body>? = none,
+}
+
+// Returns the parameters with one field set to any JSON, for what the types above can't hold. The
+// field is in an item of one of their lists, and this panics if there's no such item.
+pub fn with_json<T: Json>(params: T, list: Str, item: Size, field: Str, value: Str) -> Tree {
+  var tree = json.parse(json.encode(params)).tree()
+  var items = copy (tree.list_at(list) else panic("there's no such list"))
+  expect items[item].put(field, json.parse(value).tree())
+  expect tree.put(list, :list(items))
+  tree
+}
+
+// The shaft in README.md. It has two spans of 4 m, and weighs 2,418.5 N for each meter.
+pub const plain_shaft = Shaft {
+  segments: [Segment { length_mm: 8000, diameter_mm: 200 }],
+  bearings: [
+    Bearing { name: "aft", at_mm: 0 },
+    Bearing { name: "middle", at_mm: 4000 },
+    Bearing { name: "forward", at_mm: 8000 },
+  ],
+}
+
+pub const engine = Body {
+  name: "engine",
+  bearings: ["m1", "m2", "m3"],
+  feet_mm: [9000, 12_000],
+  flange_mm: 8000,
+}
+
+// A shaft whose last three bearings suit `engine`.
+pub fn ship_with(bodies: List<Body>) -> Shaft {
+  Shaft {
+    segments: [
+      Segment { length_mm: 8000, diameter_mm: 300 },
+      Segment { length_mm: 3000, diameter_mm: 200 },
+    ],
+    bearings: [
+      Bearing { name: "stern", at_mm: 600 },
+      Bearing { name: "line", at_mm: 5000 },
+      Bearing { name: "m1", at_mm: 8600, stiffness_n_per_um: 1000 },
+      Bearing { name: "m2", at_mm: 9700, stiffness_n_per_um: 1000 },
+      Bearing { name: "m3", at_mm: 10_800, stiffness_n_per_um: 1000 },
+    ],
+    weights: [
+      Load { at_mm: 0, down_n: 30_000 },
+      Load { at_mm: 8000, down_n: 9000 },
+      Load { at_mm: 9150, down_n: 20_000 },
+      Load { at_mm: 10_250, down_n: 20_000 },
+    ],
+    bodies,
+  }
+}
