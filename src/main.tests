@@ -43,66 +43,8 @@ fn loads_in(report: json.Node) -> List<Int> {
   report.at("bearings").items().map(bearing => bearing.at("load_n").int())
 }
 
-test "solve reports each condition, and flags a bearing that would pull down" with scenarios {
-  with_server(() => {
-    reply = call("b", "solve", solve_params(define("a", two_spans), 3000))
-    [cold, loaded] = reply.at("result").at("conditions").items().list() else panic("not two")
-    expect cold.at("condition").text() == "cold"
-    expect cold.at("total_weight_n").int() == 19_348 and cold.at("tolerance_n").int() == 3
-    expect loads_in(cold) == [1353, 16_643, 1353]
-    expect loads_in(loaded) == [-164, 19_676, -164]
-    expect loaded.at("bearings").items().map(each => each.at("pulls_down").bool())
-      == [true, false, true]
-  })
-}
-
 // At the middle bearing, the weight adds 1,000 N to its load, and the moment moves 500 N aft.
 const pushed = `"hull_um":[0,0,0],"loads":[{"at_mm":4000,"down_n":1000,"moment_nm":4000}]`
-
-test "solve counts a condition's loads in that condition alone, and needs no shims" with scenarios {
-  with_server(() => {
-    conditions = "[\{\"name\":\"pushed\",{pushed}},\{\"name\":\"cold\",\"hull_um\":[0,0,0]}]"
-    params = json.object().put("shaft", define("a", two_spans)).raw("conditions", conditions)
-    reports = call("a", "solve", params.finish()).at("result").at("conditions").items().list()
-    expect reports.map(each => each.at("total_weight_n").int()) == [20_348, 19_348]
-    expect reports.map(each => loads_in(each)) == [[4128, 13_092, 3128], [3628, 12_092, 3628]]
-  })
-}
-
-test "solve gives the sag along the whole shaft, or where it's asked for" with scenarios {
-  with_server(() => {
-    params = solve_params(define("a", two_spans), 100)
-    whole = call("a", "solve", params).at("result").at("conditions").item(1).at("sag").json()
-    expect whole.starts_with(`[{"at_mm":0,"sag_um":0},{"at_mm":500,`)
-    expect whole.contains(`{"at_mm":4000,"sag_um":-2100}`)
-
-    asked = call("a", "solve", params.replace(`"shims_um"`, `"sag_at_mm":[4000],"shims_um"`))
-    expect asked.at("result").at("conditions").item(0).at("sag").json()
-      == `[{"at_mm":4000,"sag_um":-100}]`
-
-    past = call("a", "solve", params.replace(`"shims_um"`, `"sag_at_mm":[8001],"shims_um"`))
-    expect error_of(past) == "invalid: sag_at_mm[0] is past the end of the shaft"
-  })
-}
-
-test "clients that solve one shaft at once get what each would get alone" with scenarios {
-  with_server(() => {
-    id = define("a", two_spans)
-    requests = List.filled_by(3, i => request(i, "solve", solve_params(id, 500 * i)))
-    alone = requests.map(each => send("a", each))
-    together = simulate(only: [], () => tasks.map_index(3, i => send("client-{i}", requests[i])))
-    expect together == alone
-  })
-}
-
-test "solve needs a known shaft, and a height for each bearing" with scenarios {
-  with_server(() => {
-    expect error_of(call("a", "solve", solve_params("f00d", 0))).starts_with("unknown_shaft: ")
-    too_many = solve_params(define("a", two_spans), 7).replace(",7,", ",7,7,")
-    expect error_of(call("a", "solve", too_many))
-      == "invalid: shims_um needs one item for each of the 3 bearings"
-  })
-}
 
 // With no shims, the middle bearing has 12,092 N when cold and 15,126 N when loaded.
 fn search_params(shaft_id: Str, middle_min_n: Int) -> Text {
@@ -288,53 +230,6 @@ fn engine_params(shaft_id: Str, rest: Str) -> Text {
 
 fn solve_engine(bodies: Str, rest: Str) -> json.Doc {
   call("a", "solve", engine_params(define("a", shaft_with(bodies)), rest))
-}
-
-test "shims under an engine's feet lift and tilt all of its bearings" with scenarios {
-  with_server(() => {
-    reply = solve_engine(engine, `"feet_um":[[100,350]],"sag_at_mm":[9700]`)
-    [cold, warm] = reply.at("result").at("conditions").items().list() else panic("not two")
-    expect cold.at("total_weight_n").int() == 129_788
-    expect loads_in(cold) == [48_184, 20_780, 26_856, 25_055, 8911]
-    expect cold.at("sag").json() == `[{"at_mm":9700,"sag_um":-133.3}]`
-    expect loads_in(warm) == [47_361, 21_301, 27_918, 24_187, 9021]
-    expect cold.at("flanges").json() == `[{"name":"engine","shear_n":-4568,"moment_nm":4776}]`
-    expect warm.at("flanges").json() == `[{"name":"engine","shear_n":-4871,"moment_nm":4244}]`
-  })
-}
-
-test "a bearing outside the feet can go down" with scenarios {
-  with_server(() => {
-    tilted = solve_engine(engine, `"feet_um":[[0,300]]`)
-    cold = tilted.at("result").at("conditions").item(0)
-    expect loads_in(cold) == [47_923, 21_612, 25_334, 26_143, 8777]
-    expect cold.at("flanges").json() == `[{"name":"engine","shear_n":-3998,"moment_nm":5335}]`
-
-    by_hand = solve_engine("", `"shims_um":[0,0,-40,70,180]`)
-    same = by_hand.at("result").at("conditions").item(0)
-    expect loads_in(same) == loads_in(cold) and same.at("sag").json() == cold.at("sag").json()
-    expect same.at("flanges").json() == "[]"
-  })
-}
-
-test "solve takes a pair for each body, or else zeros, and won't bend one" with scenarios {
-  with_server(() => {
-    expect solve_engine(engine, `"shims_um":[0,70,0,0,0]`).at("result").json()
-      == solve_engine(engine, `"shims_um":[0,70,0,0,0],"feet_um":[[0,0]]`).at("result").json()
-    steepest = solve_engine(engine, `"feet_um":[[-1000000,1000000]]`)
-    expect steepest.at("result").at("conditions").items().count() == 2
-
-    for (rest, complaint) in [
-      (`"shims_um":[0,0,50,0,0]`, "shims_um has to be 0 for bearings[2]"),
-      (`"shims_um":[0,0,0,0,-1]`, "shims_um has to be 0 for bearings[4]"),
-      (`"feet_um":[]`, "feet_um needs one item for each of the 1 bodies"),
-      (`"feet_um":[[0,0],[0,0]]`, "feet_um needs one item for each of the 1 bodies"),
-      (`"feet_um":[[100]]`, `"feet_um[0]"`),
-      (`"feet_um":[[0,1000001]]`, `"feet_um[0][1]"`),
-    ] {
-      expect error_of(solve_engine(engine, rest)).starts_with("invalid: {complaint}")
-    }
-  })
 }
 
 // The stock is a list of thicknesses and counts.

@@ -24,3 +24,7 @@ pub fn error_of(reply: json.Doc) -> Text {
 pub fn define<T: Json>(shaft: T, connection: Str = "a") -> Text {
   call("define", shaft, connection).at("result").at("shaft").text()
 }
+
+pub fn loads_in(report: json.Tree) -> List<Int> {
+  report.at("bearings").items().map(bearing => bearing.at("load_n").int())
+}

@@ -14,6 +14,16 @@ pub data Shaft is Json {
   bodies: List<Body>? = none,
 }
 
+pub data Condition is Json { name: Text, hull_um: List<Int>, loads: List<Load>? = none }
+
+pub data Solve is Json {
+  shaft: Text,
+  conditions: List<Condition>,
+  shims_um: List<Int>? = none,
+  feet_um: List<List<Int>>? = none,
+  sag_at_mm: List<Int>? = none,
+}
+
 // Returns the parameters with one field set to any JSON, for what the types above can't hold. The
 // field is in an item of one of their lists, and this panics if there's no such item.
 pub fn with_json<T: Json>(params: T, list: Str, item: Size, field: Str, value: Str) -> Tree {
@@ -32,6 +42,22 @@ pub const plain_shaft = Shaft {
     Bearing { name: "middle", at_mm: 4000 },
     Bearing { name: "forward", at_mm: 8000 },
   ],
+}
+
+// With no shims, the plain shaft's middle bearing has 12,092 N when cold and 15,126 N when loaded.
+pub const cold = Condition { name: "cold", hull_um: [0, 0, 0] }
+pub const loaded = Condition { name: "loaded", hull_um: [0, 2000, 0] }
+
+// At the middle bearing, the weight adds 1,000 N to its load, and the moment moves 500 N aft.
+pub const pushed = Condition {
+  name: "pushed",
+  hull_um: [0, 0, 0],
+  loads: [Load { at_mm: 4000, down_n: 1000, moment_nm: 4000 }],
+}
+
+// The plain shaft when cold and loaded, with shims under its middle bearing.
+pub fn plain_solve(shaft: Str, middle_um: Int) -> Solve {
+  Solve { shaft, conditions: [cold, loaded], shims_um: [0, middle_um, 0] }
 }
 
 pub const engine = Body {
@@ -64,3 +90,12 @@ pub fn ship_with(bodies: List<Body>) -> Shaft {
     bodies,
   }
 }
+
+pub const ship_conditions: List<Condition> = [
+  Condition { name: "cold", hull_um: [0, 0, 0, 0, 0] },
+  Condition {
+    name: "warm",
+    hull_um: [0, 0, 150, 150, 150],
+    loads: [Load { at_mm: 0, moment_nm: -4000 }],
+  },
+]
