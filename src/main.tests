@@ -39,13 +39,6 @@ fn solve_params(shaft_id: Str, middle_um: Int) -> Text {
   "\{\"shaft\":\"{shaft_id}\",\"conditions\":{conditions},\"shims_um\":[0,{middle_um},0]}"
 }
 
-fn loads_in(report: json.Node) -> List<Int> {
-  report.at("bearings").items().map(bearing => bearing.at("load_n").int())
-}
-
-// At the middle bearing, the weight adds 1,000 N to its load, and the moment moves 500 N aft.
-const pushed = `"hull_um":[0,0,0],"loads":[{"at_mm":4000,"down_n":1000,"moment_nm":4000}]`
-
 // With no shims, the middle bearing has 12,092 N when cold and 15,126 N when loaded.
 fn search_params(shaft_id: Str, middle_min_n: Int) -> Text {
   end = `{"max_load_n":9000}`
@@ -60,41 +53,6 @@ fn search_params(shaft_id: Str, middle_min_n: Int) -> Text {
 
 fn ending(id: Int, outcome: Str, choices: Int) -> Text {
   "\{\"id\":{id},\"result\":\{\"outcome\":\"{outcome}\",\"choices\":{choices}}}\n"
-}
-
-test "a search streams better and better choices, and solve agrees with them" with scenarios {
-  with_server(() => {
-    id = define("a", two_spans)
-    reply = send("a", request(7, "search", search_params(id, 12_000)))
-    expect reply.ends_with(ending(7, "best", 2))
-    [first, second, _] = reply.lines() else panic("not three lines")
-    expect first.starts_with(`{"id":7,"choice":{"margin_n":92,"shims_um":[0,0,0],`)
-    expect second.contains(`"margin_n":692,"shims_um":[0,450,0],"shim_counts":[[0,0],[2,1],[0,0]]`)
-
-    solved = call("b", "solve", solve_params(id, 450))
-    expect json.parse(second).at("choice").at("conditions").items().map(each => loads_in(each))
-      == solved.at("result").at("conditions").items().map(each => loads_in(each))
-  })
-}
-
-test "a search counts a condition's loads" with scenarios {
-  with_server(() => {
-    // The middle bearing only reaches 13,000 N without shims because it's pushed.
-    params = search_params(define("a", two_spans), 13_000).replace(`"hull_um":[0,0,0]`, pushed)
-    reply = send("a", request(7, "search", params))
-    expect reply.ends_with(ending(7, "best", 2))
-    [first, second, _] = reply.lines() else panic("not three lines")
-    expect first.contains(`"margin_n":92,"shims_um":[0,0,0],`)
-    expect loads_in(json.parse(first).at("choice").at("conditions").item(0)) == [4128, 13_092, 3128]
-    expect second.contains(`"margin_n":692,"shims_um":[0,450,0],`)
-  })
-}
-
-test "limits that each condition could meet alone may be impossible together" with scenarios {
-  with_server(() => {
-    params = search_params(define("a", two_spans), 13_500)
-    expect send("a", request(7, "search", params)) == ending(7, "impossible", 0)
-  })
 }
 
 // This is so stiff that the loaded hull puts over 10^12 N on its middle bearing.
@@ -197,15 +155,6 @@ test "reusing a running search's id closes the connection" with scenarios {
   })
 }
 
-test "a search with bad limits is refused" with scenarios {
-  with_server(() => {
-    expect error_of(call("a", "search", search_params(define("a", two_spans), -1)))
-      .starts_with(`invalid: "limits[1].min_load_n"`)
-    expect error_of(call("a", "search", search_params(define("a", two_spans), 17_000)))
-      == "invalid: limits[1] has a min_load_n that's over its max_load_n"
-  })
-}
-
 const engine =
   `{"name":"engine","bearings":["m1","m2","m3"],` + `"feet_mm":[9000,12000],"flange_mm":8000}`
 
@@ -228,10 +177,6 @@ fn engine_params(shaft_id: Str, rest: Str) -> Text {
   "\{\"shaft\":\"{shaft_id}\",\"conditions\":{conditions},{rest}}"
 }
 
-fn solve_engine(bodies: Str, rest: Str) -> json.Doc {
-  call("a", "solve", engine_params(define("a", shaft_with(bodies)), rest))
-}
-
 // The stock is a list of thicknesses and counts.
 fn engine_goal(line_um: Int, stock: [(Int, Int)], engine_limits: Str) -> Text {
   main = `{"min_load_n":5000,"max_load_n":28000}`
@@ -251,90 +196,6 @@ fn best_of(reply: Str) -> Text {
   lines = reply.lines()
   expect reply.ends_with(ending(7, "best", lines.size - 1))
   lines[lines.size - 2]
-}
-
-test "feet and bearings share one stock, and solve agrees with the choice" with scenarios {
-  with_server(() => {
-    best = best_of(search_engine(engine_goal(1000, [(100, 2), (300, 1)], "")))
-    expect best.contains(
-      `"margin_n":2312,"shims_um":[0,400,0,0,0],"shim_counts":[[0,0],[1,1],[0,0],[0,0],[0,0]],`
-        + `"feet_um":[[100,0]],"foot_shim_counts":[[[1,0],[0,0]]],`
-    )
-    solved = solve_engine(engine, `"shims_um":[0,400,0,0,0],"feet_um":[[100,0]],"sag_at_mm":[]`)
-    expect json.parse(best).at("choice").at("conditions").json()
-      == solved.at("result").at("conditions").json().replace(`,"sag":[]`, "")
-
-    scarcer = best_of(search_engine(engine_goal(1000, [(100, 1), (300, 1)], "")))
-    expect scarcer.contains(`"margin_n":1669,"shims_um":[0,300,0,0,0],`)
-    expect scarcer.contains(`"feet_um":[[0,0]],`)
-  })
-}
-
-fn search_feet(engine_limits: Str) -> Text {
-  search_engine(engine_goal(0, [(100, 1), (300, 1), (500, 1)], engine_limits))
-}
-
-test "an engine may be tilted as far as its limit, and no further" with scenarios {
-  with_server(() => {
-    reply = search_feet(`,"max_tilt_um_per_m":100`)
-    expect reply.ends_with(ending(7, "best", 1))
-    expect reply.contains(`"margin_n":1604,`) and reply.contains(`"feet_um":[[0,300]]`)
-    expect search_feet(`,"max_tilt_um_per_m":99`) == ending(7, "impossible", 0)
-  })
-}
-
-test "a flange may reach its limits, but not pass them in any condition" with scenarios {
-  with_server(() => {
-    best = best_of(search_feet(`,"max_shear_n":4301`))
-    expect best.contains(`"feet_um":[[0,300]]`)
-    warm = json.parse(best).at("choice").at("conditions").item(1).at("flanges").json()
-    expect warm.contains(`"shear_n":-4301,`)
-
-    lighter = best_of(search_feet(`,"max_shear_n":4300`))
-    expect lighter.contains(`"margin_n":1094,`) and lighter.contains(`"feet_um":[[0,400]]`)
-    expect best_of(search_feet(`,"max_shear_n":4300,"max_moment_nm":5810`)) == lighter
-    expect search_feet(`,"max_shear_n":4300,"max_moment_nm":5809`) == ending(7, "impossible", 0)
-  })
-}
-
-test "a body's limits are whole numbers from 0 to a billion" with scenarios {
-  with_server(() => {
-    for field in ["max_tilt_um_per_m", "max_shear_n", "max_moment_nm"] {
-      expect search_feet(",\"{field}\":1000000000") == search_feet("")
-      expect search_feet(",\"{field}\":0") == ending(7, "impossible", 0)
-      for bad in ["-1", "0.5", "1000000001"] {
-        expect error_of(json.parse(search_feet(",\"{field}\":{bad}")))
-          .starts_with("invalid: \"body_limits[0].{field}\"")
-      }
-    }
-  })
-}
-
-test "a search needs limits for each body, and none that would bend it" with scenarios {
-  with_server(() => {
-    goal = engine_goal(0, [(100, 1)], "")
-    for (from, to, complaint) in [
-      (`,"body_limits":[{"max_shims_um":1000}]`, "", "body_limits needs one item for each"),
-      (":1000}]", `:1000},{}]`, "body_limits needs one item for each"),
-      (":1000}]", ":20001}]", `"body_limits[0].max_shims_um"`),
-      (
-        `:0},{"min_load_n"`,
-        `:0},{"max_shims_um":100,"min_load_n"`,
-        "max_shims_um has to be 0 for bearings[2]",
-      ),
-    ] {
-      reply = json.parse(search_engine(goal.replace(from, to)))
-      expect error_of(reply).starts_with("invalid: {complaint}")
-    }
-  })
-}
-
-test "with no bodies, a choice's lists for them are empty" with scenarios {
-  with_server(() => {
-    reply = send("a", request(7, "search", search_params(define("a", two_spans), 12_000)))
-    expect best_of(reply).contains(`"feet_um":[],"foot_shim_counts":[],`)
-    expect best_of(reply).count(`"flanges":[]`) == 2
-  })
 }
 
 const hundred_of_each: List<(Int, Int)> = [(300, 100), (500, 100)]

@@ -24,6 +24,37 @@ pub data Solve is Json {
   sag_at_mm: List<Int>? = none,
 }
 
+pub data Limits is Json {
+  min_load_n: Int? = none,
+  max_load_n: Int,
+  max_shims_um: Int? = none,
+  stacks: Int? = none,
+}
+
+pub data BodyLimits is Json {
+  max_shims_um: Int? = none,
+  stacks: Int? = none,
+  max_tilt_um_per_m: Int? = none,
+  max_shear_n: Int? = none,
+  max_moment_nm: Int? = none,
+}
+
+pub data Shim is Json { thickness_um: Int, count: Int }
+
+pub data Search is Json {
+  shaft: Text,
+  conditions: List<Condition>,
+  limits: List<Limits>,
+  body_limits: List<BodyLimits>? = none,
+  shims: List<Shim>,
+  time_limit_s: Int? = none,
+}
+
+// Each pair is a thickness and a count.
+pub fn shims_of(stock: [(Int, Int)]) -> List<Shim> {
+  stock.map(((thickness_um, count)) => Shim { thickness_um, count })
+}
+
 // Returns the parameters with one field set to any JSON, for what the types above can't hold. The
 // field is in an item of one of their lists, and this panics if there's no such item.
 pub fn with_json<T: Json>(params: T, list: Str, item: Size, field: Str, value: Str) -> Tree {
@@ -58,6 +89,20 @@ pub const pushed = Condition {
 // The plain shaft when cold and loaded, with shims under its middle bearing.
 pub fn plain_solve(shaft: Str, middle_um: Int) -> Solve {
   Solve { shaft, conditions: [cold, loaded], shims_um: [0, middle_um, 0] }
+}
+
+// The plain shaft when cold, with wide limits. Nothing can be raised until a test allows it.
+pub fn plain_search(shaft: Str, stock: [(Int, Int)]) -> Search {
+  limits = List.filled(3, Limits { max_load_n: 20_000 })
+  Search { shaft, conditions: [cold], limits, shims: shims_of(stock) }
+}
+
+// The plain shaft when cold and loaded. Only its middle bearing can be raised.
+pub fn middle_search(shaft: Str, middle_min_n: Int) -> Search {
+  end = Limits { max_load_n: 9000 }
+  middle = Limits { min_load_n: middle_min_n, max_load_n: 16_500, max_shims_um: 2000 }
+  shims = shims_of([(100, 2), (250, 4)])
+  Search { shaft, conditions: [cold, loaded], limits: [end, middle, end], shims }
 }
 
 pub const engine = Body {
@@ -99,3 +144,22 @@ pub const ship_conditions: List<Condition> = [
     loads: [Load { at_mm: 0, moment_nm: -4000 }],
   },
 ]
+
+// The ship with its engine. Of its bearings, only "line" has shims of its own, up to `line_um`.
+pub fn engine_search(
+  shaft: Str,
+  stock: [(Int, Int)],
+  line_um: Int,
+  engine_limits: BodyLimits,
+) -> Search {
+  stern = Limits { min_load_n: 20_000, max_load_n: 80_000 }
+  line = Limits { min_load_n: 5000, max_load_n: 40_000, max_shims_um: line_um }
+  main = Limits { min_load_n: 5000, max_load_n: 28_000 }
+  Search {
+    shaft,
+    conditions: ship_conditions,
+    limits: [stern, line, main, main, main],
+    body_limits: [engine_limits],
+    shims: shims_of(stock),
+  }
+}

@@ -1,15 +1,9 @@
-import json
 import tasks
 import server/scenarios
 import ../main { with_server }
-import ./client { call, define, error_of, loads_in, request, send }
+import ./client { call, define, error_of, loads_in, request, send, solve }
 import ./requests { Bearing, Body, Condition, Segment, Shaft, Solve }
 import ./requests { cold, engine, plain_shaft, plain_solve, pushed, ship_conditions, ship_with }
-
-// Returns the solution for each condition.
-fn solve(params: Solve) -> List<json.Tree> {
-  call("solve", params).at("result").at("conditions").items().map(solution => solution.tree())
-}
 
 test "solve reports each condition, and flags a bearing that would pull down" with scenarios {
   with_server(() => {
