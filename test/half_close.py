@@ -1,7 +1,7 @@
 #!/usr/bin/env python3
 """Pipes requests into the built server as a script would, and closes the sending side after them.
 
-A scene in src/main.tests can only close both sides of a connection.
+A simulated test can only close both sides of a connection.
 """
 import json
 import random

@@ -50,6 +50,8 @@ pub data Search is Json {
   time_limit_s: Int? = none,
 }
 
+pub data Cancel is Json { search: Int }
+
 // Each pair is a thickness and a count.
 pub fn shims_of(stock: [(Int, Int)]) -> List<Shim> {
   stock.map(((thickness_um, count)) => Shim { thickness_um, count })
