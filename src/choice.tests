@@ -1,17 +1,11 @@
-import ./loading { Condition }
 import ./refusal { Refusal }
-import ./samples { bar }
-import ./stiffness { Stiffness }
+import ./samples { bar, on_hulls, on_level_hull }
 
-// With no shims, the cold loads are 3,628 N at each end and 12,092 N in the middle. Raising the
-// middle by 1 mm moves 758 N from each end to it, and the loaded hull raises it by 2 mm.
-fn two_spans() -> Goal {
-  conditions = [
-    Condition { name: "cold", hull_um: [0, 0, 0] },
-    Condition { name: "loaded", hull_um: [0, 2000, 0] },
-  ]
+// The shaft in README.md, with two spans of 4 m. On the first hull, its loads are 3,628 N at each
+// end and 12,092 N in the middle. Raising the middle by 1 mm moves 758 N from each end to it.
+fn plain_goal() -> Goal {
   Goal {
-    loadings: loading.in_conditions(Frozen.of(Stiffness(bar(8000, [0, 4000, 8000]))), conditions),
+    loadings: on_hulls(bar(8000, [0, 4000, 8000]), [[0, 0, 0], [0, 2000, 0]]),
     limits: List.filled(3, Limits { max_load_n: 20_000, max_shims_um: 1000 }),
     shims: [Shim { thickness_um: 250, count: 2 }, Shim { thickness_um: 500, count: 3 }],
   }
@@ -20,14 +14,14 @@ fn two_spans() -> Goal {
 const middle_raised: List<Stack> = [[0, 0], [2, 1], [0, 0]]
 
 test "a choice has its heights, its loads in each condition, and its margin" {
-  choice = two_spans().judge(middle_raised) else panic("refused")
+  choice = plain_goal().judge(middle_raised) else panic("refused")
   expect choice.shims_um == [0, 1000, 0]
   expect choice.conditions.map(report => report.bearings[1].load_n) == [13_609, 16_643]
   expect choice.margin_n == 1353
 }
 
 test "a load may reach a limit, but not pass it in any condition" {
-  var low = two_spans(), high = two_spans()
+  var low = plain_goal(), high = plain_goal()
   low.limits[1].min_load_n = 13_609
   high.limits[1].max_load_n = 16_643
   expect low.judge(middle_raised)?.margin_n == 0 and high.judge(middle_raised)?.margin_n == 0
@@ -38,13 +32,13 @@ test "a load may reach a limit, but not pass it in any condition" {
 }
 
 test "stacks that are too tall, or that together overdraw the stock, are refused" {
-  expect two_spans().judge([[1, 2], [0, 0], [0, 0]]) is none
-  expect two_spans().judge([[1, 0], [1, 0], [0, 0]]) is not none
-  expect two_spans().judge([[1, 0], [1, 0], [1, 0]]) is none
+  expect plain_goal().judge([[1, 2], [0, 0], [0, 0]]) is none
+  expect plain_goal().judge([[1, 0], [1, 0], [0, 0]]) is not none
+  expect plain_goal().judge([[1, 0], [1, 0], [1, 0]]) is none
 }
 
 test "every one of the stacks under a bearing is picked, and comes out of the stock" {
-  var goal = two_spans()
+  var goal = plain_goal()
   goal.limits[0].stacks = 2
   expect goal.judge([[1, 1], [0, 1], [0, 0]])?.pick_list == [2, 3]
   expect goal.judge([[1, 1], [0, 1], [0, 1]]) is none
@@ -52,9 +46,9 @@ test "every one of the stacks under a bearing is picked, and comes out of the st
 }
 
 test "limits have to suit the shaft, and be in order" {
-  two_spans().validate()
+  plain_goal().validate()
 
-  var short = two_spans(), crossed = two_spans()
+  var short = plain_goal(), crossed = plain_goal()
   short.limits.truncate(2)
   crossed.limits[2].min_load_n = 20_001
   expect short.validate() fails Refusal { code: :invalid, .. }
@@ -65,9 +59,8 @@ test "limits have to suit the shaft, and be in order" {
 fn with_gear(limits: BodyLimits) -> Goal {
   var shaft = bar(8000, [0, 4000, 8000])
   shaft.bodies = [Body { name: "gear", bearings: ["at 8000"], feet_mm: [7000, 8500], flange_mm: 0 }]
-  cold = Condition { name: "cold", hull_um: [0, 0, 0] }
   Goal {
-    loadings: loading.in_conditions(Frozen.of(Stiffness(shaft)), [cold]),
+    loadings: on_level_hull(shaft),
     limits: List.filled(3, Limits { max_load_n: 20_000 }),
     body_limits: [limits],
     shims: [Shim { thickness_um: 1, count: 300 }],

@@ -4,8 +4,8 @@ import ./choice { BodyLimits, Goal, Limits }
 import ./loading { Condition }
 import ./pads
 import ./report { FlangeLoad }
+import ./samples { loadings_of }
 import ./shaft { Bearing, Body, Load, Segment, Shaft }
-import ./stiffness { Stiffness }
 import ./stock { Shim }
 
 // Up to `movable` of the bearings can be raised, each by at most `rungs` times a unit of thickness.
@@ -105,7 +105,7 @@ pub fn random_goal(edit rng: Rng, scale: Scale) -> Goal {
   var shaft = random_shaft(edit rng, scale.bearings, scale.thickening)
   add_bodies(edit rng, edit shaft, scale.bodies)
   conditions = List.filled_by(rng.between(1, 4), c => random_condition(edit rng, shaft, "{c}"))
-  loadings = loading.in_conditions(Frozen.of(Stiffness(shaft)), conditions)
+  loadings = loadings_of(shaft, conditions)
 
   unit_um = rng.between(1, 40)
   shims = List.filled_by(scale.kinds, _ => Shim {

@@ -1,9 +1,9 @@
 import ./refusal { Refusal }
-import ./samples { are_close, bar, bar_rigidity_nmm2, bar_weight_n_per_mm }
+import ./samples { are_close, bar, bar_rigidity_nmm2, bar_weight_n_per_mm, loadings_of }
 import ./shaft { Segment, Shaft }
 
 fn loaded(shaft: Shaft, hull_um: List<Height>, loads: List<Load> = []) -> Loading {
-  in_conditions(Frozen.of(Stiffness(shaft)), [Condition { name: "test", hull_um, loads }])[0]
+  loadings_of(shaft, [Condition { name: "test", hull_um, loads }])[0]
 }
 
 fn weightless(take shaft: Shaft) -> Shaft {
@@ -48,10 +48,7 @@ test "conditions that don't suit the shaft are refused" {
   expect loaded(shaft, [0, 0], [Load { at_mm: 8001 }]) fails Refusal { code: :invalid, .. }
 
   cold = Condition { name: "cold", hull_um: [0, 0] }
-  expect in_conditions(Frozen.of(Stiffness(shaft)), [cold, cold]) fails Refusal {
-    code: :invalid,
-    ..,
-  }
+  expect loadings_of(shaft, [cold, cold]) fails Refusal { code: :invalid, .. }
 }
 
 test "a simple span and an overhang sag as the handbook says" {

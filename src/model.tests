@@ -2,9 +2,8 @@
 // another method, and calls none of the solver's code.
 import math { pi }
 import ./loading { Condition }
-import ./samples { are_close }
+import ./samples { are_close, loadings_of }
 import ./shaft { Bearing, Load, Segment, Shaft }
-import ./stiffness { Stiffness }
 
 const element_mm = 500
 
@@ -137,8 +136,7 @@ test "loads and sag match a finite-element model" (elements: Elements, end: Elem
   shims_um = supported.map(i => 50 * nodes[i].shims)
   (loads_n, sags_um) = model(shaft, condition, shims_um)
 
-  stiffness = Frozen.of(Stiffness(Shaft { ..shaft, segments: merged(shaft.segments) }))
-  solved = loading.in_conditions(stiffness, [condition])[0]
+  solved = loadings_of(Shaft { ..shaft, segments: merged(shaft.segments) }, [condition])[0]
   expect are_close(solved.report(shims_um).bearings.map(each => F64(each.load_n)), loads_n, 0.501)
   sag = solved.sag(shims_um, List.filled_by(nodes.size, i => i * element_mm))
   expect are_close(sag.map(point => point.sag_um), sags_um, 0.051)

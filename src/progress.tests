@@ -4,39 +4,14 @@ import random { Rng }
 import ./choice { BodyLimits, Choice, Goal, Limits, LoadLimit }
 import ./loading { Condition }
 import ./report { FlangeLoad, LoadReport }
+import ./samples { bar, kit, loadings_of, on_hulls, on_level_hull }
 import ./search { Search, Verdict }
 import ./shaft { Bearing, Body, Load, Segment, Shaft }
-import ./stiffness { Stiffness }
-import ./stock { Shim }
 
 const inch_sizes_um: List<Int> = [25, 51, 76, 127, 254, 381, 508, 762]
 
-fn kit(sizes_um: [Int], count: Int) -> List<Shim> {
-  sizes_um.map(thickness_um => Shim { thickness_um, count })
-}
-
-// A plain shaft with a propeller at its aft end, in a condition for each of `hulls_um`.
-fn goal_of(
-  diameter_mm: Int,
-  positions_mm: [Int],
-  propeller_n: Int,
-  hulls_um: [List<Int>],
-  limits: List<Limits>,
-  shims: List<Shim>,
-) -> Goal {
-  length_mm = positions_mm[positions_mm.size - 1] + diameter_mm
-  shaft = Shaft {
-    segments: [Segment { length_mm, diameter_mm: F64(diameter_mm) }],
-    bearings: positions_mm.map(at_mm => Bearing { name: "at {at_mm}", at_mm }),
-    weights: [Load { at_mm: 0, down_n: F64(propeller_n) }],
-  }
-
-  conditions = List.filled_by(hulls_um.size, c => Condition {
-    name: "{c}",
-    hull_um: hulls_um[c].map(um => um),
-  })
-
-  Goal { loadings: loading.in_conditions(Frozen.of(Stiffness(shaft)), conditions), limits, shims }
+fn with_propeller(length_mm: Int, positions_mm: [Int], diameter_mm: Int, down_n: Int) -> Shaft {
+  bar(length_mm, positions_mm, diameter_mm, [Load { at_mm: 0, down_n: F64(down_n) }])
 }
 
 data Progress { margin_n: Int?, verdict: Verdict? }
@@ -51,15 +26,13 @@ fn after_batches(goal: Goal, batches: Int) -> Progress {
 }
 
 test "a search on a boat's light shaft soon ends" {
-  limits = List.filled(3, Limits { max_load_n: 600, max_shims_um: 10_000 })
-  goal = goal_of(
-    40,
-    [120, 1500, 3000],
-    160,
-    [[0, 0, 0], [0, 100, 400]],
-    limits,
-    kit(inch_sizes_um, 1000),
-  )
+  shaft = with_propeller(3040, [120, 1500, 3000], 40, 160)
+  goal = Goal {
+    loadings: on_hulls(shaft, [[0, 0, 0], [0, 100, 400]]),
+    limits: List.filled(3, Limits { max_load_n: 600, max_shims_um: 10_000 }),
+    shims: kit(inch_sizes_um, 1000),
+  }
+
   expect after_batches(goal, 100).verdict == :best
 }
 
@@ -93,7 +66,9 @@ fn yard_goal(edit rng: Rng, bearings: Size, count: Int) -> Goal {
   })
 
   shims = kit(catalogs_um[rng.below(catalogs_um.size)], count)
-  goal_of(diameter_mm, positions_mm, span_weight_n / 2, hulls_um, limits, shims)
+  length_mm = positions_mm[bearings - 1] + diameter_mm
+  shaft = with_propeller(length_mm, positions_mm, diameter_mm, span_weight_n / 2)
+  Goal { loadings: on_hulls(shaft, hulls_um), limits, shims }
 }
 
 test "with plenty of shims and up to eight bearings, a search soon ends" {
@@ -108,8 +83,8 @@ fn window_goal(width_n: Int) -> Goal {
   free = Limits { max_load_n: 200_000, max_shims_um: 2000 }
   window = Limits { ..free, min_load_n: 20_000, max_load_n: 20_000 + width_n }
   limits = [Limits { max_load_n: 200_000 }, free, window, free, free]
-  positions_mm = [900, 5400, 9800, 14_100, 17_000]
-  goal_of(320, positions_mm, 40_000, [[0, 0, 0, 0, 0]], limits, kit(inch_sizes_um, 50))
+  shaft = with_propeller(17_320, [900, 5400, 9800, 14_100, 17_000], 320, 40_000)
+  Goal { loadings: on_level_hull(shaft), limits, shims: kit(inch_sizes_um, 50) }
 }
 
 test "a search ends once a load is as near the middle of its window as a whole number can be" {
@@ -134,7 +109,8 @@ test "eight bearings and ten shims of each inch size soon get a choice" {
     max_shims_um: if i == 0 { 0 } else { 5000 },
   })
 
-  goal = goal_of(400, positions_mm, 42_000, hulls_um, limits, kit(inch_sizes_um, 10))
+  shaft = with_propeller(36_600, positions_mm, 400, 42_000)
+  goal = Goal { loadings: on_hulls(shaft, hulls_um), limits, shims: kit(inch_sizes_um, 10) }
   expect after_batches(Goal { ..goal, shims: goal.shims[4..] }, 100).margin_n is not none
   expect after_batches(goal, 100).margin_n is not none
 }
@@ -211,7 +187,7 @@ fn bulk_carrier_goal() -> Goal {
   ]
 
   Goal {
-    loadings: loading.in_conditions(Frozen.of(Stiffness(bulk_carrier())), conditions),
+    loadings: loadings_of(bulk_carrier(), conditions),
     limits: outside_engine + List.filled(5, Limits { min_load_n: 15_000, max_load_n: 290_000 }),
     body_limits: [
       BodyLimits {
@@ -292,14 +268,6 @@ test "shims that are too few for another set of stacks don't hold a search up" {
   expect 100 * (single.margin_n else 0) <= 101 * (abreast.margin_n else 0)
 }
 
-fn steel_shaft(length_mm: Int, diameter_mm: Int, positions_mm: [Int], weights: [Load]) -> Shaft {
-  Shaft {
-    segments: [Segment { length_mm, diameter_mm: F64(diameter_mm) }],
-    bearings: positions_mm.map(at_mm => Bearing { name: "at {at_mm}", at_mm }),
-    weights,
-  }
-}
-
 fn Shaft.with_body(take self, first: Size, last: Size, feet_mm: [Int; 2], flange_mm: Int) -> Shaft {
   bearings = @bearings[first..=last].map(bearing => bearing.name)
   @bodies.push(Body { name: "{first}", bearings, feet_mm: [feet_mm[0], feet_mm[1]], flange_mm })
@@ -308,13 +276,8 @@ fn Shaft.with_body(take self, first: Size, last: Size, feet_mm: [Int; 2], flange
 
 // There are plenty of shims, and room for 5 mm of them under all that can be raised.
 fn roomy_goal(shaft: Shaft, hulls_um: [List<Int>], loads_n: [(Int, Int)]) -> Goal {
-  conditions = List.filled_by(hulls_um.size, c => Condition {
-    name: "{c}",
-    hull_um: hulls_um[c].map(um => um),
-  })
-
   Goal {
-    loadings: loading.in_conditions(Frozen.of(Stiffness(shaft)), conditions),
+    loadings: on_hulls(shaft, hulls_um),
     limits: List.filled_by(loads_n.size, i => Limits {
       min_load_n: loads_n[i].0,
       max_load_n: loads_n[i].1,
@@ -334,7 +297,7 @@ const hopeless = Progress { margin_n: none, verdict: :impossible }
 
 test "a ship whose best margin falls just short of another 1% soon gets a verdict" {
   weights = [Load { at_mm: 0, down_n: 180_000.0 }, Load { at_mm: 12_100, down_n: 90_000.0 }]
-  ship = steel_shaft(13_300, 600, [1200, 6100, 11_500, 12_700], weights)
+  ship = bar(13_300, [1200, 6100, 11_500, 12_700], 600, weights)
     .with_body(2, 3, [10_900, 13_300], 10_300)
   loads_n = [(7200, 720_000), (7200, 360_000), (7200, 360_000), (3600, 360_000)]
   progress = soon(roomy_goal(ship, [[0, 0, 0, 0], [480, 130, 0, 0]], loads_n))
@@ -342,29 +305,25 @@ test "a ship whose best margin falls just short of another 1% soon gets a verdic
   expect progress.margin_n is some(margin_n) and 78_508 <= margin_n <= 79_293
 }
 
-fn boat(length_mm: Int, positions_mm: [Int], propeller_n: F64) -> Shaft {
-  steel_shaft(length_mm, 35, positions_mm, [Load { at_mm: 0, down_n: propeller_n }])
-}
-
 test "a boat on two bearings, whose loads no shim changes, soon gets a verdict" {
-  shaft = boat(1950, [100, 1850], 100.0)
+  shaft = with_propeller(1950, [100, 1850], 35, 100)
   (least_n, expected) = each((20, best_at(46)), (66, best_at(0)), (67, hopeless))
   expect soon(roomy_goal(shaft, [[0, 0]], [(20, 600), (least_n, 600)])) == expected
 }
 
 test "so do boats on three and four bearings" {
-  three = boat(2700, [100, 1350, 2600], 60.0)
+  three = with_propeller(2700, [100, 1350, 2600], 35, 60)
   expect soon(roomy_goal(three, [[0, 0, 0], [0, 0, 200]], [(20, 600), (0, 400), (0, 600)]))
     == best_at(63)
 
-  four = boat(3500, [100, 1250, 2300, 3400], 80.0)
+  four = with_propeller(3500, [100, 1250, 2300, 3400], 35, 80)
   expect soon(roomy_goal(four, [[0, 0, 0, 0]], [(0, 400), (0, 600), (20, 400), (0, 600)]))
     == best_at(56)
 }
 
 // The flange is on a weightless overhang, half a meter from the only weight there.
 fn overhang_goal(down_n: F64, limits: BodyLimits) -> Goal {
-  var shaft = steel_shaft(12_000, 200, [1000, 5000, 9000, 13_000], [Load { at_mm: 0, down_n }])
+  var shaft = bar(12_000, [1000, 5000, 9000, 13_000], 200, [Load { at_mm: 0, down_n }])
     .with_body(0, 0, [500, 1500], 500)
   shaft.segments.insert(0, Segment { length_mm: 1000, diameter_mm: 200.0, density_kg_m3: 0.0 })
   var goal = roomy_goal(shaft, [[0, 0, 0, 0]], [(0, 40_000); 4])
@@ -385,7 +344,7 @@ test "a flange that no shim changes, and that's exactly on a half, soon gets a v
 // At the last bearing, the moment is -5.5 N m plus the last digits of some sums. With many good
 // heights, that's exactly midway between -5.5 and the next float.
 test "so does one whose last digit ties" {
-  var shaft = steel_shaft(3850, 35, [1000, 2450, 3850], [Load { at_mm: 4350, down_n: 11.0 }])
+  var shaft = bar(3850, [1000, 2450, 3850], 35, [Load { at_mm: 4350, down_n: 11.0 }])
     .with_body(2, 2, [3350, 4350], 3850)
   shaft.segments.push(Segment { length_mm: 1000, diameter_mm: 35.0, density_kg_m3: 0.0 })
   var goal = roomy_goal(shaft, [[0, 0, 0]], [(0, 1_000_000); 3])
@@ -395,7 +354,7 @@ test "so does one whose last digit ties" {
 
 fn unloaded_flange_goal(most: Int) -> Goal {
   weights = [Load { at_mm: 0, down_n: 320_000.0 }, Load { at_mm: 14_000, down_n: 160_000.0 }]
-  ship = steel_shaft(15_600, 800, [1600, 7400, 13_200, 14_800], weights)
+  ship = bar(15_600, [1600, 7400, 13_200, 14_800], 800, weights)
     .with_body(2, 3, [12_400, 15_600], 11_600)
   Goal {
     ..roomy_goal(ship, [[0, 0, 0, 0]], [(0, 1_000_000); 4]),
@@ -425,7 +384,7 @@ test "a long, light shaft with an unloaded flange soon gets a verdict" {
     19_100,
   ]
   weights = [Load { at_mm: 0, down_n: 35.0 }, Load { at_mm: 18_925, down_n: 54.0 }]
-  shaft = steel_shaft(19_150, 30, positions_mm, weights).with_body(13, 14, [18_750, 19_150], 18_650)
+  shaft = bar(19_150, positions_mm, 30, weights).with_body(13, 14, [18_750, 19_150], 18_650)
   bent_um = [0, 0, -3, -6, -10, -18, -29, -37, -48, -62, -80, -99, -116, -142, -148]
   least_n = [16, 0, 0, 16, 0, 0, 4, 16, 0, 4, 4, 4, 0, 16, 0]
   most_n = [410, 328, 246, 246, 246, 246, 246, 164, 328, 164, 246, 246, 328, 164, 246]
@@ -455,7 +414,7 @@ fn small_craft(edit rng: Rng) -> Shaft {
 
   span_weight_n = F64(diameter_mm.pow(2) * span_mm / 16_500)
   weights = ([0] + positions_mm).map(at_mm => Load { at_mm, down_n: span_weight_n * rng.float() })
-  var shaft = steel_shaft(positions_mm[count - 1] + 500, diameter_mm, positions_mm, weights)
+  var shaft = bar(positions_mm[count - 1] + 500, positions_mm, diameter_mm, weights)
   var bodies = List<(Int, Int)>()
   if on_engine > 0 { bodies.push((count - on_engine, count - 1)) }
   if count - on_engine > 1 and rng.chance(0.2) { bodies.push((1, 1)) }
@@ -541,9 +500,7 @@ test "it soon finds planted loads that have no room at all, and gets a verdict o
 test "it soon gets a verdict when a load is only a hair from being rounded the other way" {
   set_time_limit(120s)
   var rng = random.new(u64(each(0..100))), shaft = small_craft(edit rng)
-  level = [shaft.bearings.map(_ => 0)]
-  wide = shaft.bearings.map(_ => (0, 0))
-  loads_n = roomy_goal(shaft, level, wide).loadings[0].unshimmed_loads_n
+  loads_n = on_level_hull(shaft)[0].unshimmed_loads_n
   if loads_n.any(load_n => load_n < 0.0) { return }
 
   // A weight that's right on a bearing only adds to that one's load. Each is brought to near a
@@ -556,6 +513,7 @@ test "it soon gets a verdict when a load is only a hair from being rounded the o
 
   // Shims only move load from one bearing to another, so they can't round them all up.
   least_n = loads_n.map(load_n => load_n.ceil().to_int_clamped() + 1)
+  level = [shaft.bearings.map(_ => 0)]
   goal = roomy_goal(shaft, level, least_n.map(load_n => (load_n, 1_000_000_000)))
   expect soon(goal) == if hair_n > 0.0 { best_at(0) } else { hopeless }
 }

@@ -3,9 +3,8 @@ import ./cholesky
 import ./choice { BodyLimits, Limits }
 import ./goals { Scale, add_stacks, random_goal }
 import ./loading { Condition, Loading }
-import ./samples { bar }
-import ./shaft { Height, Load }
-import ./stiffness { Stiffness }
+import ./samples { bar, kit, loadings_of, on_hulls, short_spans_goal }
+import ./shaft { Load }
 import ./stock { Shim }
 
 fn run(take search: Search) -> (List<Choice>, Verdict) {
@@ -16,66 +15,54 @@ fn run(take search: Search) -> (List<Choice>, Verdict) {
   }
 }
 
-// The middle bearing carries 6,046 N, and gains 12.1 N for each µm that it's raised.
-fn two_spans(min_load_n: Int, max_load_n: Int, shims: List<Shim>) -> Goal {
-  stiffness = Frozen.of(Stiffness(bar(4000, [0, 2000, 4000])))
-  end = Limits { max_load_n: 10_000 }
-  Goal {
-    loadings: loading.in_conditions(stiffness, [Condition { name: "cold", hull_um: [0, 0, 0] }]),
-    limits: [end, Limits { min_load_n, max_load_n, max_shims_um: 1000 }, end],
-    shims,
-  }
-}
-
 test "a window between two whole shims can't be met" {
-  (choices, verdict) = run(Search(two_spans(6500, 7000, [Shim { thickness_um: 100, count: 9 }])))
+  (choices, verdict) = run(Search(short_spans_goal(6500, 7000, kit([100], 9))))
   expect choices.is_empty() and verdict == :impossible
 
-  (thinner, _) = run(Search(two_spans(6500, 7000, [Shim { thickness_um: 50, count: 9 }])))
+  (thinner, _) = run(Search(short_spans_goal(6500, 7000, kit([50], 9))))
   expect thinner.map(choice => choice.shims_um) == [[0, 50, 0]]
 }
 
 test "a limit that's only met after rounding is still found" {
   // With 100 µm of shims, the load is 7,259.6 N.
-  (choices, _) = run(Search(two_spans(7260, 7260, [Shim { thickness_um: 10, count: 10 }])))
+  (choices, _) = run(Search(short_spans_goal(7260, 7260, kit([10], 10))))
   expect choices.map(choice => (choice.shims_um[1], choice.margin_n)) == [(100, 0)]
 }
 
 test "the shaft as it stands comes first, if that will do" {
-  (choices, verdict) = run(Search(two_spans(6000, 7300, [Shim { thickness_um: 50, count: 9 }])))
+  (choices, verdict) = run(Search(short_spans_goal(6000, 7300, kit([50], 9))))
   expect choices.map(choice => choice.shims_um[1]) == [0, 50] and verdict == :best
 }
 
 test "heights that were passed over make a search inconclusive" {
-  goal = two_spans(6500, 7000, [Shim { thickness_um: 50, count: 9 }])
+  goal = short_spans_goal(6500, 7000, kit([50], 9))
   expect run(Search(goal, Effort { steps_per_sharing: 1 })).1 == :inconclusive
 }
 
 test "a choice isn't called the best if better heights were passed over" {
-  goal = two_spans(6000, 7300, [Shim { thickness_um: 50, count: 9 }])
+  goal = short_spans_goal(6000, 7300, kit([50], 9))
   (choices, verdict) = run(Search(goal, Effort { steps_per_sharing: 1 }))
   expect choices.map(choice => choice.shims_um[1]) == [0] and verdict == :inconclusive
 }
 
 test "heights aren't dropped because their preview ran out of steps" {
-  var goal = two_spans(7260, 7260, [Shim { thickness_um: 100, count: 99 }])
+  var goal = short_spans_goal(7260, 7260, kit([100], 99))
   for edit limits in goal.limits { limits.max_shims_um = 100 }
   (choices, verdict) = run(Search(goal, Effort { steps_per_preview: each(0, 1) }))
   expect choices.map(choice => choice.shims_um) == [[0, 100, 0]] and verdict == :best
 }
 
 test "of the heights that only lift or tilt the whole shaft, it picks low ones" {
-  var goal = two_spans(7260, 7260, [Shim { thickness_um: 100, count: 99 }])
+  var goal = short_spans_goal(7260, 7260, kit([100], 99))
   for edit limits in goal.limits { limits.max_shims_um = 1000 }
   expect run(Search(goal)).0.map(choice => choice.shims_um) == [[0, 100, 0]]
 }
 
 test "a long shaft with a scarce stock gets a choice soon" {
   positions = List.filled_by(14, i => 1000 + 3000 * i)
-  hull_um = List.filled_by(14, i => Height(-(i * i * 370 % 900)))
-  stiffness = Frozen.of(Stiffness(bar(41_000, positions)))
+  hull_um = List.filled_by(14, i => -(i * i * 370 % 900))
   var search = Search(Goal {
-    loadings: loading.in_conditions(stiffness, [Condition { name: "cold", hull_um }]),
+    loadings: on_hulls(bar(41_000, positions), [hull_um]),
     limits: List.filled(14, Limits { min_load_n: 4000, max_load_n: 10_000, max_shims_um: 3000 }),
     shims: [(50, 1), (100, 2), (250, 4), (500, 5), (1000, 8)].map(((thickness_um, count)) => Shim {
       thickness_um,
@@ -123,12 +110,9 @@ fn best_by_brute_force(goal: Goal, plates_um: [Int], heights_um: [Int]) -> Int {
 // The limits are set around the loads at some heights, so that many goals are only just possible.
 fn generated_goal(seats: [Seat], kinds: [(Dial, Few)]) -> Goal {
   positions = List.filled_by(seats.size, i => seats[..=i].sum(seat => 2500 + 200 * seat.span))
-  stiffness = Frozen.of(Stiffness(bar(positions[seats.size - 1] + 1000, positions)))
-  conditions = [
-    Condition { name: "cold", hull_um: seats.map(seat => 10 * seat.hull) },
-    Condition { name: "warm", hull_um: seats.map(seat => 10 * (seat.hull + seat.warmth)) },
-  ]
-  loadings = loading.in_conditions(stiffness, conditions)
+  cold_um = seats.map(seat => 10 * seat.hull)
+  warm_um = seats.map(seat => 10 * (seat.hull + seat.warmth))
+  loadings = on_hulls(bar(positions[seats.size - 1] + 1000, positions), [cold_um, warm_um])
   aimed = loadings[0].report(seats.map(seat => 40 * seat.aim)).bearings
   limits = List.filled_by(seats.size, i => Limits {
     min_load_n: max(aimed[i].load_n - 100 * (seats[i].below + 1), 0),
@@ -272,9 +256,8 @@ test "a walk never rules out heights that have no room at all" (seed: u64) {
   heights_um = Search(goal).problem.ladders.map(ladder => ladder[rng.below(min(ladder.size, 60))])
   var shaft = copy goal.shaft()
   for edit bearing in shaft.bearings { bearing.stiffness_n_per_um = none }
-  stiffness = Frozen.of(Stiffness(shaft))
-  rigid = loading.in_conditions(stiffness, [goal.loadings[0].condition])[0]
-  goal.loadings = loading.in_conditions(stiffness, [on_halves(rigid, heights_um)])
+  rigid = loadings_of(shaft, [goal.loadings[0].condition])[0]
+  goal.loadings = loadings_of(shaft, [on_halves(rigid, heights_um)])
 
   report = goal.loadings[0].report(heights_um)
   for i, edit limits in goal.limits {

@@ -1,16 +1,12 @@
 import tasks
 import ./choice { Limits }
-import ./loading { Condition }
-import ./samples { bar }
+import ./samples { bar, kit, on_level_hull, short_spans_goal }
 import ./search { Effort }
-import ./stiffness { Stiffness }
-import ./stock { Shim }
 
 // A search for this finds one choice, and ends on its second turn.
 fn easy_goal() -> Goal {
-  stiffness = Frozen.of(Stiffness(bar(4000, [0, 4000])))
   Goal {
-    loadings: loading.in_conditions(stiffness, [Condition { name: "cold", hull_um: [0, 0] }]),
+    loadings: on_level_hull(bar(4000, [0, 4000])),
     limits: List.filled(2, Limits { max_load_n: 10_000 }),
     shims: [],
   }
@@ -31,13 +27,7 @@ test "searches take turns, and each has its own time limit" {
 }
 
 test "a search that passed over heights ends as inconclusive" {
-  stiffness = Frozen.of(Stiffness(bar(4000, [0, 2000, 4000])))
-  end = Limits { max_load_n: 10_000 }
-  goal = Goal {
-    loadings: loading.in_conditions(stiffness, [Condition { name: "cold", hull_um: [0, 0, 0] }]),
-    limits: [end, Limits { min_load_n: 6000, max_load_n: 7300, max_shims_um: 1000 }, end],
-    shims: [Shim { thickness_um: 50, count: 9 }],
-  }
+  goal = short_spans_goal(6000, 7300, kit([50], 9))
 
   // The shaft will do as it stands. One shim would be better, but there's no time to share it out.
   search = Search(goal, Effort { steps_per_sharing: 1 })
