@@ -108,7 +108,7 @@ test "a box is only kept if its guess has the wanted margin" (rows: Rows, wanted
   }
 }
 
-test "it doesn't stop early at a ceiling that's just what's wanted" {
+test "the simplex method doesn't stop early at a ceiling that's just what's wanted" {
   constraints = Constraints {
     margins: [
       Slack { offset: 2.0, slopes: [0.0, 2.0] },

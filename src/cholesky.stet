@@ -48,12 +48,12 @@ pub fn dot(a: [F64], b: [F64]) -> F64 {
   total
 }
 
-test "it solves three equations" {
+test "a factor solves three equations" {
   matrix: List<List<F64>> = [[4.0, 12.0, -16.0], [12.0, 37.0, -43.0], [-16.0, -43.0, 98.0]]
   expect factor(matrix)?.solve([-20.0, -43.0, 192.0]) == [1.0, 2.0, 3.0]
 }
 
-test "it refuses a matrix that's nearly singular" {
+test "a matrix that's nearly singular has no factor" {
   matrix: List<List<F64>> = [[1.0, 1.0], [1.0, 1.0 + 1e-12]]
   expect factor(matrix) is none
 }

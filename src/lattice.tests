@@ -28,14 +28,14 @@ fn strip(slopes: [F64], low: F64, high: F64) -> List<Slack> {
 
 const every_um: List<Int> = List.filled_by(20_001, um => um)
 
-test "it soon finds that a thin strip passes between trillions of heights" {
+test "a walk soon finds that a thin strip passes between trillions of heights" {
   expect walk_all(strip([29.0, -70.0, 41.0], 0.1, 0.9), [every_um; 3]).is_empty()
 
   even_um = every_um.filter(um => um % 2 == 0)
   expect walk_all(strip([29.0, -70.0, 41.0], 0.1, 1.9), [even_um; 3]).is_empty()
 }
 
-test "it comes to the lowest heights first, if the margins tie" {
+test "a walk comes to the lowest heights first, if the margins tie" {
   expect walk_all(strip([29.0, -70.0], 1.0, 1.0), [every_um; 2]).first() == [29, 12]
 }
 
@@ -70,7 +70,7 @@ fn all_heights_um(ladders: [List<Int>]) -> List<List<Int>> {
   all_heights_um(ladders[..ladders.size - 1]).flat_map(others => ladder.map(um => others + [um]))
 }
 
-test "it comes once to all the heights that meet the constraints, and to none that aren't made" (
+test "a walk comes once to all heights that meet its constraints, and to none that aren't made" (
   seed: u64,
 ) {
   var rng = random.new(seed)
@@ -86,7 +86,7 @@ test "it comes once to all the heights that meet the constraints, and to none th
     == made.filter(heights_um => meets(slacks, heights_um)).sorted()
 }
 
-test "it comes to heights that were planted on the edge of a tiny shape" (seed: u64) {
+test "a walk comes to heights that were planted on the edge of a tiny shape" (seed: u64) {
   set_time_limit(120s)
   var rng = random.new(seed)
   ladders = List.filled_by(rng.between(2, max_raised_pads), _ => random_ladder(edit rng, 20_000))

@@ -91,7 +91,7 @@ test "a search ends once a load is as near the middle of its window as a whole n
   expect after_batches(window_goal(101), 200) == Progress { margin_n: 50, verdict: :best }
 }
 
-test "that holds for a window of any width" {
+test "a search ends with a load near the middle of its window, whatever the width" {
   set_time_limit(120s)
   width_n = each(0..=250)
   progress = after_batches(window_goal(width_n), 200)
@@ -311,7 +311,7 @@ test "a boat on two bearings, whose loads no shim changes, soon gets a verdict" 
   expect soon(roomy_goal(shaft, [[0, 0]], [(20, 600), (least_n, 600)])) == expected
 }
 
-test "so do boats on three and four bearings" {
+test "boats on three and four bearings soon get a verdict" {
   three = with_propeller(2700, [100, 1350, 2600], 35, 60)
   expect soon(roomy_goal(three, [[0, 0, 0], [0, 0, 200]], [(20, 600), (0, 400), (0, 600)]))
     == best_at(63)
@@ -343,7 +343,7 @@ test "a flange that no shim changes, and that's exactly on a half, soon gets a v
 
 // At the last bearing, the moment is -5.5 N m plus the last digits of some sums. With many good
 // heights, that's exactly midway between -5.5 and the next float.
-test "so does one whose last digit ties" {
+test "a flange that's on a half, and whose last digit ties, soon gets a verdict" {
   var shaft = bar(3850, [1000, 2450, 3850], 35, [Load { at_mm: 4350, down_n: 11.0 }])
     .with_body(2, 2, [3350, 4350], 3850)
   shaft.segments.push(Segment { length_mm: 1000, diameter_mm: 35.0, density_kg_m3: 0.0 })
@@ -478,7 +478,7 @@ test "a small craft soon gets a verdict, however tight the limits on its flanges
   expect soon(goal).verdict is some(:best | :impossible)
 }
 
-test "it soon finds planted loads that have no room at all, and gets a verdict on nearby ones" {
+test "a search soon finds planted loads that have no room, and gets a verdict on nearby ones" {
   set_time_limit(120s)
   var rng = random.new(u64(each(0..300)))
   var goal = small_craft_goal(edit rng, small_craft(edit rng))
@@ -497,7 +497,7 @@ test "it soon finds planted loads that have no room at all, and gets a verdict o
   expect progress.verdict is some(:best | :impossible)
 }
 
-test "it soon gets a verdict when a load is only a hair from being rounded the other way" {
+test "a search soon gets a verdict when a load is only a hair from being rounded the other way" {
   set_time_limit(120s)
   var rng = random.new(u64(each(0..100))), shaft = small_craft(edit rng)
   loads_n = on_level_hull(shaft)[0].unshimmed_loads_n
@@ -520,7 +520,7 @@ test "it soon gets a verdict when a load is only a hair from being rounded the o
 
 // No shim changes what's forward of the last bearing, but the sums that give its flange don't quite
 // cancel. So with a value that's exactly on a half, they decide which way it's rounded.
-test "it soon gets a true verdict on a flange that only the last digit of a sum changes" {
+test "a search soon gets a true verdict on a flange that only the last digit of a sum changes" {
   set_time_limit(120s)
   var rng = random.new(u64(each(0..100))), shaft = small_craft(edit rng)
   (last, end_mm) = (shaft.bearings.size - 1, shaft.length_mm())

@@ -52,7 +52,7 @@ test "heights aren't dropped because their preview ran out of steps" {
   expect choices.map(choice => choice.shims_um) == [[0, 100, 0]] and verdict == :best
 }
 
-test "of the heights that only lift or tilt the whole shaft, it picks low ones" {
+test "of the heights that only lift or tilt the whole shaft, a search picks low ones" {
   var goal = short_spans_goal(7260, 7260, kit([100], 99))
   for edit limits in goal.limits { limits.max_shims_um = 1000 }
   expect run(Search(goal)).0.map(choice => choice.shims_um) == [[0, 100, 0]]
@@ -191,7 +191,7 @@ test "the ceiling never rules out heights that have the wanted margin" (seed: u6
   }
 }
 
-test "nor does it rule out heights that are right at their bodies' limits" (seed: u64) {
+test "the ceiling never rules out heights that are right at their bodies' limits" (seed: u64) {
   set_time_limit(120s)
   var rng = random.new(seed)
   bearings = [2, 3, 5, 8, 13, 32][rng.below(6)]

@@ -33,7 +33,7 @@ test "shafts that differ in any one field are kept apart" with Shafts = new() {
   for i, id in ids { expect find(id).shaft == all[i] }
 }
 
-test "so are shafts whose bodies differ in any one field" with Shafts = new() {
+test "shafts whose bodies differ in any one field are kept apart" with Shafts = new() {
   var plain = bar(4000, [100, 3900])
   plain.bodies.push(Body { name: "gear", bearings: ["at 100"], feet_mm: [0, 3000], flange_mm: 50 })
   var all = List.filled(7, plain)

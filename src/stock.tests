@@ -125,7 +125,7 @@ fn is_rightly_shared(kinds: [(Int, Int)], lifts: [(Int, Int)]) -> Bool {
   left.all(count => count >= 0)
 }
 
-test "so they are among stacks that stand abreast" (
+test "shims are shared out among stacks that stand abreast whenever they can be" (
   kinds: [(Thin, Dozen); 3],
   lifts: [(Low, Several); 3],
 ) {

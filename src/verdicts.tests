@@ -177,7 +177,7 @@ test "a verdict is true, however little effort the search may make" (seed: u64) 
   _ = checked_verdicts(seed, scales)
 }
 
-test "that holds for 300 fixed goals, among which each verdict is common" {
+test "verdicts are true of 300 fixed goals, among which each verdict is common" {
   set_time_limit(120s)
   verdicts = List.filled_by(300, seed => checked_verdicts(u64(seed), scales))
   for verdict in Verdict.all {
@@ -190,7 +190,7 @@ test "a verdict is true of feet and bearings together, within the bodies' limits
   _ = checked_verdicts(seed, scales_with_bodies)
 }
 
-test "that holds for 300 fixed goals with bodies, among which each verdict is common" {
+test "verdicts are true of 300 fixed goals with bodies, among which each verdict is common" {
   set_time_limit(120s)
   verdicts = List.filled_by(300, seed => checked_verdicts(u64(seed), scales_with_bodies))
   for verdict in Verdict.all {
@@ -203,7 +203,7 @@ test "a verdict is true of the plates that all the stacks take" (seed: u64) {
   _ = checked_verdicts(seed, scales[..] + scales_with_bodies, has_stacks: true)
 }
 
-test "that holds for 300 fixed goals with stacks, among which each verdict is common" {
+test "verdicts are true of 300 fixed goals with stacks, among which each verdict is common" {
   set_time_limit(120s)
   verdicts = List.filled_by(300, seed => {
     checked_verdicts(u64(seed), scales[..] + scales_with_bodies, has_stacks: true)
