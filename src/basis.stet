@@ -1,6 +1,6 @@
 // Finds coordinates for the whole-number points of a space, in which a long, thin and slanted shape
 // is nearly a box. This is the Lenstra-Lenstra-Lovász (LLL) method.
-import ./cholesky { dot }
+import ./vectors { dot }
 
 pub const max_entry = 1_000_000
 

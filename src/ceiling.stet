@@ -3,7 +3,7 @@
 // The simplex method only proposes how to weigh the constraints. The ceiling is worked out from
 // those weights afterward, and is sound for any that aren't negative. So if the method stalls or
 // loses digits, a search is slower, but it misses nothing.
-import ./cholesky { dot }
+import ./vectors { dot }
 
 // The room that's left under a limit, as a linear function of the heights.
 pub data Slack { offset: F64, slopes: List<F64> }

@@ -1,4 +1,5 @@
 // Solves linear equations whose matrix is symmetric and positive definite.
+import ./vectors { dot }
 
 // Below this part of its diagonal, a pivot has lost too many digits to be trusted. At 1e-9, some
 // loads were wrong in their seventh digit.
@@ -38,14 +39,6 @@ fn solve_lower(rows: [List<F64>], right_side: [F64]) -> List<F64> {
   }
 
   unknowns
-}
-
-pub fn dot(a: [F64], b: [F64]) -> F64 {
-  require a.size == b.size
-
-  var total = 0.0
-  for i, x in a { total += x * b[i] }
-  total
 }
 
 test "a factor solves three equations" {

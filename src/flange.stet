@@ -1,7 +1,7 @@
 // What the shaft puts on a body's flange. That's found by statics, from all that's aft of it.
 import ./beam { mm_per_m }
-import ./cholesky { dot }
 import ./shaft { Load, Shaft }
+import ./vectors { dot }
 
 // The shear is the net upward force, and the moment is positive where the shaft sags.
 pub data Forces { shear_n: F64 = 0.0, moment_nm: F64 = 0.0 }

@@ -6,8 +6,8 @@
 // shape, so that those which go across it have few whole values, or none.
 import ./basis { Basis }
 import ./ceiling { Constraints, Range, Slack, along_axis }
-import ./cholesky { dot }
 import ./region { Region, Rungs, Split, is_point }
+import ./vectors { dot }
 
 part proofs/lattice
 

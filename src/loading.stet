@@ -1,12 +1,12 @@
 // A shaft in one operating condition.
 import json { Json }
-import ./cholesky { dot }
 import ./flange { Forces }
 import ./pads
 import ./refusal { invalid }
 import ./report { LoadReport }
 import ./shaft { Bearing, Height, Load }
 import ./stiffness { Stiffness }
+import ./vectors { dot }
 
 pub data Condition is Json {
   name: Text where 1 <= it.size <= 100,

@@ -1,11 +1,11 @@
 import random { Rng }
-import ./cholesky
 import ./choice { BodyLimits, Limits }
 import ./goals { Scale, add_stacks, random_goal }
 import ./loading { Condition, Loading }
 import ./samples { bar, kit, loadings_of, on_hulls, short_spans_goal }
 import ./shaft { Load }
 import ./stock { Shim }
+import ./vectors { dot }
 
 fn run(take search: Search) -> (List<Choice>, Verdict) {
   var choices = List<Choice>()
@@ -227,7 +227,7 @@ test "the ceiling never rules out heights that are right at their bodies' limits
 fn on_halves(loading: Loading, heights_um: [Int]) -> Condition {
   var condition = copy loading.condition
   for i, bearing in loading.stiffness.shaft.bearings {
-    gained_n = cholesky.dot(loading.stiffness.gains[i], heights_um.map(um => F64(um)))
+    gained_n = dot(loading.stiffness.gains[i], heights_um.map(um => F64(um)))
     load_n = loading.unshimmed_loads_n[i] + gained_n
     down_n = max(load_n.ceil(), 0.0) + 0.5 - load_n
     condition.loads.push(Load { at_mm: bearing.at_mm, down_n })

@@ -4,11 +4,12 @@
 // each inner bearing, so that statics alone gives the loads. Then find the moments that close all
 // the hinges again. Each of those only moves load among three bearings, so the total is kept.
 import ./beam
-import ./cholesky { Factor, dot }
+import ./cholesky { Factor }
 import ./flange
 import ./pads
 import ./refusal { Refusal }
 import ./shaft { Load, Shaft }
+import ./vectors { dot }
 
 const mm_per_um = 0.001
 
