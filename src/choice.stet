@@ -13,23 +13,27 @@ part proofs/choice
 // A limit can't be negative, so a bearing that meets its limits never pulls down.
 pub type LoadLimit = Int where 0 <= it <= 1_000_000_000
 
-pub data Limits is Json {
+pub data Limits {
   min_load_n: LoadLimit = 0,
   max_load_n: LoadLimit,
   max_shims_um: StackHeight = 0,  // With 0, the bearing stays where it is.
-  stacks: Abreast = 1,
+  abreast: Abreast = 1,
 }
+
+pub Limits is Json { abreast as "stacks" }
 
 pub type Allowance = Int where 0 <= it <= 1_000_000_000
 
 // Each allowance holds either way, and none sets no limit.
-pub data BodyLimits is Json {
+pub data BodyLimits {
   max_shims_um: StackHeight = 0,  // under either foot
-  stacks: Abreast = 1,            // at each foot
+  abreast: Abreast = 1,           // at each foot
   max_tilt_um_per_m: Allowance? = none,
   max_shear_n: Allowance? = none,
   max_moment_nm: Allowance? = none,
 }
+
+pub BodyLimits is Json { abreast as "stacks" }
 
 pub data Goal {
   loadings: List<Loading> where it.size > 0,  // the shaft in each condition
@@ -65,7 +69,7 @@ pub fn Goal.tallest_um(self, pad: Size) -> StackHeight {
 
 pub fn Goal.abreast(self, pad: Size) -> Abreast {
   foot = pad - @limits.size
-  if foot < 0 { @limits[pad].stacks } else { @body_limits[foot / 2].stacks }
+  if foot < 0 { @limits[pad].abreast } else { @body_limits[foot / 2].abreast }
 }
 
 // Returns what each pad asks of the stock, to have these heights.
@@ -107,8 +111,8 @@ pub fn Goal.validate(self) {
 }
 
 fn Goal.raises_stacks_abreast(self) -> Bool {
-  @limits.any(limits => limits.stacks > 1 and limits.max_shims_um > 0)
-    or @body_limits.any(limits => limits.stacks > 1 and limits.max_shims_um > 0)
+  @limits.any(limits => limits.abreast > 1 and limits.max_shims_um > 0)
+    or @body_limits.any(limits => limits.abreast > 1 and limits.max_shims_um > 0)
 }
 
 fn repeated_thickness_um(shims: [Shim]) -> Int? {
@@ -258,13 +262,13 @@ pub fn Goal.margin_n(self, heights_um: [Int]) -> Int? {
 // These count one kind of plate as a fitter would, from the request and a choice's own lists.
 spec fn plates_under_bearings(limits: [Limits], counts: [Stack], kind: Int) -> Int {
   if counts.size != limits.size { return 0 }
-  range_list(0, limits.size).sum(i => limits[i].stacks * (counts[i].get(kind) else 0))
+  range_list(0, limits.size).sum(i => limits[i].abreast * (counts[i].get(kind) else 0))
 }
 
 spec fn plates_under_feet(body_limits: [BodyLimits], counts: [[Stack; 2]], kind: Int) -> Int {
   if counts.size != body_limits.size { return 0 }
   range_list(0, body_limits.size).sum(b => {
-    body_limits[b].stacks * ((counts[b][0].get(kind) else 0) + (counts[b][1].get(kind) else 0))
+    body_limits[b].abreast * ((counts[b][0].get(kind) else 0) + (counts[b][1].get(kind) else 0))
   })
 }
 

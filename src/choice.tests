@@ -39,7 +39,7 @@ test "stacks that are too tall, or that together overdraw the stock, are refused
 
 test "every one of the stacks under a bearing is picked, and comes out of the stock" {
   var goal = plain_goal()
-  goal.limits[0].stacks = 2
+  goal.limits[0].abreast = 2
   expect goal.judge([[1, 1], [0, 1], [0, 0]])?.pick_list == [2, 3]
   expect goal.judge([[1, 1], [0, 1], [0, 1]]) is none
   expect goal.judge([[2, 0], [0, 0], [0, 0]]) is none
@@ -86,7 +86,7 @@ test "feet can't be too tall, or together overdraw the stock" {
 }
 
 test "each foot has all of a body's stacks" {
-  limits = BodyLimits { max_shims_um: 200, stacks: 3 }
+  limits = BodyLimits { max_shims_um: 200, abreast: 3 }
   expect takes_feet(limits, 100, 0) and takes_feet(limits, 40, 60)
   expect not takes_feet(limits, 101, 0) and not takes_feet(limits, 40, 61)
 }

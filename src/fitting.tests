@@ -1,7 +1,7 @@
 import ./ceiling { Slack }
 import ./goals { Scale, add_stacks, random_goal }
 
-test "fitted stacks fit under their bearings, and don't overdraw the stock" (seed: u64) {
+test "fitted stacks fit on their pads, and don't overdraw the stock" (seed: u64) {
   var rng = random.new(seed), ceilings = 0
   scale = Scale { bearings: 6, movable: 5, kinds: rng.below(13), most_of_a_kind: 4, rungs: 20 }
   var goal = random_goal(edit rng, scale)
@@ -11,7 +11,7 @@ test "fitted stacks fit under their bearings, and don't overdraw the stock" (see
   greedy = Constraints { margins: [Slack { offset: 0.0, slopes: List.filled(6, 1.0) }] }
   stacks = fit(goal, greedy, -1.0, edit rng, edit ceilings) else panic("any heights would do")
   for kind, shim in goal.shims {
-    expect List.filled_by(6, i => goal.limits[i].stacks * stacks[i][kind]).sum() <= shim.count
+    expect List.filled_by(6, i => goal.limits[i].abreast * stacks[i][kind]).sum() <= shim.count
   }
 
   for i, stack in stacks {

@@ -147,8 +147,8 @@ pub fn random_goal(edit rng: Rng, scale: Scale) -> Goal {
 // as scarce, with some shims left over from a set. Such a goal may only list a thickness once.
 pub fn add_stacks(edit rng: Rng, edit goal: Goal, most: Int) {
   goal.shims = pooled(goal.shims)
-  for edit limits in goal.limits { limits.stacks = rng.between(1, most) }
-  for edit limits in goal.body_limits { limits.stacks = rng.between(1, most) }
+  for edit limits in goal.limits { limits.abreast = rng.between(1, most) }
+  for edit limits in goal.body_limits { limits.abreast = rng.between(1, most) }
   for edit shim in goal.shims {
     shim.count = min(shim.count * rng.between(1, most) + rng.below(most), 1000)
   }

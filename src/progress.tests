@@ -233,8 +233,8 @@ test "a search soon ends, however tight the engine's limits are" {
 }
 
 fn give_stacks(edit rng: Rng, edit goal: Goal) {
-  for edit limits in goal.limits { limits.stacks = rng.between(1, 8) }
-  for edit limits in goal.body_limits { limits.stacks = rng.between(1, 8) }
+  for edit limits in goal.limits { limits.abreast = rng.between(1, 8) }
+  for edit limits in goal.body_limits { limits.abreast = rng.between(1, 8) }
 }
 
 test "with plenty of shims, a search soon ends however many stacks the bearings have" {
@@ -258,14 +258,14 @@ test "a bulk carrier's search soon ends, though its stacks make the stock scarce
 test "shims that are too few for another set of stacks don't hold a search up" {
   set_time_limit(120s)
   var rng = random.new(u64(each(0..60)))
-  (bearings, sets, stacks) = (rng.between(4, 8), rng.between(1, 3), rng.between(2, 8))
+  (bearings, sets, abreast) = (rng.between(4, 8), rng.between(1, 3), rng.between(2, 8))
   var goal = yard_goal(edit rng, bearings, sets)
   single = after_batches(goal, 100)
-  for edit limits in goal.limits { limits.stacks = stacks }
-  for edit shim in goal.shims { shim.count = sets * stacks + stacks - 1 }
-  abreast = after_batches(goal, 200)
-  expect abreast.verdict == single.verdict == :best
-  expect 100 * (single.margin_n else 0) <= 101 * (abreast.margin_n else 0)
+  for edit limits in goal.limits { limits.abreast = abreast }
+  for edit shim in goal.shims { shim.count = sets * abreast + abreast - 1 }
+  several = after_batches(goal, 200)
+  expect several.verdict == single.verdict == :best
+  expect 100 * (single.margin_n else 0) <= 101 * (several.margin_n else 0)
 }
 
 fn Shaft.with_body(take self, first: Size, last: Size, feet_mm: [Int; 2], flange_mm: Int) -> Shaft {

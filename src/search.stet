@@ -150,7 +150,7 @@ fn stock_slacks(goal: Goal, stock: Stock) -> List<Slack> {
   largest_set = abreast.max() else panic("a shaft has bearings")
   List.filled_by(largest_set, at => {
     set = at + 1
-    Slack { offset: F64(stock.total_um(set)), slopes: abreast.map(stacks => -F64(stacks / set)) }
+    Slack { offset: F64(stock.total_um(set)), slopes: abreast.map(count => -F64(count / set)) }
   })
 }
 

@@ -293,9 +293,9 @@ test "the stacks of a pad that can't be raised change no choice" (seed: u64) {
 
   single = run(Search(goal))
 
-  goal.body_limits[0].stacks = 8
+  goal.body_limits[0].abreast = 8
   for edit limits in goal.limits {
-    if limits.max_shims_um == 0 { limits.stacks = 8 }
+    if limits.max_shims_um == 0 { limits.abreast = 8 }
   }
 
   expect run(Search(goal)) == single

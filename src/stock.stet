@@ -1,5 +1,4 @@
-// The shims in stock, and how to share them out so that each bearing gets a given height.
-// Here a body's foot counts as one more bearing.
+// The shims in stock, and how to share them out so that each pad gets a given height.
 import json { Json }
 
 part proofs/stock
@@ -9,7 +8,7 @@ pub type StackHeight = Int where 0 <= it <= 20_000
 
 const max_abreast = 8
 
-// How many stacks stand side by side under one bearing. They're all made of the same shims.
+// How many stacks stand side by side on one pad. They're all made of the same shims.
 pub type Abreast = Int where 1 <= it <= max_abreast
 
 pub data Shim is Json { thickness_um: Int where 1 <= it <= 20_000, count: Count }
@@ -17,7 +16,7 @@ pub data Shim is Json { thickness_um: Int where 1 <= it <= 20_000, count: Count 
 // How many of each kind of shim go in one stack, in the order that the kinds were given.
 pub type Stack = List<Count>
 
-// A lift is what one bearing asks of the stock, and a pile is all the stacks that it gets.
+// A lift is what one pad asks of the stock, and a pile is all the stacks that it gets.
 pub data Lift is Ordered { um: Int, abreast: Abreast }
 pub data Pile { stack: Stack, abreast: Abreast }
 
@@ -38,7 +37,7 @@ pub spec fn makes(shims: [Shim], piles: [Pile], lifts: [Lift]) -> Bool {
   }
 }
 
-// There's some way to give every bearing its lift at once.
+// There's some way to give every pad its lift at once.
 pub spec fn can_be_made(shims: [Shim], lifts: [Lift]) -> Bool {
   any piles: List<Pile> { makes(shims, piles, lifts) }
 }
@@ -72,7 +71,7 @@ pub type Stock {
 // Sharing out is a kind of bin packing, which can take too long to settle.
 pub type Sharing = shared(List<Stack>) | impossible | undecided
 
-// `tallest` has the most that each bearing may ask for.
+// `tallest` has the most that each pad may ask for.
 pub fn Stock.new(shims: [Shim], tallest: [Lift]) -> Stock {
   claim result.shims == shims
 
@@ -124,12 +123,12 @@ fn fewest_with(shim: Shim, without: [u16]) -> List<u16> {
   fewest
 }
 
-// Returns the heights that one bearing could have if it had the stock to itself, lowest first.
+// Returns the heights that one pad could have if it had the stock to itself, lowest first.
 pub fn Stock.heights_um(self, tallest_um: StackHeight, abreast: Abreast) -> List<Int> {
   require tallest_um < @fewest[abreast - 1][0].size
   claim result.size > 0 and result[0] == 0 and result.is_sorted()
 
-  // No height is left out that a bearing has in any use of the stock.
+  // No height is left out that a pad has in any use of the stock.
   claim every lifts: List<Lift> {
     if can_be_made(@shims, lifts) {
       every lift in lifts {
@@ -226,7 +225,7 @@ fn Attempt.share_kinds(edit self, stock: Stock, turn: Size) -> Bool {
   if @missing.all(lift => lift.um == 0) { return true }
   if stock.is_short(turn, @missing) { return false }
 
-  // It doesn't matter which bearing is missing which lift.
+  // It doesn't matter which pad is missing which lift.
   if not @dead_ends.add((turn, @missing.sorted())) { return false }
 
   options = @missing.map(lift => stock.counts_to_try(turn, lift))
@@ -240,55 +239,55 @@ fn Attempt.share_kinds(edit self, stock: Stock, turn: Size) -> Bool {
     spare -= @missing[at].abreast * least
   }
 
-  // allow(may-not-terminate): each call goes on to the next bearing or the next kind of shim.
+  // allow(may-not-terminate): each call goes on to the next pad or the next kind of shim.
   spare >= 0 and @share_kind(stock, turn, options, 0, spare)
 }
 
-// Tries each count of one kind for `bearing`, and goes on to the next. There are `spare` more of
-// that kind than the remaining bearings need at the least.
+// Tries each count of one kind for `pad`, and goes on to the next. There are `spare` more of
+// that kind than the remaining pads need at the least.
 fn Attempt.share_kind(
   edit self,
   stock: Stock,
   turn: Size,
   options: [List<Count>],
-  bearing: Size,
+  pad: Size,
   spare: Int,
 ) -> Bool {
-  proved require turn < stock.order.size and bearing <= options.size == @missing.size
+  proved require turn < stock.order.size and pad <= options.size == @missing.size
   proved require @knows_dead_ends(stock, turn + 1)
   claim if not result { @has_backed_out(old self, stock) }
   claim if not result and @steps > 0 {
     every piles: List<Pile> {
-      not goes_on(stock, turn, options, bearing, spare, @missing, piles)
+      not goes_on(stock, turn, options, pad, spare, @missing, piles)
     }
   }
 
-  if bearing == options.size { return @share_kinds(stock, turn + 1) }
+  if pad == options.size { return @share_kinds(stock, turn + 1) }
 
   kind = stock.order[turn]
-  least = options[bearing].min() else panic("share_kinds saw an option for each bearing")
-  for at, count in options[bearing] {
+  least = options[pad].min() else panic("share_kinds saw an option for each pad")
+  for at, count in options[pad] {
     invariant @has_backed_out(old self, stock)
     invariant @steps <= 0 or every piles: List<Pile> {
-      if goes_on(stock, turn, options, bearing, spare, old @missing, piles) {
-        not options[bearing][..at].has(count_in(stock, turn, piles[bearing].stack))
+      if goes_on(stock, turn, options, pad, spare, old @missing, piles) {
+        not options[pad][..at].has(count_in(stock, turn, piles[pad].stack))
       }
     }
 
-    proof next_bearing(stock, turn, options, bearing, spare, @missing, count)
+    proof next_pad(stock, turn, options, pad, spare, @missing, count)
     @steps -= 1
     if @steps <= 0 { return false }
-    extra = @missing[bearing].abreast * (count - least)
+    extra = @missing[pad].abreast * (count - least)
     if extra > spare { continue }
 
     added_um = count * stock.shims[kind].thickness_um
-    @missing[bearing].um -= added_um
-    if @share_kind(stock, turn, options, bearing + 1, spare - extra) {
-      @stacks[bearing][kind] = count
+    @missing[pad].um -= added_um
+    if @share_kind(stock, turn, options, pad + 1, spare - extra) {
+      @stacks[pad][kind] = count
       return true
     }
 
-    @missing[bearing].um += added_um
+    @missing[pad].um += added_um
   }
 
   false

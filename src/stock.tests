@@ -13,7 +13,7 @@ fn share_abreast(stock: Stock, lifts: [(Int, Int)], budget: Int = 1_000_000) -> 
   stock.share_out(lifts.map(((um, abreast)) => Lift { um, abreast }), edit steps)
 }
 
-test "a bearing's heights are those that whole shims make" {
+test "a pad's heights are those that whole shims make" {
   expect stock_of([(300, 2), (500, 1), (50, 0)]).heights_um(1000, 1) == [0, 300, 500, 600, 800]
   expect stock_of([]).heights_um(1000, 1) == [0]
 }
@@ -23,7 +23,7 @@ test "with plenty in stock, a stack has as few shims as it can" {
     == :shared([[0, 2, 0], [0, 0, 0], [1, 0, 1]])
 }
 
-test "one bearing gives up its best stack if another needs those shims" {
+test "one pad gives up its best stack if another needs those shims" {
   stock = stock_of([(200, 3), (300, 2)])
   expect share(stock, [600, 300]) == :shared([[3, 0], [0, 1]])
   expect share(stock, [300, 300, 300]) == :impossible
@@ -50,7 +50,7 @@ test "stacks that stand abreast only have the heights that there are shims for i
   expect stock.heights_um(1000, 8) == [0]
 }
 
-test "each of the stacks under a bearing takes its own shims" {
+test "each of the stacks on a pad takes its own shims" {
   lifts = [(600, 3), (300, 2)]
   expect share_abreast(stock_of([(200, 9), (300, 8)]), lifts) == :shared([[0, 2], [0, 1]])
   expect share_abreast(stock_of([(200, 9), (300, 7)]), lifts) == :shared([[3, 0], [0, 1]])
@@ -66,12 +66,12 @@ type Few = Int where 0 <= it <= 3
 type Thin = Int where 1 <= it <= 6
 type Low = Int where 0 <= it <= 12
 
-// Tries each shim under each bearing, and under none.
+// Tries each shim on each pad, and on none.
 fn can_make(plates_um: [Int], heights_um: [Int]) -> Bool {
   plate_um = plates_um.first() else return heights_um.all(um => um == 0)
-  for bearing, um in heights_um {
+  for pad, um in heights_um {
     var rest = copy heights_um
-    rest[bearing] -= plate_um
+    rest[pad] -= plate_um
     if um >= plate_um and can_make(plates_um[1..], rest) { return true }
   }
 
@@ -97,7 +97,7 @@ test "shims are shared out whenever they can be" (kinds: [(Thin, Few); 3], wante
 type Several = Int where 1 <= it <= 4
 type Dozen = Int where 0 <= it <= 12
 
-// Tries each stack of three kinds under the first bearing, and the other bearings with what's left.
+// Tries each stack of three kinds on the first pad, and the other pads with what's left.
 fn can_lift(kinds: [(Int, Int)], lifts: [(Int, Int)]) -> Bool {
   (um, abreast) = lifts.first() else return true
   for a in 0..=um {
@@ -135,7 +135,7 @@ test "shims are shared out among stacks that stand abreast whenever they can be"
   )
 }
 
-test "bearings of one height aren't taken for each other, if they have more or fewer stacks" {
+test "pads of one height aren't taken for each other, if they have more or fewer stacks" {
   stock = [(2, each(0..8)), (3, each(0..8)), (4, each(0..8))]
   expect is_rightly_shared(stock, [(6, each(1, 2)), (6, each(1, 2)), (7, 1)])
 }

@@ -6,9 +6,9 @@ import ./search { Effort, Search, Verdict }
 import ./stock { Shim }
 
 // Returns how many stacks there are under each bearing and each foot.
-fn stacks_of(goal: Goal) -> List<Int> {
-  goal.limits.map(limits => Int(limits.stacks))
-    + goal.body_limits.flat_map(limits => List.filled(2, Int(limits.stacks)))
+fn abreast_of(goal: Goal) -> List<Int> {
+  goal.limits.map(limits => Int(limits.abreast))
+    + goal.body_limits.flat_map(limits => List.filled(2, Int(limits.abreast)))
 }
 
 // Puts one more shim in all the stacks under each bearing and each foot, for as long as there are
@@ -17,7 +17,7 @@ fn all_heights_um(goal: Goal) -> Set<List<Int>> {
   tallest_um = goal.limits.map(limits => limits.max_shims_um)
     + goal.body_limits.flat_map(limits => List.filled(2, limits.max_shims_um))
   var made = Set.of([List.filled(tallest_um.size, 0)])
-  stacks = stacks_of(goal)
+  abreast = abreast_of(goal)
   for shim in goal.shims {
     // This lists heights by how many of this kind they take, so each is first made with the fewest.
     var taking = List.filled(shim.count + 1, List<List<Int>>())
@@ -28,10 +28,10 @@ fn all_heights_um(goal: Goal) -> Set<List<Int>> {
         if not made.add(heights_um) { continue }
         for pad, most_um in tallest_um {
           if heights_um[pad] + shim.thickness_um > most_um { continue }
-          if taken + stacks[pad] > shim.count { continue }
+          if taken + abreast[pad] > shim.count { continue }
           var raised = copy heights_um
           raised[pad] += shim.thickness_um
-          taking[taken + stacks[pad]].push(raised)
+          taking[taken + abreast[pad]].push(raised)
         }
       }
     }
@@ -82,8 +82,8 @@ fn widest_margin_n(goal: Goal) -> Int {
 fn expect_picked(goal: Goal, choice: Choice) {
   one_of_each = choice.shim_counts + choice.foot_shim_counts.flat_map(pair => copy pair[..])
   var left = goal.shims.map(shim => Int(shim.count))
-  for pad, stacks in stacks_of(goal) {
-    for _ in 0..stacks {
+  for pad, abreast in abreast_of(goal) {
+    for _ in 0..abreast {
       for kind, count in one_of_each[pad] { left[kind] -= count }
     }
   }

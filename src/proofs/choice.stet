@@ -2,13 +2,14 @@
 part of choice
 
 spec fn are_bearing_piles(piles: [Pile], limits: [Limits], counts: [Stack]) -> Bool {
-  piles.size == limits.size == counts.size
-    and every i, pile in piles { pile.abreast == limits[i].stacks and pile.stack == counts[i] }
+  piles.size == limits.size == counts.size and every i, pile in piles {
+    pile.abreast == limits[i].abreast and pile.stack == counts[i]
+  }
 }
 
 spec fn are_foot_piles(piles: [Pile], limits: [BodyLimits], counts: [[Stack; 2]]) -> Bool {
   piles.size == 2 * limits.size and limits.size == counts.size and every b, pair in counts {
-    piles[2 * b].abreast == piles[2 * b + 1].abreast == limits[b].stacks
+    piles[2 * b].abreast == piles[2 * b + 1].abreast == limits[b].abreast
       and piles[2 * b].stack == pair[0]
       and piles[2 * b + 1].stack == pair[1]
   }

@@ -252,7 +252,7 @@ proof fn every_use_is_within_total(stock: Stock, set: Abreast) {
   }
 }
 
-// It doesn't matter which bearing is missing which lift, since they can trade piles.
+// It doesn't matter which pad is missing which lift, since they can trade piles.
 
 spec fn rest_of(stock: Stock, turn: Int, pile: Pile) -> (Int, Int) {
   (rest_um(stock, turn, pile.stack), pile.abreast)
@@ -315,11 +315,11 @@ spec fn Attempt.has_backed_out(self, before: Attempt, stock: Stock) -> Bool {
     })
 }
 
-// Every count of one kind is tried for each bearing in turn.
+// Every count of one kind is tried for each pad in turn.
 
 spec fn least_of(counts: [Count]) -> Int { counts.min() else 0 }
 
-// How many of one kind the bearings before `end` take with their least options.
+// How many of one kind the pads before `end` take with their least options.
 spec fn least_plates(options: [List<Count>], missing: [Lift], end: Int) -> Int {
   decreases end
 
@@ -341,37 +341,31 @@ spec fn has_every_count(stock: Stock, turn: Int, lift: Lift, counts: [Count]) ->
     }
 }
 
-// How many more of one kind the bearings from `bearing` on have than their least options.
-spec fn excess(
-  stock: Stock,
-  turn: Int,
-  options: [List<Count>],
-  bearing: Int,
-  piles: [Pile],
-) -> Int {
-  decreases options.size - bearing
+// How many more of one kind the pads from `pad` on have than their least options.
+spec fn excess(stock: Stock, turn: Int, options: [List<Count>], pad: Int, piles: [Pile]) -> Int {
+  decreases options.size - pad
 
-  if not (0 <= bearing < options.size == piles.size) { return 0 }
-  plates_in(stock, turn, piles[bearing])
-    - piles[bearing].abreast * least_of(options[bearing])
-    + excess(stock, turn, options, bearing + 1, piles)
+  if not (0 <= pad < options.size == piles.size) { return 0 }
+  plates_in(stock, turn, piles[pad])
+    - piles[pad].abreast * least_of(options[pad])
+    + excess(stock, turn, options, pad + 1, piles)
 }
 
-// These piles finish an attempt in which the bearings before `bearing` have had this turn's kind.
+// These piles finish an attempt in which the pads before `pad` have had this turn's kind.
 spec fn goes_on(
   stock: Stock,
   turn: Int,
   options: [List<Count>],
-  bearing: Int,
+  pad: Int,
   spare: Int,
   missing: [Lift],
   piles: [Pile],
 ) -> Bool {
   are_within_counts(stock, piles)
     and piles.size == missing.size == options.size
-    and excess(stock, turn, options, bearing, piles) <= spare
+    and excess(stock, turn, options, pad, piles) <= spare
     and every i, pile in piles {
-      gives(stock, if i < bearing { turn + 1 } else { turn }, pile, missing[i])
+      gives(stock, if i < pad { turn + 1 } else { turn }, pile, missing[i])
         and any count in options[i] { count == count_in(stock, turn, pile.stack) }
     }
 }
@@ -380,25 +374,23 @@ proof fn excess_is_sum(
   stock: Stock,
   turn: Int,
   options: [List<Count>],
-  bearing: Int,
+  pad: Int,
   missing: [Lift],
   piles: [Pile],
 ) {
-  require 0 <= bearing <= options.size, options.size == piles.size == missing.size
+  require 0 <= pad <= options.size, options.size == piles.size == missing.size
   require every i, pile in piles {
     pile.abreast == missing[i].abreast
       and any count in options[i] { count == count_in(stock, turn, pile.stack) }
   }
 
-  decreases options.size - bearing
+  decreases options.size - pad
   claim 0
-    <= excess(stock, turn, options, bearing, piles)
-    == piles[bearing..].sum(pile => plates_in(stock, turn, pile))
-      - (least_plates(options, missing, options.size) - least_plates(options, missing, bearing))
+    <= excess(stock, turn, options, pad, piles)
+    == piles[pad..].sum(pile => plates_in(stock, turn, pile))
+      - (least_plates(options, missing, options.size) - least_plates(options, missing, pad))
 
-  if bearing < options.size {
-    excess_is_sum(stock, turn, options, bearing + 1, missing, piles)
-  }
+  if pad < options.size { excess_is_sum(stock, turn, options, pad + 1, missing, piles) }
 }
 
 proof fn options_cover(stock: Stock, turn: Int, options: [List<Count>], missing: [Lift]) {
@@ -423,38 +415,38 @@ proof fn options_cover(stock: Stock, turn: Int, options: [List<Count>], missing:
   }
 }
 
-proof fn next_bearing(
+proof fn next_pad(
   stock: Stock,
   turn: Int,
   options: [List<Count>],
-  bearing: Int,
+  pad: Int,
   spare: Int,
   missing: [Lift],
   count: Count,
 ) {
-  require 0 <= turn < stock.order.size, 0 <= bearing < options.size == missing.size
+  require 0 <= turn < stock.order.size, 0 <= pad < options.size == missing.size
 
-  spec left = spare - missing[bearing].abreast * (count - least_of(options[bearing]))
-  spec after_um = missing[bearing].um - count * shim_at(stock, turn).thickness_um
+  spec left = spare - missing[pad].abreast * (count - least_of(options[pad]))
+  spec after_um = missing[pad].um - count * shim_at(stock, turn).thickness_um
   claim every piles: List<Pile> {
-    if goes_on(stock, turn, options, bearing, spare, missing, piles)
-        and count_in(stock, turn, piles[bearing].stack) == count {
+    if goes_on(stock, turn, options, pad, spare, missing, piles)
+        and count_in(stock, turn, piles[pad].stack) == count {
       left >= 0
         and after_um >= 0
         and goes_on(
           stock,
           turn,
           options,
-          bearing + 1,
+          pad + 1,
           left,
-          missing.with_item_at(bearing, Lift { ..missing[bearing], um: after_um }),
+          missing.with_item_at(pad, Lift { ..missing[pad], um: after_um }),
           piles,
         )
     }
   }
 }
 
-// Lifts that can be made still can if some of the bearings go without.
+// Lifts that can be made still can if some of the pads go without.
 pub proof fn some_can_be_made(shims: [Shim], all: [Lift], fewer: [Lift]) {
   require fewer.size == all.size,
     every i, lift in fewer {
