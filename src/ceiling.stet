@@ -1,36 +1,37 @@
-// Puts a ceiling on the margin that any heights in a box could have, by linear programming.
+// Puts a ceiling on the margin that any point in a box could have, by linear programming. A point's
+// coordinates may be the pads' heights, or the ones that a walk has fitted to its constraints.
 //
 // The simplex method only proposes how to weigh the constraints. The ceiling is worked out from
 // those weights afterward, and is sound for any that aren't negative. So if the method stalls or
 // loses digits, a search is slower, but it misses nothing.
 import ./vectors { dot }
 
-// The room that's left under a limit, as a linear function of the heights.
+// The room that's left under a limit, as a linear function of a point.
 pub data Slack { offset: F64, slopes: List<F64> }
 
 // The margin is the least of `margins`. The `others` only have to stay at 0 or above.
 pub data Constraints {
   margins: List<Slack> where it.size > 0,
   others: List<Slack> = [],
-  // The guess would give up this much margin for each unit of height that it saves, so long as it
-  // keeps the margin that's wanted.
+  // The guess would give up this much margin for each unit that it lowers a coordinate by, so long
+  // as it keeps the margin that's wanted.
   lowering_bonus: F64 = 0.0,
 }
 
 pub data Range { low: F64, high: F64 }
 
-// No heights in the box have more than `margin`, and `heights` is a guess at the best of them. The
-// margin is minus infinity if it was found that none of them meets the `others`.
-pub data Ceiling { margin: F64, heights: List<F64> }
+// No point in the box has more than `margin`, and `guess` is about the best of them. The margin is
+// minus infinity if it was found that none of them meets the `others`.
+pub data Ceiling { margin: F64, guess: List<F64> }
 
 // This may stop early, with a looser ceiling, once that's under `wanted`.
 pub fn Constraints.ceiling(self, box: [Range], wanted: F64) -> Ceiling {
   lowered = @solve(box, wanted, @lowering_bonus)
-  if lowered.margin < wanted or @margins.all(slack => slack.at(lowered.heights) >= wanted) {
+  if lowered.margin < wanted or @margins.all(slack => slack.at(lowered.guess) >= wanted) {
     return lowered
   }
 
-  // The bonus has cost the guess too much, or has raised the ceiling over what any heights have.
+  // The bonus has cost the guess too much, or has raised the ceiling over what any point has.
   @solve(box, wanted, 0.0)
 }
 
@@ -45,16 +46,16 @@ fn Constraints.solve(self, box: [Range], wanted: F64, lowering_bonus: F64) -> Ce
     violated = tableau.most_violated() else break
     if tableau.tighten(violated) { continue }
     if @is_contradiction(box, tableau.obstacles(violated)) {
-      return Ceiling { margin: -F64.infinity(), heights: box.map(range => range.low) }
+      return Ceiling { margin: -F64.infinity(), guess: box.map(range => range.low) }
     }
 
     break
   }
 
-  first_height = @margins.size + @others.size
+  first_bound = @margins.size + @others.size
   Ceiling {
     margin: @weighted_ceiling(box, tableau.weights()),
-    heights: List.filled_by(box.size, j => box[j].low + tableau.rows[first_height + 2 * j].offset),
+    guess: List.filled_by(box.size, j => box[j].low + tableau.rows[first_bound + 2 * j].offset),
   }
 }
 
@@ -64,7 +65,7 @@ fn Constraints.weighted_ceiling(self, box: [Range], weights: [F64]) -> F64 {
   if ceiling.is_nan() { F64.infinity() } else { ceiling }
 }
 
-// If a weighted sum of the others is negative all over the box, then no heights there meet them
+// If a weighted sum of the others is negative all over the box, then no point there meets them
 // all.
 fn Constraints.is_contradiction(self, box: [Range], take weights: List<F64>) -> Bool {
   for i in 0..@margins.size { weights[i] = 0.0 }
@@ -81,17 +82,18 @@ fn Constraints.weighted_most(self, box: [Range], weights: [F64]) -> F64 {
     magnitude += weights[i] * slack.magnitude(box)
   }
 
-  blend.most(box) + rounding_allowance * magnitude
+  blend.most(box) + generous_float_error * magnitude
 }
 
-// This is far more than the relative error of the sums here, or of those that give the loads.
-const rounding_allowance = 1e-12
+// This is far more than the relative error of the sums here, or of those that give the loads. A
+// ceiling that's a hair too high only rules out a little less.
+const generous_float_error = 1e-12
 
 const pivots_per_column = 10
 const least_pivot = 1e-9
 const least_violation = 1e-7
 
-pub fn Slack.at(self, heights: [F64]) -> F64 { @offset + dot(@slopes, heights) }
+pub fn Slack.at(self, point: [F64]) -> F64 { @offset + dot(@slopes, point) }
 
 pub fn Slack.most(self, box: [Range]) -> F64 {
   var total = @offset
@@ -120,8 +122,9 @@ fn Slack.add(edit self, other: Slack, times: F64) {
 }
 
 // The dual simplex method. The rows are the margins' excess over the margin, the others, and then
-// each height's distance from its low end and from its high end. Each is a function of the `tight`
-// rows, which are 0 at the present corner. Loosening any of those can only lower the margin.
+// each coordinate's distance from its low end and from its high end. Each is a function of the
+// `tight` rows, which are 0 at the present corner. Loosening any of those can only lower the
+// margin.
 type Tableau { rows: List<Slack>, scales: List<F64>, tight: List<Int>, margin: Slack }
 
 // Starts at the corner that's best for the margin that has the least to gain.

@@ -13,8 +13,8 @@ fn triangle() -> Constraints {
   }
 }
 
-fn has_peak(ceiling: Ceiling, margin: F64, heights: [F64]) -> Bool {
-  (ceiling.margin - margin).abs() < 1e-6 and are_close(ceiling.heights, heights, 1e-6)
+fn has_peak(ceiling: Ceiling, margin: F64, point: [F64]) -> Bool {
+  (ceiling.margin - margin).abs() < 1e-6 and are_close(ceiling.guess, point, 1e-6)
 }
 
 test "the ceiling is the best margin, wherever the box and the other constraints put it" {
@@ -27,7 +27,7 @@ test "the ceiling is the best margin, wherever the box and the other constraints
   expect has_peak(limited.ceiling(square, 0.0), 2.0, [2.0, 2.0])
 }
 
-test "a box is ruled out if its heights can't meet the others, even when each alone can be met" {
+test "a box is ruled out if its points can't meet the others, even when each alone can be met" {
   // These want x to be at least y + 3, and y to be at least 7 and then a little more.
   apart = Slack { offset: -3.0, slopes: [1.0, -1.0] }
   just = Constraints { ..triangle(), others: [apart, Slack { offset: -7.0, slopes: [0.0, 1.0] }] }
@@ -56,8 +56,8 @@ test "with no weight on any margin, nothing is ruled out" {
 type Small = Int where -9 <= it <= 9
 type Rows = List<[Small; 3]> where 1 <= it.size <= 6
 
-fn Constraints.margin_at(self, heights: [F64]) -> F64 {
-  @margins.map(slack => slack.at(heights)).min() else panic("no margins")
+fn Constraints.margin_at(self, point: [F64]) -> F64 {
+  @margins.map(slack => slack.at(point)).min() else panic("no margins")
 }
 
 test "no point is over the ceiling, and the guess reaches it" (rows: Rows, wanted: Small) {
@@ -68,7 +68,7 @@ test "no point is over the ceiling, and the guess reaches it" (rows: Rows, wante
 
   hasty = constraints.ceiling(square, F64(wanted))
   exact = constraints.ceiling(square, -F64.infinity())
-  expect (constraints.margin_at(exact.heights) - exact.margin).abs() < 1e-5
+  expect (constraints.margin_at(exact.guess) - exact.margin).abs() < 1e-5
   lowered = Constraints { ..constraints, lowering_bonus: 0.5 }.ceiling(square, F64(wanted))
   expect lowered.margin >= exact.margin - 1e-5
   for x in 0..=10 {
@@ -82,9 +82,7 @@ test "a box is kept if a point meets the others, and only if its guess does" (ro
   others = rows.map(row => Slack { offset: F64(3 * row[0]), slopes: [F64(row[1]), F64(row[2])] })
   constraints = Constraints { ..triangle(), others }
   ceiling = constraints.ceiling(square, -99.0)
-  if ceiling.margin >= -99.0 {
-    expect others.all(slack => slack.at(ceiling.heights) > -1e-5)
-  }
+  if ceiling.margin >= -99.0 { expect others.all(slack => slack.at(ceiling.guess) > -1e-5) }
 
   for x in 0..=10 {
     for y in 0..=10 {
@@ -104,7 +102,7 @@ test "a box is only kept if its guess has the wanted margin" (rows: Rows, wanted
 
   ceiling = constraints.ceiling(square, F64(wanted))
   if ceiling.margin >= F64(wanted) {
-    expect constraints.margin_at(ceiling.heights) > F64(wanted) - 1e-5
+    expect constraints.margin_at(ceiling.guess) > F64(wanted) - 1e-5
   }
 }
 

@@ -28,7 +28,7 @@ pub fn fit(
     pad = unfitted.pop() else return stacks
 
     tallest_um = goal.tallest_um(pad)
-    ideal_um = ceiling.heights[pad].round().to_int_clamped(0, tallest_um)
+    ideal_um = ceiling.guess[pad].round().to_int_clamped(0, tallest_um)
     (stack, height_um) = take_stacks(edit left, goal.abreast(pad), ideal_um, tallest_um, edit rng)
     stacks[pad] = stack
     box[pad] = Range { low: F64(height_um), high: F64(height_um) }

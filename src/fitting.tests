@@ -1,10 +1,10 @@
 import ./ceiling { Slack }
-import ./goals { Scale, add_stacks, random_goal }
+import ./goals { GoalSize, add_stacks, random_goal }
 
 test "fitted stacks fit on their pads, and don't overdraw the stock" (seed: u64) {
   var rng = random.new(seed), ceilings = 0
-  scale = Scale { bearings: 6, movable: 5, kinds: rng.below(13), most_of_a_kind: 4, rungs: 20 }
-  var goal = random_goal(edit rng, scale)
+  size = GoalSize { bearings: 6, movable: 5, kinds: rng.below(13), most_of_a_kind: 4, rungs: 20 }
+  var goal = random_goal(edit rng, size)
   if each(false, true) { add_stacks(edit rng, edit goal, 8) }
 
   // This wants every bearing as high as it can go.

@@ -10,7 +10,7 @@ import ./stock { Shim }
 
 // Up to `movable` of the bearings can be raised, each by at most `rungs` times a unit of thickness.
 // So can the feet of each body.
-pub data Scale {
+pub data GoalSize {
   bearings: Size,
   movable: Size,
   kinds: Size,
@@ -101,31 +101,31 @@ fn random_condition(edit rng: Rng, shaft: Shaft, name: Str) -> Condition {
 
 // The limits are set around the loads at some heights, which the stock may or may not make. So many
 // goals are only just possible, or only just impossible.
-pub fn random_goal(edit rng: Rng, scale: Scale) -> Goal {
-  var shaft = random_shaft(edit rng, scale.bearings, scale.thickening)
-  add_bodies(edit rng, edit shaft, scale.bodies)
+pub fn random_goal(edit rng: Rng, size: GoalSize) -> Goal {
+  var shaft = random_shaft(edit rng, size.bearings, size.thickening)
+  add_bodies(edit rng, edit shaft, size.bodies)
   conditions = List.filled_by(rng.between(1, 4), c => random_condition(edit rng, shaft, "{c}"))
   loadings = loadings_of(shaft, conditions)
 
   unit_um = rng.between(1, 40)
-  shims = List.filled_by(scale.kinds, _ => Shim {
-    thickness_um: unit_um * rng.between(1, scale.rungs / 2),
-    count: rng.below(scale.most_of_a_kind + 1),
+  shims = List.filled_by(size.kinds, _ => Shim {
+    thickness_um: unit_um * rng.between(1, size.rungs / 2),
+    count: rng.below(size.most_of_a_kind + 1),
   })
 
-  var tallest_um = List.filled(scale.bearings, 0), aim_um = List.filled(scale.bearings, 0)
-  var movable = List.filled_by(scale.bearings, i => i).filter(i => shaft.body_under(i) is none)
+  var tallest_um = List.filled(size.bearings, 0), aim_um = List.filled(size.bearings, 0)
+  var movable = List.filled_by(size.bearings, i => i).filter(i => shaft.body_under(i) is none)
   rng.shuffle(edit movable)
-  for i in movable.first_items(scale.movable) {
-    tallest_um[i] = unit_um * (scale.rungs - rng.below(3)) - rng.below(2)
-    aim_um[i] = unit_um * rng.below(scale.rungs)
+  for i in movable.first_items(size.movable) {
+    tallest_um[i] = unit_um * (size.rungs - rng.below(3)) - rng.below(2)
+    aim_um[i] = unit_um * rng.below(size.rungs)
   }
 
   feet_um =
-    shaft.bodies.map(_ => [unit_um * rng.below(scale.rungs), unit_um * rng.below(scale.rungs)])
+    shaft.bodies.map(_ => [unit_um * rng.below(size.rungs), unit_um * rng.below(size.rungs)])
   aimed = loadings.map(loading => loading.report(pads.join(aim_um, feet_um)))
   room_n = [1, 30, 1000, 10_000][rng.below(4)]
-  limits = List.filled_by(scale.bearings, i => {
+  limits = List.filled_by(size.bearings, i => {
     loads_n = aimed.map(report => Int(report.bearings[i].load_n)).sorted()
     Limits {
       min_load_n: max(loads_n[0] - rng.below(room_n), 0),
@@ -134,9 +134,9 @@ pub fn random_goal(edit rng: Rng, scale: Scale) -> Goal {
     }
   })
 
-  body_limits = List.filled_by(scale.bodies, b => {
+  body_limits = List.filled_by(size.bodies, b => {
     flanges = aimed.map(report => report.flanges[b])
-    max_shims_um = unit_um * (scale.rungs - rng.below(2)) - rng.below(2)
+    max_shims_um = unit_um * (size.rungs - rng.below(2)) - rng.below(2)
     limits_near(edit rng, shaft.bodies[b], feet_um[b], flanges, max_shims_um)
   })
 

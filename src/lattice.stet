@@ -21,8 +21,9 @@ const rungs_scanned_per_step = 8
 // A shape's thinnest parts are let in a little at a time, which keeps the basis's entries small.
 const least_widths = [1.0, 1e-1, 1e-2, 1e-3, 1e-4, 1e-5, 1e-6, 1e-7]
 
-// This is over the relative error of a sum with a term for each pad, here and in a load.
-const rounding_allowance = 2e-14
+// This is over the relative error of a sum with a term for each pad, here and in a load. It's kept
+// small, since a walk has to visit all the heights that it lets past a limit.
+const tight_float_error = 2e-14
 
 // The heights of a pad that can be raised are all whole numbers of one unit. `is_made[n]` says
 // whether n units is one of them.
@@ -135,7 +136,7 @@ fn Frame.restate(self, constraints: Constraints) -> Constraints? {
   var others = List<Slack>()
   for given in constraints.others {
     var slack = @restate_slack(given)
-    slack.offset += rounding_allowance * given.magnitude(reach)
+    slack.offset += tight_float_error * given.magnitude(reach)
     if slack.most(box) < 0.0 { return none }
     if slack.least(box) >= 0.0 { continue }
 
@@ -229,7 +230,7 @@ fn Lattice.promising_split(self, region: Region, axis: Size) -> Split? {
     .filter(((i, _, _)) => loose.all(c => @frame.axes[c][i] == 0))
 
   Rungs { first, last } = region[axis]
-  ideal = ceiling.heights[axis]
+  ideal = ceiling.guess[axis]
   nearest = ideal.round().to_int_clamped(first, last)
   for distance in 0..=max(nearest - first, last - nearest) {
     for rung in [nearest - distance, nearest + distance] {

@@ -5,19 +5,19 @@ import ./flange { Forces }
 import ./refusal { Refusal }
 import ./shaft { Bearing, Body, max_bearings }
 
-// Past this, a float's rounding could begin to show in a whole number of newtons.
-const max_newtons = 1_000_000_000_000
+// Past this, a float's own error could begin to show in a whole number.
+const max_rounded = 1_000_000_000_000
 
-pub type Newtons = Int where -max_newtons <= it <= max_newtons
+// A force in whole newtons, or a moment in whole newton meters.
+pub type Rounded = Int where -max_rounded <= it <= max_rounded
 
-pub data BearingLoad { name: Text, load_n: Newtons, pulls_down: Bool }
+pub data BearingLoad { name: Text, load_n: Rounded, pulls_down: Bool }
 
-// A moment is rounded as a force is, and has the same range.
-pub data FlangeLoad { name: Text, shear_n: Newtons, moment_nm: Newtons }
+pub data FlangeLoad { name: Text, shear_n: Rounded, moment_nm: Rounded }
 
 pub type LoadReport {
   pub readonly condition: Text,
-  pub readonly total_weight_n: Newtons,
+  pub readonly total_weight_n: Rounded,
   pub readonly tolerance_n: Size,
   pub readonly bearings: List<BearingLoad> where it.size <= max_bearings,
   pub readonly flanges: List<FlangeLoad>,
@@ -70,11 +70,11 @@ pub fn LoadReport.new(
 
   var rows = List<BearingLoad>()
   for i, bearing in bearings {
-    load_n = whole_newtons(loads_n[i])
+    load_n = rounded(loads_n[i])
     rows.push(BearingLoad { name: bearing.name, load_n, pulls_down: load_n < 0 })
   }
 
-  total_weight_n = whole_newtons(weight_n)
+  total_weight_n = rounded(weight_n)
   tolerance_n = rows.size
   if (rows.sum(row => Int(row.load_n)) - total_weight_n).abs() > tolerance_n {
     fail Refusal { code: :imprecise, message: "the loads don't balance within {tolerance_n} N" }
@@ -82,21 +82,21 @@ pub fn LoadReport.new(
 
   flanges = List.filled_by(bodies.size, b => FlangeLoad {
     name: bodies[b].name,
-    shear_n: whole_newtons(forces[b].shear_n),
-    moment_nm: whole_newtons(forces[b].moment_nm),
+    shear_n: rounded(forces[b].shear_n),
+    moment_nm: rounded(forces[b].moment_nm),
   })
 
   LoadReport { condition, total_weight_n, tolerance_n, bearings: rows, flanges }
 }
 
-spec fn is_rounded(whole_n: Newtons, force_n: F64) -> Bool { F64(whole_n) == force_n.round() }
+spec fn is_rounded(whole: Rounded, value: F64) -> Bool { F64(whole) == value.round() }
 
-fn whole_newtons(force_n: F64) -> Newtons {
-  claim if succeeds { is_rounded(result, force_n) }
-  claim if force_n.abs() <= 1e12 { succeeds }
+fn rounded(value: F64) -> Rounded {
+  claim if succeeds { is_rounded(result, value) }
+  claim if value.abs() <= 1e12 { succeeds }
 
-  force_n.round().to_int(-max_newtons, max_newtons)
-    else fail Refusal { code: :imprecise, message: "a load is over {max_newtons} N" }
+  value.round().to_int(-max_rounded, max_rounded)
+    else fail Refusal { code: :imprecise, message: "a load is over {max_rounded} N" }
 }
 
 // Returns how much can be taken off a force while it's still reported as `least_n` or more. That's

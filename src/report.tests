@@ -47,7 +47,7 @@ test "a force has room over a limit exactly when it's reported as at least that"
   for added_n in [0.0, 0.4 * gap_n, 0.5 * gap_n, 0.6 * gap_n, 3.0 * gap_n, 2e-4, 9.0] {
     for change_n in [added_n, -added_n] {
       expect (room_over_n(force_n, limit_n, [added_n]) + change_n >= 0.0)
-        == (whole_newtons(force_n + change_n) >= limit_n)
+        == (rounded(force_n + change_n) >= limit_n)
     }
   }
 }

@@ -34,7 +34,7 @@ const lowering_bonus_n_per_um = 1e-4
 
 // A load or a moment is rounded to whole units before it's judged, which can add this much to its
 // room. The last digit covers the error in a Slack's offset.
-const rounding_n = 0.501
+const generous_rounding = 0.501
 
 // How a search that ran to its end came out. It's `inconclusive` if some promising heights were
 // passed over, because it took too long to tell whether the stock could make them.
@@ -166,7 +166,7 @@ fn body_slacks(goal: Goal, body: Size) -> List<Slack> {
     slacks.append(tilt.slacks(0.0))
   }
 
-  slacks + flange_windows(goal, body).flat_map(window => window.slacks(rounding_n))
+  slacks + flange_windows(goal, body).flat_map(window => window.slacks(generous_rounding))
 }
 
 // A quantity that has to stay from `low` to `high`. Shims change it by the same amount in every
@@ -349,7 +349,7 @@ fn Search.try_fitting(edit self) -> Choice? {
   var ceilings = @effort.ceilings_per_fitting, found: Choice? = none
   while ceilings > 0 {
     wanted_n = if found is some(best) { best.margin_n + 1 } else { @wanted_n() }
-    unrounded_n = F64(wanted_n) - rounding_n
+    unrounded_n = F64(wanted_n) - generous_rounding
     stacks = fitting.fit(@problem.goal, @problem.constraints, unrounded_n, edit @rng, edit ceilings)
       else continue
     if @problem.goal.judge(stacks) is some(choice) and choice.margin_n >= wanted_n {
@@ -425,9 +425,9 @@ fn Problem.promising_um(self, region: Region, wanted_n: Int) -> List<F64>? {
     return none
   }
 
-  unrounded_n = F64(wanted_n) - rounding_n
+  unrounded_n = F64(wanted_n) - generous_rounding
   ceiling = @constraints.ceiling(@ranges(region), unrounded_n)
-  if ceiling.margin < unrounded_n { none } else { ceiling.heights }
+  if ceiling.margin < unrounded_n { none } else { ceiling.guess }
 }
 
 // Splits at the rung that's nearest to a pad's ideal height. It takes the pad where rounding to

@@ -1,6 +1,6 @@
 import random { Rng }
 import ./choice { BodyLimits, Limits }
-import ./goals { Scale, add_stacks, random_goal }
+import ./goals { GoalSize, add_stacks, random_goal }
 import ./loading { Condition, Loading }
 import ./samples { bar, kit, loadings_of, on_hulls, short_spans_goal }
 import ./shaft { Load }
@@ -168,7 +168,7 @@ test "the ceiling never rules out heights that have the wanted margin" (seed: u6
   set_time_limit(120s)
   var rng = random.new(seed)
   bearings = [2, 3, 5, 8, 13, 32][rng.below(6)]
-  var goal = random_goal(edit rng, Scale {
+  var goal = random_goal(edit rng, GoalSize {
     bearings,
     movable: rng.between(1, bearings),
     kinds: rng.between(1, 12),
@@ -195,7 +195,7 @@ test "the ceiling never rules out heights that are right at their bodies' limits
   set_time_limit(120s)
   var rng = random.new(seed)
   bearings = [2, 3, 5, 8, 13, 32][rng.below(6)]
-  var goal = random_goal(edit rng, Scale {
+  var goal = random_goal(edit rng, GoalSize {
     bearings,
     movable: rng.between(0, bearings),
     kinds: rng.between(1, 12),
@@ -242,7 +242,7 @@ test "a walk never rules out heights that have no room at all" (seed: u64) {
   set_time_limit(120s)
   var rng = random.new(seed)
   bearings = [2, 3, 4, 4, 5, 8, 13, 32][rng.below(8)]
-  var goal = random_goal(edit rng, Scale {
+  var goal = random_goal(edit rng, GoalSize {
     bearings,
     movable: rng.between(1, 8),
     kinds: rng.between(1, 3),
@@ -283,8 +283,8 @@ test "a walk never rules out heights that have no room at all" (seed: u64) {
 test "the stacks of a pad that can't be raised change no choice" (seed: u64) {
   set_time_limit(120s)
   var rng = random.new(seed)
-  scale = Scale { bearings: 8, movable: 4, kinds: 4, most_of_a_kind: 3, rungs: 20, bodies: 1 }
-  var goal = random_goal(edit rng, scale)
+  size = GoalSize { bearings: 8, movable: 4, kinds: 4, most_of_a_kind: 3, rungs: 20, bodies: 1 }
+  var goal = random_goal(edit rng, size)
   goal.body_limits = [BodyLimits {}]
   for edit limits in goal.limits {
     limits.max_load_n += 100_000

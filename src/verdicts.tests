@@ -1,7 +1,7 @@
 // Checks what searches conclude against every use of the shims, on shafts like a real ship's.
 import random { Rng }
 import ./choice { Choice, Goal }
-import ./goals { Scale, add_stacks, pooled, random_goal }
+import ./goals { GoalSize, add_stacks, pooled, random_goal }
 import ./search { Effort, Search, Verdict }
 import ./stock { Shim }
 
@@ -114,23 +114,23 @@ fn checked_verdict(goal: Goal, effort: Effort, widest_n: Int) -> Verdict {
   verdict
 }
 
-const scales = [
-  Scale { bearings: 2, movable: 2, kinds: 2, most_of_a_kind: 3, rungs: 9 },
-  Scale { bearings: 3, movable: 3, kinds: 4, most_of_a_kind: 6, rungs: 16 },
-  Scale { bearings: 5, movable: 2, kinds: 12, most_of_a_kind: 1000, rungs: 60 },
-  Scale { bearings: 5, movable: 4, kinds: 4, most_of_a_kind: 3, rungs: 10 },
-  Scale { bearings: 6, movable: 6, kinds: 3, most_of_a_kind: 4, rungs: 5 },
-  Scale { bearings: 9, movable: 5, kinds: 4, most_of_a_kind: 2, rungs: 6 },
-  Scale { bearings: 32, movable: 3, kinds: 3, most_of_a_kind: 4, rungs: 7 },
+const sizes = [
+  GoalSize { bearings: 2, movable: 2, kinds: 2, most_of_a_kind: 3, rungs: 9 },
+  GoalSize { bearings: 3, movable: 3, kinds: 4, most_of_a_kind: 6, rungs: 16 },
+  GoalSize { bearings: 5, movable: 2, kinds: 12, most_of_a_kind: 1000, rungs: 60 },
+  GoalSize { bearings: 5, movable: 4, kinds: 4, most_of_a_kind: 3, rungs: 10 },
+  GoalSize { bearings: 6, movable: 6, kinds: 3, most_of_a_kind: 4, rungs: 5 },
+  GoalSize { bearings: 9, movable: 5, kinds: 4, most_of_a_kind: 2, rungs: 6 },
+  GoalSize { bearings: 32, movable: 3, kinds: 3, most_of_a_kind: 4, rungs: 7 },
 ]
 
-const scales_with_bodies = [
-  Scale { bearings: 2, movable: 1, kinds: 2, most_of_a_kind: 5, rungs: 6, bodies: 1 },
-  Scale { bearings: 4, movable: 0, kinds: 12, most_of_a_kind: 1000, rungs: 40, bodies: 1 },
-  Scale { bearings: 5, movable: 1, kinds: 4, most_of_a_kind: 6, rungs: 12, bodies: 1 },
-  Scale { bearings: 6, movable: 3, kinds: 4, most_of_a_kind: 5, rungs: 5, bodies: 1 },
-  Scale { bearings: 7, movable: 1, kinds: 3, most_of_a_kind: 9, rungs: 4, bodies: 2 },
-  Scale { bearings: 9, movable: 0, kinds: 3, most_of_a_kind: 6, rungs: 3, bodies: 3 },
+const sizes_with_bodies = [
+  GoalSize { bearings: 2, movable: 1, kinds: 2, most_of_a_kind: 5, rungs: 6, bodies: 1 },
+  GoalSize { bearings: 4, movable: 0, kinds: 12, most_of_a_kind: 1000, rungs: 40, bodies: 1 },
+  GoalSize { bearings: 5, movable: 1, kinds: 4, most_of_a_kind: 6, rungs: 12, bodies: 1 },
+  GoalSize { bearings: 6, movable: 3, kinds: 4, most_of_a_kind: 5, rungs: 5, bodies: 1 },
+  GoalSize { bearings: 7, movable: 1, kinds: 3, most_of_a_kind: 9, rungs: 4, bodies: 2 },
+  GoalSize { bearings: 9, movable: 0, kinds: 3, most_of_a_kind: 6, rungs: 3, bodies: 3 },
 ]
 
 fn starved(edit rng: Rng) -> Effort {
@@ -154,7 +154,7 @@ fn walking(edit rng: Rng) -> Effort {
 }
 
 // Returns the verdicts on one goal, with the usual effort and with far too little.
-fn checked_verdicts(seed: u64, among: [Scale], has_stacks: Bool = false) -> (Verdict, Verdict) {
+fn checked_verdicts(seed: u64, among: [GoalSize], has_stacks: Bool = false) -> (Verdict, Verdict) {
   var rng = random.new(seed)
   var goal = random_goal(edit rng, among[rng.below(among.size)])
   if has_stacks { add_stacks(edit rng, edit goal, [2, 4, 8][rng.below(3)]) }
@@ -174,12 +174,12 @@ fn checked_verdicts(seed: u64, among: [Scale], has_stacks: Bool = false) -> (Ver
 
 test "a verdict is true, however little effort the search may make" (seed: u64) {
   set_time_limit(120s)
-  _ = checked_verdicts(seed, scales)
+  _ = checked_verdicts(seed, sizes)
 }
 
 test "verdicts are true of 300 fixed goals, among which each verdict is common" {
   set_time_limit(120s)
-  verdicts = List.filled_by(300, seed => checked_verdicts(u64(seed), scales))
+  verdicts = List.filled_by(300, seed => checked_verdicts(u64(seed), sizes))
   for verdict in Verdict.all {
     expect verdicts.count(((_, starved)) => starved == verdict) >= 30
   }
@@ -187,12 +187,12 @@ test "verdicts are true of 300 fixed goals, among which each verdict is common" 
 
 test "a verdict is true of feet and bearings together, within the bodies' limits" (seed: u64) {
   set_time_limit(120s)
-  _ = checked_verdicts(seed, scales_with_bodies)
+  _ = checked_verdicts(seed, sizes_with_bodies)
 }
 
 test "verdicts are true of 300 fixed goals with bodies, among which each verdict is common" {
   set_time_limit(120s)
-  verdicts = List.filled_by(300, seed => checked_verdicts(u64(seed), scales_with_bodies))
+  verdicts = List.filled_by(300, seed => checked_verdicts(u64(seed), sizes_with_bodies))
   for verdict in Verdict.all {
     expect verdicts.count(((_, starved)) => starved == verdict) >= 30
   }
@@ -200,13 +200,13 @@ test "verdicts are true of 300 fixed goals with bodies, among which each verdict
 
 test "a verdict is true of the plates that all the stacks take" (seed: u64) {
   set_time_limit(120s)
-  _ = checked_verdicts(seed, scales[..] + scales_with_bodies, has_stacks: true)
+  _ = checked_verdicts(seed, sizes[..] + sizes_with_bodies, has_stacks: true)
 }
 
 test "verdicts are true of 300 fixed goals with stacks, among which each verdict is common" {
   set_time_limit(120s)
   verdicts = List.filled_by(300, seed => {
-    checked_verdicts(u64(seed), scales[..] + scales_with_bodies, has_stacks: true)
+    checked_verdicts(u64(seed), sizes[..] + sizes_with_bodies, has_stacks: true)
   })
 
   for verdict in Verdict.all {
@@ -235,7 +235,7 @@ fn in_boxes(edit rng: Rng, shims: [Shim]) -> List<Shim> {
 test "a search is refused, or is true of all the plates, however they're boxed" {
   set_time_limit(120s)
   var rng = random.new(u64(each(0..300)))
-  among = scales[..] + scales_with_bodies
+  among = sizes[..] + sizes_with_bodies
   var goal = random_goal(edit rng, among[rng.below(among.size)])
   has_stacks = each(false, true)
   if has_stacks { add_stacks(edit rng, edit goal, [2, 4, 8][rng.below(3)]) }
