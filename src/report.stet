@@ -98,18 +98,3 @@ fn rounded(value: F64) -> Rounded {
   value.round().to_int(-max_rounded, max_rounded)
     else fail Refusal { code: :imprecise, message: "a load is over {max_rounded} N" }
 }
-
-// Returns how much can be taken off a force while it's still reported as `least_n` or more. That's
-// negative if something has to be added. The force only changes by whole multiples of `gains`.
-pub fn room_over_n(force_n: F64, least_n: Int, gains: [F64]) -> F64 {
-  // A half is rounded away from 0, and the next float isn't. A sum becomes the nearer of the two.
-  half_n = F64(least_n) - 0.5
-  next_n = half_n.nextafter(0.0)
-  room_n = ((force_n - half_n) + (force_n - next_n)) / 2.0
-
-  // A sum that's midway becomes the half. If that's too low, so is all up to the next possible sum.
-  if half_n > 0.0 { return room_n }
-  var grain_n = (next_n - half_n) / 4.0
-  while gains.any(gain => gain.abs().floor_mod(grain_n) > 0.0) { grain_n /= 2.0 }
-  room_n - grain_n / 2.0
-}

@@ -38,16 +38,3 @@ test "a flange's numbers are rounded, or refused if they're too large to be exac
     ..,
   }
 }
-
-test "a force has room over a limit exactly when it's reported as at least that" (least_n: i32) {
-  half_n = F64(each(Int(least_n), 0, 1)) - 0.5
-  limit_n = (half_n + 0.5).to_int() else panic("it's whole")
-  gap_n = (half_n - half_n.nextafter(0.0)).abs()
-  force_n = half_n + each(0.0, gap_n, -gap_n, 1e-4, -1e-4, 7.25, -7.25)
-  for added_n in [0.0, 0.4 * gap_n, 0.5 * gap_n, 0.6 * gap_n, 3.0 * gap_n, 2e-4, 9.0] {
-    for change_n in [added_n, -added_n] {
-      expect (room_over_n(force_n, limit_n, [added_n]) + change_n >= 0.0)
-        == (rounded(force_n + change_n) >= limit_n)
-    }
-  }
-}

@@ -1,13 +1,13 @@
 // Searches for the shims that keep the loads furthest from their limits, by branch and bound. It
 // works in short batches, so that its caller can stream what it finds and stop it at any time.
 import random { Rng }
-import ./ceiling { Constraints, Range, Slack }
+import ./ceiling { Constraints, Range }
 import ./choice { Choice, Goal }
+import ./constraints { for_ceiling, for_walk }
 import ./fitting
 import ./lattice { Start, Walk }
-import ./pads
 import ./region { Region, Rungs, Split, is_point }
-import ./report { room_over_n }
+import ./rounding
 import ./stock { Lift, Sharing, Stack, Stock, bulk_um, can_be_made, taken_um }
 
 part proofs/search
@@ -27,14 +27,6 @@ pub data Effort {
 }
 
 const steps_per_region = 500
-
-// Lifting or tilting the whole shaft changes no load, so many heights often tie. This leads the
-// search to the lowest of them, which take the least from the stock.
-const lowering_bonus_n_per_um = 1e-4
-
-// A load or a moment is rounded to whole units before it's judged, which can add this much to its
-// room. The last digit covers the error in a Slack's offset.
-const generous_rounding = 0.501
 
 // How a search that ran to its end came out. It's `inconclusive` if some promising heights were
 // passed over, because it took too long to tell whether the stock could make them.
@@ -125,108 +117,10 @@ pub fn Search.new(take goal: Goal, effort: Effort = Effort {}) -> Search {
 
   // The shaft is tried as it stands first, so that its owner hears if that would do.
   everything = ladders.map(ladder => Rungs { first: 0, last: ladder.size - 1 })
-  constraints = constraints_of(goal, stock)
+  constraints = for_ceiling(goal, stock)
   problem = Frozen.of(Problem { goal, stock, ladders, constraints })
   proof all_is_held(problem, everything)
   Search { problem, pending: [everything, everything.map(_ => unshimmed)], effort }
-}
-
-fn constraints_of(goal: Goal, stock: Stock) -> Constraints {
-  margins = load_windows(goal, 0).flat_map(window => window.slacks(0.0))
-  var others = stock_slacks(goal, stock)
-  for body in 0..goal.body_limits.size { others.append(body_slacks(goal, body)) }
-  Constraints { margins, others, lowering_bonus: lowering_bonus_n_per_um }
-}
-
-// The pads can't take more than the stock has, whether it's counted in single shims or in whole
-// sets of a kind. Without the sets, a search would chase heights that need the shims that are left
-// over.
-fn stock_slacks(goal: Goal, stock: Stock) -> List<Slack> {
-  // Even the slope of a pad that can't move could break a tie, so it counts as having one stack.
-  abreast = List.filled_by(goal.pad_count(), pad => {
-    if goal.tallest_um(pad) == 0 { 1 } else { Int(goal.abreast(pad)) }
-  })
-
-  largest_set = abreast.max() else panic("a shaft has bearings")
-  List.filled_by(largest_set, at => {
-    set = at + 1
-    Slack { offset: F64(stock.total_um(set)), slopes: abreast.map(count => -F64(count / set)) }
-  })
-}
-
-// A body's limits have to be met, but they're no part of the margin.
-fn body_slacks(goal: Goal, body: Size) -> List<Slack> {
-  limits = goal.body_limits[body]
-  var slacks = List<Slack>()
-  if limits.max_step_um(goal.shaft().bodies[body]) is some(most_um) {
-    var feet = List.filled(goal.body_limits.size, [0.0, 0.0])
-    feet[body] = [-1.0, 1.0]
-    step = pads.join(List.filled(goal.limits.size, 0.0), feet)
-    tilt = Window { low: -most_um, high: most_um, unshimmed: [0.0], gains: step }
-    slacks.append(tilt.slacks(0.0))
-  }
-
-  slacks + flange_windows(goal, body).flat_map(window => window.slacks(generous_rounding))
-}
-
-// A quantity that has to stay from `low` to `high`. Shims change it by the same amount in every
-// condition, so only the least and the most of its unshimmed values can matter.
-data Window { low: Int, high: Int, unshimmed: List<F64>, gains: List<F64> }
-
-fn load_windows(goal: Goal, margin_n: Int) -> List<Window> {
-  List.filled_by(goal.limits.size, i => Window {
-    low: goal.limits[i].min_load_n + margin_n,
-    high: goal.limits[i].max_load_n - margin_n,
-    unshimmed: goal.loadings.map(loading => loading.unshimmed_loads_n[i]),
-    gains: goal.loadings[0].stiffness.gains[i],
-  })
-}
-
-fn flange_windows(goal: Goal, body: Size) -> List<Window> {
-  limits = goal.body_limits[body]
-  gains = goal.loadings[0].stiffness.flange_gains[body]
-  flanges = goal.loadings.map(loading => loading.unshimmed_flanges[body])
-  var windows = List<Window>()
-  if limits.max_shear_n is some(most_n) {
-    shears_n = flanges.map(each => each.shear_n)
-    windows.push(Window { low: -most_n, high: most_n, unshimmed: shears_n, gains: gains.shear_n })
-  }
-
-  if limits.max_moment_nm is some(most_nm) {
-    moments_nm = flanges.map(each => each.moment_nm)
-    windows.push(Window {
-      low: -most_nm,
-      high: most_nm,
-      unshimmed: moments_nm,
-      gains: gains.moment_nm,
-    })
-  }
-
-  windows
-}
-
-// Returns the room that the quantity has on each side, if it may go `beyond` its limits.
-fn Window.slacks(self, beyond: F64) -> List<Slack> {
-  (least, most) = @extremes()
-  @sides(least - (F64(@low) - beyond), F64(@high) + beyond - most)
-}
-
-// Returns just the room that it has if it's rounded before it's compared with its limits.
-fn Window.rounded_slacks(self) -> List<Slack> {
-  (least, most) = @extremes()
-  @sides(room_over_n(least, @low, @gains), room_over_n(-most, -@high, @gains))
-}
-
-fn Window.extremes(self) -> (F64, F64) {
-  values = @unshimmed.sorted_by(value => value)
-  (values[0], values[values.size - 1])
-}
-
-fn Window.sides(self, over_low: F64, under_high: F64) -> List<Slack> {
-  [
-    Slack { offset: over_low, slopes: @gains },
-    Slack { offset: under_high, slopes: @gains.map(gain => -gain) },
-  ]
 }
 
 // Returns none while there's more to try.
@@ -333,12 +227,8 @@ fn Search.begin_walk(edit self) {
   }
 }
 
-// The walk is through the heights that have the wanted margin, once loads and flanges are rounded.
 fn Problem.start_walk(self, wanted_n: Int) -> Start {
-  var windows = load_windows(@goal, wanted_n)
-  for body in 0..@goal.body_limits.size { windows.append(flange_windows(@goal, body)) }
-  others = @constraints.others + windows.flat_map(window => window.rounded_slacks())
-  lattice.start(Constraints { ..@constraints, others }, @ladders)
+  lattice.start(for_walk(@goal, @constraints, wanted_n), @ladders)
 }
 
 // Returns the best of some quick fits, if that's better than the last choice. It rules nothing out,
@@ -349,7 +239,7 @@ fn Search.try_fitting(edit self) -> Choice? {
   var ceilings = @effort.ceilings_per_fitting, found: Choice? = none
   while ceilings > 0 {
     wanted_n = if found is some(best) { best.margin_n + 1 } else { @wanted_n() }
-    unrounded_n = F64(wanted_n) - generous_rounding
+    unrounded_n = rounding.generous_floor(wanted_n)
     stacks = fitting.fit(@problem.goal, @problem.constraints, unrounded_n, edit @rng, edit ceilings)
       else continue
     if @problem.goal.judge(stacks) is some(choice) and choice.margin_n >= wanted_n {
@@ -425,7 +315,7 @@ fn Problem.promising_um(self, region: Region, wanted_n: Int) -> List<F64>? {
     return none
   }
 
-  unrounded_n = F64(wanted_n) - generous_rounding
+  unrounded_n = rounding.generous_floor(wanted_n)
   ceiling = @constraints.ceiling(@ranges(region), unrounded_n)
   if ceiling.margin < unrounded_n { none } else { ceiling.guess }
 }

@@ -2,6 +2,7 @@ import random { Rng }
 import ./choice { BodyLimits, Limits }
 import ./goals { GoalSize, add_stacks, random_goal }
 import ./loading { Condition, Loading }
+import ./pads
 import ./samples { bar, kit, loadings_of, on_hulls, short_spans_goal }
 import ./shaft { Load }
 import ./stock { Shim }
