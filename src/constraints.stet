@@ -25,7 +25,7 @@ pub fn for_ceiling(goal: Goal, stock: Stock) -> Constraints {
 
 // Narrows the ceiling's constraints to just the heights that have the wanted margin, once loads and
 // flanges are rounded. So each flange is in there twice. Its generous slacks rule out nothing more,
-// but a walk fits its coordinates to them all, and would come to its choices in another order.
+// but a walk fits its coordinates to them all, so leaving them out changes some choices.
 pub fn for_walk(goal: Goal, wider: Constraints, wanted_n: Int) -> Constraints {
   var windows = load_windows(goal, wanted_n)
   for body in 0..goal.body_limits.size { windows.append(flange_windows(goal, body)) }

@@ -1,16 +1,13 @@
 // Searches for the shims that keep the loads furthest from their limits, by branch and bound. It
 // works in short batches, so that its caller can stream what it finds and stop it at any time.
 import random { Rng }
-import ./ceiling { Constraints, Range }
 import ./choice { Choice, Goal }
-import ./constraints { for_ceiling, for_walk }
 import ./fitting
-import ./lattice { Start, Walk }
-import ./region { Region, Rungs, Split, is_point }
+import ./lattice { Walk }
+import ./problem { Problem }
+import ./region { Region, is_point }
 import ./rounding
-import ./stock { Lift, Sharing, Stack, Stock, bulk_um, can_be_made, taken_um }
-
-part proofs/search
+import ./stock { Stack }
 
 // How much work goes into each part of a search. None of these may make a verdict untrue. A step is
 // a small fraction of a microsecond of work.
@@ -31,13 +28,6 @@ const steps_per_region = 500
 // How a search that ran to its end came out. It's `inconclusive` if some promising heights were
 // passed over, because it took too long to tell whether the stock could make them.
 pub type Verdict = best | impossible | inconclusive
-
-// `ladders` has the heights that each pad could have, lowest first. A region has a run of each.
-type Problem { goal: Goal, stock: Stock, ladders: List<List<Int>>, constraints: Constraints }
-  claim @stock.shims == @goal.shims and are_ladders(@ladders, @goal)
-  claim @goal.spares_bodies()
-
-const unshimmed = Rungs { first: 0, last: 0 }
 
 pub type Search {
   problem: Frozen<Problem>,
@@ -63,32 +53,6 @@ pub type Search {
     @problem.has_ahead(walk, wanted_after_n(@best_n))
   }
 
-// The proofs of a verdict suppose this, which rests on floats and is only tested: the ceiling never
-// rules out a region in which some heights have the margin that's wanted.
-spec fn Problem.has_sound_ceiling(self) -> Bool {
-  every region: Region {
-    every wanted_n: Int {
-      if @promising_um(region, wanted_n) returns none { @lacks(region, wanted_n) }
-    }
-  }
-}
-
-// They suppose the same of a walk: it starts with all such heights ahead of it, and never rules out
-// a region that holds one.
-spec fn Problem.has_sound_walks(self) -> Bool {
-  every wanted_n: Int {
-    if @start_walk(wanted_n) returns start {
-      match start {
-        :walk(walk) => @has_ahead(walk, wanted_n)
-        :no_heights => @has_pending([], wanted_n)
-        :too_many_pads => true
-      }
-    }
-  }
-}
-
-spec fn Problem.is_sound(self) -> Bool { @has_sound_ceiling() and @has_sound_walks() }
-
 // No use of the stock has a margin over 1% wider than `last_n`, or with none, meets the limits.
 pub spec fn Search.has_nothing_over(self, last_n: Int?) -> Bool {
   if @problem.is_sound() {
@@ -110,17 +74,9 @@ pub spec fn Search.goal(self) -> Goal { @problem.goal }
 pub fn Search.new(take goal: Goal, effort: Effort = Effort {}) -> Search {
   claim if succeeds { identical(result.goal(), goal) and result.best_n is none }
 
-  goal.validate()
-  tallest = goal.lifts(List.filled_by(goal.pad_count(), pad => Int(goal.tallest_um(pad))))
-  stock = Stock(goal.shims, tallest)
-  ladders = tallest.map(lift => stock.heights_um(lift.um, lift.abreast))
-
-  // The shaft is tried as it stands first, so that its owner hears if that would do.
-  everything = ladders.map(ladder => Rungs { first: 0, last: ladder.size - 1 })
-  constraints = for_ceiling(goal, stock)
-  problem = Frozen.of(Problem { goal, stock, ladders, constraints })
-  proof all_is_held(problem, everything)
-  Search { problem, pending: [everything, everything.map(_ => unshimmed)], effort }
+  problem = Frozen.of(Problem(goal))
+  pending = problem.first_regions()
+  Search { problem, pending, effort }
 }
 
 // Returns none while there's more to try.
@@ -131,6 +87,10 @@ pub fn Search.verdict(self) -> Verdict? {
   if not @pending.is_empty() { return none }
   if @best_passed_over_n >= @wanted_n() { return :inconclusive }
   if @best_n is none { :impossible } else { :best }
+}
+
+spec fn wanted_after_n(best_n: Int?) -> Int {
+  if best_n is some(margin_n) { margin_n + margin_n / 100 + 1 } else { 0 }
 }
 
 // A new choice has to beat the last one's margin by over 1%. Smaller gains would mean nothing on a
@@ -227,10 +187,6 @@ fn Search.begin_walk(edit self) {
   }
 }
 
-fn Problem.start_walk(self, wanted_n: Int) -> Start {
-  lattice.start(for_walk(@goal, @constraints, wanted_n), @ladders)
-}
-
 // Returns the best of some quick fits, if that's better than the last choice. It rules nothing out,
 // but a good choice lets the ceiling rule out far more.
 fn Search.try_fitting(edit self) -> Choice? {
@@ -280,103 +236,5 @@ fn Search.divide(edit self, edit steps: Int) {
 
   wanted_n = @wanted_n()
   region = @pending.pop() else return
-  lowest_um = @problem.lowest_um(region)
-  total_um = @problem.stock.total_um(1)
-  if taken_um(@problem.goal.lifts(lowest_um), 1) > total_um {
-    proof too_tall_holds_none(@problem, region, lowest_um, total_um, wanted_n)
-    return
-  }
-
-  ideal_um = @problem.promising_um(region, wanted_n) else {
-    // This is the only place where the proof relies on the ceiling.
-    prove if @problem.has_sound_ceiling() { @problem.lacks(region, wanted_n) }
-    return
-  }
-
-  // The ceiling only knows the stock's total, and not whether its shims make the settled heights.
-  settled = region.map(rungs => if rungs.first == rungs.last { rungs } else { unshimmed })
-  settled_um = @problem.lowest_um(settled)
-  if @problem.share_out(settled_um, @effort.steps_per_preview, edit steps) is :impossible {
-    proof unmade_holds_none(@problem, region, settled_um, wanted_n)
-    return
-  }
-
-  split = @problem.best_split(region, ideal_um)
-  parts = split.parts(region)
-  proof parts_hold_all(@problem, region, split, parts)
-  @pending.append(parts)
-}
-
-// Returns a guess at the region's best heights, or none if it has none with the wanted margin.
-fn Problem.promising_um(self, region: Region, wanted_n: Int) -> List<F64>? {
-  // Between limits that are an odd number apart, the ceiling sees a last half newton on each side.
-  // A whole load can't have both.
-  if @goal.limits.any(limits => (limits.max_load_n - limits.min_load_n) / 2 < wanted_n) {
-    return none
-  }
-
-  unrounded_n = rounding.generous_floor(wanted_n)
-  ceiling = @constraints.ceiling(@ranges(region), unrounded_n)
-  if ceiling.margin < unrounded_n { none } else { ceiling.guess }
-}
-
-// Splits at the rung that's nearest to a pad's ideal height. It takes the pad where rounding to
-// there moves a load the most, since that lowers the ceiling soonest.
-fn Problem.best_split(self, region: Region, ideal_um: [F64]) -> Split {
-  claim result.is_within(region)
-
-  var best: Split? = none, most_n = 0.0
-  for pad, rungs in region {
-    if rungs.first == rungs.last { continue }
-    ladder = @ladders[pad]
-    ideal = ideal_um[pad]
-    under =
-      rungs.first + ladder[rungs.first + 1..rungs.last].partition_point(um => F64(um) <= ideal)
-    rung = if 2.0 * ideal <= F64(ladder[under] + ladder[under + 1]) { under } else { under + 1 }
-    rise_um = F64(ladder[rung]) - ideal
-    shift_n = rise_um.abs() * @shift_n_per_um(pad)
-    if best is not none and most_n >= shift_n { continue }
-    best = Split { axis: pad, rung, is_ideal_lower: rise_um >= 0.0 }
-    most_n = shift_n
-  }
-
-  best else panic("a region with one point isn't split")
-}
-
-// A bearing's shims are measured by its own load, and a foot's by the load that they move most.
-fn Problem.shift_n_per_um(self, pad: Size) -> F64 {
-  gains = @goal.loadings[0].stiffness.gains
-  if pad < gains.size { return gains[pad][pad] }
-  var most = 0.0
-  for row in gains { most = max(most, row[pad].abs()) }
-  most
-}
-
-// Lets the sharing out take up to `budget` steps, and takes those that it used off `steps`.
-fn Problem.share_out(self, heights_um: [Int], budget: Int, edit steps: Int) -> Sharing {
-  claim if result is :impossible { not can_be_made(@goal.shims, @goal.lifts(heights_um)) }
-
-  var left = budget
-  sharing = @stock.share_out(@goal.lifts(heights_um), edit left)
-  steps -= budget - left
-  sharing
-}
-
-// The stacks were shared out for these heights, which meet the goal.
-fn Problem.choice_of(self, stacks: [Stack], heights_um: [Int]) -> Choice {
-  choice = @goal.judge(stacks) else panic("the stacks don't meet the goal")
-  if choice.heights_um() != heights_um { panic("the stacks don't make their heights") }
-  choice
-}
-
-fn Problem.lowest_um(self, region: Region) -> List<Int> {
-  claim @is_lowest(region, result)
-
-  List.filled_by(region.size, i => @ladders[i][region[i].first])
-}
-
-fn Problem.ranges(self, region: Region) -> List<Range> {
-  List.filled_by(region.size, i => {
-    Range { low: F64(@ladders[i][region[i].first]), high: F64(@ladders[i][region[i].last]) }
-  })
+  @pending.append(@problem.divide(region, wanted_n, @effort.steps_per_preview, edit steps))
 }

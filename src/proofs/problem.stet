@@ -1,5 +1,5 @@
-// Why a search loses sight of no heights that would make a better choice.
-part of search
+// Why dividing a region loses sight of no heights that would make a better choice.
+part of problem
 
 // Each ladder starts at 0, rises, and has every height that its pad could be given.
 spec fn are_ladders(ladders: [List<Int>], goal: Goal) -> Bool {
@@ -10,10 +10,6 @@ spec fn are_ladders(ladders: [List<Int>], goal: Goal) -> Bool {
       }
     }
   }
-}
-
-spec fn wanted_after_n(best_n: Int?) -> Int {
-  if best_n is some(margin_n) { margin_n + margin_n / 100 + 1 } else { 0 }
 }
 
 spec fn Problem.holds(self, region: Region, heights_um: [Int]) -> Bool {
@@ -33,7 +29,20 @@ spec fn Problem.lacks(self, region: Region, wanted_n: Int) -> Bool {
   }
 }
 
-spec fn Problem.has_pending(self, pending: [Region], wanted_n: Int) -> Bool {
+// Any heights in the region that have the wanted margin are in one of the parts.
+pub spec fn Problem.is_covered(self, region: Region, parts: [Region], wanted_n: Int) -> Bool {
+  every heights_um: List<Int> {
+    every margin_n: Int {
+      if @goal.offers(heights_um, margin_n)
+          and margin_n >= wanted_n
+          and @holds(region, heights_um) {
+        any part in parts { @holds(part, heights_um) }
+      }
+    }
+  }
+}
+
+pub spec fn Problem.has_pending(self, pending: [Region], wanted_n: Int) -> Bool {
   every heights_um: List<Int> {
     every margin_n: Int {
       if @goal.offers(heights_um, margin_n) and margin_n >= wanted_n {
@@ -43,7 +52,7 @@ spec fn Problem.has_pending(self, pending: [Region], wanted_n: Int) -> Bool {
   }
 }
 
-spec fn Problem.has_ahead(self, walk: Walk, wanted_n: Int) -> Bool {
+pub spec fn Problem.has_ahead(self, walk: Walk, wanted_n: Int) -> Bool {
   every heights_um: List<Int> {
     every margin_n: Int {
       if @goal.offers(heights_um, margin_n) and margin_n >= wanted_n { walk.leads_to(heights_um) }
