@@ -156,8 +156,29 @@ fn Problem.shift_n_per_um(self, pad: Size) -> F64 {
   most
 }
 
+// Heights are `undecided` if they have the wanted margin, but it took too long to tell whether the
+// stock can make them.
+pub type Trial = better(Choice) | no_better | undecided(margin_n: Int)
+
+// Checks the heights' margin, and then shares out the stock to make them, in up to `budget` steps.
+pub fn Problem.try_heights(
+  self,
+  heights_um: [Int],
+  wanted_n: Int,
+  budget: Int,
+  edit steps: Int,
+) -> Trial {
+  margin_n = @goal.margin_n(heights_um) else return :no_better
+  if margin_n < wanted_n { return :no_better }
+  match @share_out(heights_um, budget, edit steps) {
+    :shared(stacks) => :better(@choice_of(stacks, heights_um))
+    :impossible => :no_better
+    :undecided => :undecided(margin_n)
+  }
+}
+
 // Lets the sharing out take up to `budget` steps, and takes those that it used off `steps`.
-pub fn Problem.share_out(self, heights_um: [Int], budget: Int, edit steps: Int) -> Sharing {
+fn Problem.share_out(self, heights_um: [Int], budget: Int, edit steps: Int) -> Sharing {
   claim if result is :impossible { not can_be_made(@goal.shims, @goal.lifts(heights_um)) }
 
   var left = budget
@@ -167,7 +188,7 @@ pub fn Problem.share_out(self, heights_um: [Int], budget: Int, edit steps: Int) 
 }
 
 // The stacks were shared out for these heights, which meet the goal.
-pub fn Problem.choice_of(self, stacks: [Stack], heights_um: [Int]) -> Choice {
+fn Problem.choice_of(self, stacks: [Stack], heights_um: [Int]) -> Choice {
   choice = @goal.judge(stacks) else panic("the stacks don't meet the goal")
   if choice.heights_um() != heights_um { panic("the stacks don't make their heights") }
   choice

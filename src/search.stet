@@ -4,7 +4,7 @@ import random { Rng }
 import ./choice { Choice, Goal }
 import ./fitting
 import ./lattice { Walk }
-import ./problem { Problem }
+import ./problem { Problem, Trial }
 import ./region { Region, is_point }
 import ./rounding
 import ./stock { Stack }
@@ -131,7 +131,7 @@ pub fn Search.advance(edit self) -> Choice? {
     steps -= steps_per_region
     if not is_point(@pending[@pending.size - 1]) {
       @divide(edit steps)
-    } else if @consider(edit steps) is some(choice) {
+    } else if @try_point(edit steps) is some(choice) {
       return choice
     }
   }
@@ -157,18 +157,13 @@ fn Search.try_walking(edit self) -> Choice? {
   var walk = @walk.take() else return none
   var steps = @effort.steps_per_walk
   while walk.next(edit steps) is some(heights_um) {
+    invariant @has_found(none, old self)
     invariant if @problem.has_sound_walks() { @problem.has_ahead(walk, wanted_n) }
 
-    margin_n = @problem.goal.margin_n(heights_um) else continue
-    if margin_n < wanted_n { continue }
-    match @problem.share_out(heights_um, @effort.steps_per_sharing, edit steps) {
-      :shared(stacks) => {
-        choice = @problem.choice_of(stacks, heights_um)
-        @best_n = choice.margin_n
-        return choice
-      }
-      :undecided => return none  // This walk could never give a verdict now, so it's dropped.
-      :impossible => {}
+    match @consider(heights_um, edit steps) {
+      :better(choice) => return choice
+      :undecided(_) => return none  // This walk could never give a verdict now, so it's dropped.
+      :no_better => {}
     }
   }
 
@@ -208,26 +203,23 @@ fn Search.try_fitting(edit self) -> Choice? {
 }
 
 // Tries the heights of the next region. That stays pending if their loads can't be worked out.
-fn Search.consider(edit self, edit steps: Int) -> Choice? {
+fn Search.try_point(edit self, edit steps: Int) -> Choice? {
   proved require @pending.size > 0 and is_point(@pending[@pending.size - 1])
   claim if succeeds { @has_found(result, old self) } else { @has_found(none, old self) }
 
-  heights_um = @problem.lowest_um(@pending[@pending.size - 1])
-  var found: Choice? = none
-  if @problem.goal.margin_n(heights_um) is some(margin_n) and margin_n >= @wanted_n() {
-    match @problem.share_out(heights_um, @effort.steps_per_sharing, edit steps) {
-      :shared(stacks) => {
-        choice = @problem.choice_of(stacks, heights_um)
-        @best_n = choice.margin_n
-        found = choice
-      }
-      :undecided => @best_passed_over_n = max(@best_passed_over_n, margin_n)
-      :impossible => {}
-    }
-  }
-
+  trial = @consider(@problem.lowest_um(@pending[@pending.size - 1]), edit steps)
+  if trial is :undecided(margin_n) { @best_passed_over_n = max(@best_passed_over_n, margin_n) }
   _ = @pending.pop()
-  found
+  if trial is :better(choice) { choice } else { none }
+}
+
+// Tries some heights, and records their choice if it's better than the last.
+fn Search.consider(edit self, heights_um: [Int], edit steps: Int) -> Trial {
+  claim if succeeds and result is :no_better { @problem.falls_short(heights_um, @wanted_n()) }
+
+  trial = @problem.try_heights(heights_um, @wanted_n(), @effort.steps_per_sharing, edit steps)
+  if trial is :better(choice) { @best_n = choice.margin_n }
+  trial
 }
 
 // Drops the next region if it can't hold a better choice, or else splits it.

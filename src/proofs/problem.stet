@@ -29,6 +29,12 @@ spec fn Problem.lacks(self, region: Region, wanted_n: Int) -> Bool {
   }
 }
 
+pub spec fn Problem.falls_short(self, heights_um: [Int], wanted_n: Int) -> Bool {
+  every margin_n: Int {
+    if @goal.offers(heights_um, margin_n) { margin_n < wanted_n }
+  }
+}
+
 // Any heights in the region that have the wanted margin are in one of the parts.
 pub spec fn Problem.is_covered(self, region: Region, parts: [Region], wanted_n: Int) -> Bool {
   every heights_um: List<Int> {
