@@ -29,17 +29,21 @@ const steps_per_region = 500
 // passed over, because it took too long to tell whether the stock could make them.
 pub type Verdict = best | impossible | inconclusive
 
+// Where the walk has got to. Each new choice raises the margin that's wanted, and so starts
+// another.
+type WalkState =
+  | not_begun(batches_to_wait: Int)
+  | running(Walk, for_margin_n: Int)
+  | given_up(for_margin_n: Int)
+
 pub type Search {
   problem: Frozen<Problem>,
   pending: List<Region>,
   effort: Effort,
   pub readonly best_n: Int? = none,  // the last choice's margin
   best_passed_over_n: Int = -1,
-  batches: Int = 0,
-  // A second way through all the heights. The search ends when either way has none left.
-  walk: Walk? = none,
-  walk_began_for_n: Int? = none,  // the margin that was wanted
-  rng: Rng = random.new(1),       // The seed is fixed, so a goal always gets the same choices.
+  walk: WalkState,
+  rng: Rng = random.new(1),  // The seed is fixed, so a goal always gets the same choices.
 }
   claim (@best_n else 0) >= 0
 
@@ -49,7 +53,7 @@ pub type Search {
   }
 
   // A walk is still to come to all of them.
-  claim if @problem.has_sound_walks() and @walk is some(walk) {
+  claim if @problem.has_sound_walks() and @walk is :running(walk, _) {
     @problem.has_ahead(walk, wanted_after_n(@best_n))
   }
 
@@ -76,7 +80,7 @@ pub fn Search.new(take goal: Goal, effort: Effort = Effort {}) -> Search {
 
   problem = Frozen.of(Problem(goal))
   pending = problem.first_regions()
-  Search { problem, pending, effort }
+  Search { problem, pending, effort, walk: :not_begun(effort.batches_before_walk) }
 }
 
 // Returns none while there's more to try.
@@ -141,8 +145,7 @@ pub fn Search.advance(edit self) -> Choice? {
   if 0 < @pending.size < @effort.max_open_regions { @pending.push(@pending.remove(0)) }
   if @pending.is_empty() { return none }
 
-  @batches += 1
-  if @batches > @effort.batches_before_walk and @try_walking() is some(choice) { return choice }
+  if @try_walking() is some(choice) { return choice }
   if @pending.is_empty() { none } else { @try_fitting() }
 }
 
@@ -153,32 +156,41 @@ fn Search.try_walking(edit self) -> Choice? {
   claim if succeeds { @has_found(result, old self) } else { @has_found(none, old self) }
 
   wanted_n = @wanted_n()
-  if @walk_began_for_n != wanted_n { @begin_walk() }
-  var walk = @walk.take() else return none
-  var steps = @effort.steps_per_walk
+  match @walk {
+    :not_begun(batches) if batches > 0 => {
+      @walk = :not_begun(batches - 1)
+      return none
+    }
+    :not_begun(_) => @begin_walk()
+    :running(_, for_n) | :given_up(for_n) => if for_n != wanted_n { @begin_walk() }
+  }
+
+  // The walk is taken out for its turn, and is given up unless it's put back.
+  :running(taken, _) = replace(edit @walk, :given_up(wanted_n)) else return none
+  var walk = taken, steps = @effort.steps_per_walk
   while walk.next(edit steps) is some(heights_um) {
     invariant @has_found(none, old self)
     invariant if @problem.has_sound_walks() { @problem.has_ahead(walk, wanted_n) }
 
     match @consider(heights_um, edit steps) {
       :better(choice) => return choice
-      :undecided(_) => return none  // This walk could never give a verdict now, so it's dropped.
+      :undecided(_) => return none  // This walk could never give a verdict now.
       :no_better => {}
     }
   }
 
-  if walk.is_done() { @pending.clear() } else { @walk = walk }
+  if walk.is_done() { @pending.clear() } else { @walk = :running(walk, wanted_n) }
   none
 }
 
 fn Search.begin_walk(edit self) {
   claim @has_found(none, old self)
 
-  @walk_began_for_n = @wanted_n()
-  match @problem.start_walk(@wanted_n()) {
-    :walk(walk) => @walk = walk
+  wanted_n = @wanted_n()
+  match @problem.start_walk(wanted_n) {
+    :walk(walk) => @walk = :running(walk, wanted_n)
     :no_heights => @pending.clear()
-    :too_many_pads => {}
+    :too_many_pads => @walk = :given_up(wanted_n)
   }
 }
 
