@@ -2,13 +2,34 @@
 // heights, but it wastes no time on heights that the stock can't make, as most near the ideal are.
 import random { Rng }
 import ./ceiling { Constraints, Range }
-import ./choice { Goal }
+import ./choice { Choice, Goal }
+import ./rounding
 import ./stock { Abreast, Shim, Stack }
+
+// Returns the best of some fits, if that has the wanted margin. It starts no more of them once it
+// has worked out `most_ceilings` ceilings.
+pub fn best_choice(
+  goal: Goal,
+  constraints: Constraints,
+  wanted_n: Int,
+  most_ceilings: Int,
+  edit rng: Rng,
+) -> Choice? {
+  var ceilings = most_ceilings, found: Choice? = none
+  while ceilings > 0 {
+    least_n = if found is some(best) { best.margin_n + 1 } else { wanted_n }
+    unrounded_n = rounding.generous_floor(least_n)
+    stacks = fit(goal, constraints, unrounded_n, edit rng, edit ceilings) else continue
+    if goal.judge(stacks) is some(choice) and choice.margin_n >= least_n { found = choice }
+  }
+
+  found
+}
 
 // Returns a stack for each pad, or none once they can't have the wanted margin. Each call takes
 // the pads in another order, and rounds their heights in another way. It takes the ceilings
 // that it works out off `ceilings`.
-pub fn fit(
+fn fit(
   goal: Goal,
   constraints: Constraints,
   wanted_n: F64,

@@ -1,12 +1,18 @@
-// Searches for the shims that keep the loads furthest from their limits, by branch and bound. It
-// works in short batches, so that its caller can stream what it finds and stop it at any time.
+// Searches for the shims that keep the loads furthest from their limits. It works in short batches,
+// so that its caller can stream what it finds and stop it at any time. In a batch, three methods
+// take turns, and each only looks for a better choice than any of them has found:
+// - Branch and bound divides the heights into regions, and drops those that can't hold one
+//   (problem.stet).
+// - If that's slow to end, a walk goes through all the heights in another way (lattice.stet).
+// - Fitting makes some quick guesses (fitting.stet).
+//
+// The search ends when either the regions or the walk have no heights left.
 import random { Rng }
 import ./choice { Choice, Goal }
 import ./fitting
 import ./lattice { Walk }
 import ./problem { Problem, Trial }
 import ./region { Region, is_point }
-import ./rounding
 import ./stock { Stack }
 
 // How much work goes into each part of a search. None of these may make a verdict untrue. A step is
@@ -194,22 +200,12 @@ fn Search.begin_walk(edit self) {
   }
 }
 
-// Returns the best of some quick fits, if that's better than the last choice. It rules nothing out,
-// but a good choice lets the ceiling rule out far more.
+// A fit rules nothing out, but a good choice lets the ceiling rule out far more.
 fn Search.try_fitting(edit self) -> Choice? {
   claim if succeeds { @has_found(result, old self) } else { @has_found(none, old self) }
 
-  var ceilings = @effort.ceilings_per_fitting, found: Choice? = none
-  while ceilings > 0 {
-    wanted_n = if found is some(best) { best.margin_n + 1 } else { @wanted_n() }
-    unrounded_n = rounding.generous_floor(wanted_n)
-    stacks = fitting.fit(@problem.goal, @problem.constraints, unrounded_n, edit @rng, edit ceilings)
-      else continue
-    if @problem.goal.judge(stacks) is some(choice) and choice.margin_n >= wanted_n {
-      found = choice
-    }
-  }
-
+  ceilings = @effort.ceilings_per_fitting
+  found = fitting.best_choice(@problem.goal, @problem.constraints, @wanted_n(), ceilings, edit @rng)
   if found is some(choice) { @best_n = choice.margin_n }
   found
 }
