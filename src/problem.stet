@@ -65,7 +65,6 @@ pub fn Problem.first_regions(self) -> List<Region> {
   claim @has_pending(result, 0)
 
   everything = @ladders.map(ladder => Rungs { first: 0, last: ladder.size - 1 })
-  proof all_is_held(self, everything)
   [everything, everything.map(_ => unshimmed)]
 }
 

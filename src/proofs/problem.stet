@@ -66,19 +66,6 @@ pub spec fn Problem.has_ahead(self, walk: Walk, wanted_n: Int) -> Bool {
   }
 }
 
-proof fn all_is_held(problem: Problem, everything: Region) {
-  require everything.size == problem.ladders.size
-  require every i, rungs in everything {
-    rungs.first == 0 and rungs.last == problem.ladders[i].size - 1
-  }
-
-  claim every heights_um: List<Int> {
-    every margin_n: Int {
-      if problem.goal.offers(heights_um, margin_n) { problem.holds(everything, heights_um) }
-    }
-  }
-}
-
 spec fn Problem.is_lowest(self, region: Region, lowest_um: [Int]) -> Bool {
   lowest_um.size == region.size and every i, rungs in region {
     i < @ladders.size
