@@ -3,9 +3,9 @@
 import sys
 import time
 from concurrent.futures import ThreadPoolExecutor
-from itertools import repeat
 
 sys.dont_write_bytecode = True
+from choices import check_choice
 from harness import Client, server
 
 BEARINGS = 32
@@ -38,23 +38,24 @@ def search_params(shaft, shims, time_limit_s):
     }
 
 
-def check_choice(choice, shims, abreast):
-    stacks = sum(choice["foot_shim_counts"], choice["shim_counts"])
-    for counts, height_um in zip(stacks, sum(choice["feet_um"], choice["shims_um"]), strict=True):
-        assert sum(n * shim["thickness_um"] for n, shim in zip(counts, shims)) == height_um
-    for kind, shim in enumerate(shims):
-        plates = sum(n * counts[kind] for n, counts in zip(abreast, stacks))
-        assert choice["pick_list"][kind] == plates <= shim["count"]
-    assert len(choice["conditions"]) == len(CONDITIONS)
-    loads_n = [each["load_n"] for report in choice["conditions"] for each in report["bearings"]]
-    assert 0 <= choice["margin_n"] == min(min(loads_n) - 10_000, 120_000 - max(loads_n))
+def timed(check, *args):
+    began = time.monotonic()
+    check(*args)
+    print(f"{check.__name__}: {time.monotonic() - began:.2f} s")
 
 
-def next_reply(client, shims, abreast=repeat(1)):
-    """Checks and skips any choices, and returns the first message that isn't one."""
+def next_reply(client, search):
+    """Checks and skips any choices for that search, and returns the first message that isn't one."""
     while "choice" in (message := client.receive()):
-        check_choice(message["choice"], shims, abreast)
+        check_choice(search, message["choice"])
     return message
+
+
+def start_search(client, shaft, shims, time_limit_s):
+    """Sends a search with the id 1, and returns its parameters."""
+    search = search_params(shaft, shims, time_limit_s)
+    client.send(1, "search", search)
+    return search
 
 
 def largest_solve(client, shaft):
@@ -67,12 +68,12 @@ def largest_solve(client, shaft):
 
 
 def largest_search(client, shaft):
-    client.send(1, "search", search_params(shaft, LARGEST_STOCK, 5))
-    result = next_reply(client, LARGEST_STOCK)["result"]
+    search = start_search(client, shaft, LARGEST_STOCK, 5)
+    result = next_reply(client, search)["result"]
     assert result["outcome"] in ("best", "timed_out") and result["choices"] > 0, result
 
 
-def most_bodies(client, _shaft):
+def most_bodies(client):
     bodies = [
         {
             "name": f"{i:100}",
@@ -88,12 +89,13 @@ def most_bodies(client, _shaft):
     params = search_params(shaft, LARGEST_STOCK, 5)
     params["limits"] = [{**each, "max_shims_um": 0} if i % 4 else each for i, each in enumerate(LIMITS)]
     most = {"max_tilt_um_per_m": 100, "max_shear_n": 30_000, "max_moment_nm": 40_000}
-    client.send(1, "search", {**params, "body_limits": [{"max_shims_um": 20_000, **most}] * 8})
-    result = next_reply(client, LARGEST_STOCK)["result"]
+    params["body_limits"] = [{"max_shims_um": 20_000, **most}] * 8
+    client.send(1, "search", params)
+    result = next_reply(client, params)["result"]
     assert result["outcome"] in ("best", "timed_out") and result["choices"] > 0, result
 
 
-def most_stacks(_client, _shaft):
+def most_stacks():
     """A connection has room for eight searches, each with every number of stacks and all heights."""
     client = Client()
     bodies = [
@@ -117,8 +119,7 @@ def most_stacks(_client, _shaft):
     for id in range(8):
         client.send(id, "search", params)
 
-    stacks = [each["stacks"] for each in params["limits"]] + [1 + foot // 2 for foot in range(16)]
-    results = [next_reply(client, shims, stacks)["result"] for _ in range(8)]
+    results = [next_reply(client, params)["result"] for _ in range(8)]
     assert all(result["outcome"] in ("best", "timed_out") for result in results), results
     assert any(result["choices"] > 0 for result in results), results
     client.close()
@@ -126,66 +127,66 @@ def most_stacks(_client, _shaft):
 
 def time_limit(client, shaft):
     began = time.monotonic()
-    client.send(1, "search", search_params(shaft, AWKWARD_STOCK, 1))
-    assert next_reply(client, AWKWARD_STOCK)["result"]["outcome"] == "timed_out"
+    search = start_search(client, shaft, AWKWARD_STOCK, 1)
+    assert next_reply(client, search)["result"]["outcome"] == "timed_out"
     assert 1 <= time.monotonic() - began < 10
 
 
 def solve_and_cancel_during_a_search(shaft):
     client = Client()
-    client.send(1, "search", search_params(shaft, AWKWARD_STOCK, 3600))
+    search = start_search(client, shaft, AWKWARD_STOCK, 3600)
     time.sleep(0.2)
     client.send(2, "solve", {"shaft": shaft, "conditions": CONDITIONS[:1]})
-    solved = next_reply(client, AWKWARD_STOCK)
+    solved = next_reply(client, search)
     assert solved["id"] == 2
     client.send(3, "cancel", {"search": 1})
-    assert next_reply(client, AWKWARD_STOCK)["result"]["outcome"] == "canceled"
+    assert next_reply(client, search)["result"]["outcome"] == "canceled"
     assert client.receive() == {"id": 3, "result": {"was_running": True}}
     assert client.call("cancel", {"search": 1}) == {"id": 0, "result": {"was_running": False}}
     return solved["result"]
 
 
-def many_clients(_client, shaft):
+def many_clients(shaft):
     with ThreadPoolExecutor(40) as pool:
         results = list(pool.map(solve_and_cancel_during_a_search, [shaft] * 40))
     assert all(result == results[0] for result in results)
 
 
-def time_burst(client, call, params):
+def time_burst(client, call, params, search=None):
     """Sends 1,000 requests without waiting, and returns how long their replies take."""
     began = time.monotonic()
     with ThreadPoolExecutor(1) as pool:
         pool.submit(lambda: [client.send(id, call, params) for id in range(2, 1002)])
-        assert [next_reply(client, AWKWARD_STOCK)["id"] for _ in range(1000)] == [*range(2, 1002)]
+        assert [next_reply(client, search)["id"] for _ in range(1000)] == [*range(2, 1002)]
     return time.monotonic() - began
 
 
-def burst_during_a_search(_client, shaft):
+def burst_during_a_search(shaft):
     client = Client()
     small = {"segments": SHAFT["segments"][:30], "bearings": SHAFT["bearings"][:2]}
     conditions = [{"name": "cold", "hull_um": [0, 0]}]
     solve = {"shaft": client.call("define", small)["result"]["shaft"], "conditions": conditions}
     calls = [("define", small), ("solve", solve), ("cancel", {"search": 0}), ("search", {})]
     alone = [time_burst(client, call, params) for call, params in calls]
-    client.send(1, "search", search_params(shaft, AWKWARD_STOCK, 3600))
+    search = start_search(client, shaft, AWKWARD_STOCK, 3600)
     for (call, params), alone_s in zip(calls, alone):
-        during_s = time_burst(client, call, params)
+        during_s = time_burst(client, call, params, search)
         assert during_s < 10 * alone_s + 1, (call, during_s, alone_s)
     client.close()
 
 
-def search_during_a_burst(_client, shaft):
+def search_during_a_burst(shaft):
     """A search gets its turns, though there's always a request waiting."""
     client = Client()
-    client.send(1, "search", search_params(shaft, LARGEST_STOCK, 3600))
+    search = start_search(client, shaft, LARGEST_STOCK, 3600)
     solve = {"shaft": shaft, "conditions": CONDITIONS[:8], "sag_at_mm": []}
     with ThreadPoolExecutor(1) as pool:
         pool.submit(lambda: [client.send(id, "solve", solve) for id in range(2, 502)])
-        ids = [next_reply(client, LARGEST_STOCK)["id"] for _ in range(501)]
+        ids = [next_reply(client, search)["id"] for _ in range(501)]
     assert ids[-1] != 1
 
 
-def line_too_long(_client, _shaft):
+def line_too_long():
     client = Client()
     assert client.call("define", "x" * (1 << 20))["error"]["code"] == "too_long"
 
@@ -197,7 +198,7 @@ def cpu_ticks(process):
 
 def leaving_stops_a_search(process, shaft):
     client = Client()
-    client.send(1, "search", search_params(shaft, AWKWARD_STOCK, 3600))
+    start_search(client, shaft, AWKWARD_STOCK, 3600)
     time.sleep(0.5)
     client.close()
     time.sleep(1)
@@ -206,30 +207,29 @@ def leaving_stops_a_search(process, shaft):
     assert cpu_ticks(process) - before < 10
 
 
-with server() as process:
-    client = Client()
-    shaft = client.call("define", SHAFT)["result"]["shaft"]
-    for check in (
-        largest_solve,
-        largest_search,
-        most_bodies,
-        most_stacks,
-        time_limit,
-        many_clients,
-        burst_during_a_search,
-        search_during_a_burst,
-        line_too_long,
-    ):
-        began = time.monotonic()
-        check(client, shaft)
-        print(f"{check.__name__}: {time.monotonic() - began:.2f} s")
-    if sys.platform == "linux":
-        leaving_stops_a_search(process, shaft)
-
-    # A shutdown doesn't wait for a search, and tells its client.
-    client.send(1, "search", search_params(shaft, AWKWARD_STOCK, 3600))
+def shutdown_during_a_search(process, client, shaft):
+    """A shutdown doesn't wait for a search, and tells its client."""
+    search = start_search(client, shaft, AWKWARD_STOCK, 3600)
     time.sleep(0.5)
     process.terminate()
-    assert next_reply(client, AWKWARD_STOCK)["error"]["code"] == "shutting_down"
+    assert next_reply(client, search)["error"]["code"] == "shutting_down"
     client.close()
     assert process.wait(10) == 0
+
+
+with server() as process:
+    # The checks that take this client use its one connection in turn. The others open their own.
+    client = Client()
+    shaft = client.call("define", SHAFT)["result"]["shaft"]
+    timed(largest_solve, client, shaft)
+    timed(largest_search, client, shaft)
+    timed(most_bodies, client)
+    timed(most_stacks)
+    timed(time_limit, client, shaft)
+    timed(many_clients, shaft)
+    timed(burst_during_a_search, shaft)
+    timed(search_during_a_burst, shaft)
+    timed(line_too_long)
+    if sys.platform == "linux":
+        timed(leaving_stops_a_search, process, shaft)
+    timed(shutdown_during_a_search, process, client, shaft)

@@ -11,11 +11,8 @@ import sys
 from collections import Counter
 
 sys.dont_write_bytecode = True
+from choices import check_choice, loads_in
 from harness import Client, server
-
-
-def loads_in(reports):
-    return [[bearing["load_n"] for bearing in report["bearings"]] for report in reports]
 
 
 def solve(client, goal, shims_um, feet_um):
@@ -96,30 +93,12 @@ def plant(client, rng, margin_n, bodies, has_stacks):
     return goal
 
 
-def check_choice(client, goal, choice):
-    shims, limits = goal["shims"], goal["limits"]
-    stacks = sum(choice["foot_shim_counts"], choice["shim_counts"])
-    for counts, um in zip(stacks, sum(choice["feet_um"], choice["shims_um"]), strict=True):
-        assert sum(n * shim["thickness_um"] for n, shim in zip(counts, shims, strict=True)) == um
-        assert min(counts) >= 0
-    for um, limit in zip(choice["shims_um"], limits, strict=True):
-        assert um <= limit["max_shims_um"]
-    abreast = [each["stacks"] for each in limits]
-    abreast += [each["stacks"] for each in goal["body_limits"] for _foot in range(2)]
-    for shim, picked, counts in zip(shims, choice["pick_list"], zip(*stacks), strict=True):
-        assert picked == sum(n * each for n, each in zip(abreast, counts, strict=True))
-        assert picked <= shim["count"]
-
+def check_against_solve(client, goal, choice):
     solved = solve(client, goal, choice["shims_um"], choice["feet_um"])
     assert [report | {"sag": []} for report in choice["conditions"]] == solved
     for b, body_limits in enumerate(goal["body_limits"]):
         for name, extreme in body_extremes(choice["feet_um"], solved, b).items():
             assert extreme <= body_limits[name]
-    assert 0 <= choice["margin_n"] == min(
-        min(load_n - limit["min_load_n"], limit["max_load_n"] - load_n)
-        for loads_n in loads_in(solved)
-        for load_n, limit in zip(loads_n, limits, strict=True)
-    )
 
 
 def outcomes(rounds, bodies, has_stacks=False):
@@ -128,7 +107,8 @@ def outcomes(rounds, bodies, has_stacks=False):
         goal, margins_n = plant(checker, rng, planted_n, bodies, has_stacks), []
         message = searcher.call("search", {**goal, "time_limit_s": 2})
         while "choice" in message:
-            check_choice(checker, goal, message["choice"])
+            check_choice(goal, message["choice"])
+            check_against_solve(checker, goal, message["choice"])
             margins_n.append(message["choice"]["margin_n"])
             message = searcher.receive()
 
