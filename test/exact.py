@@ -16,6 +16,19 @@ from harness import Client, server
 PI = Fraction(math.pi)
 STEEL_BAR = {"bore_mm": 0, "modulus_gpa": 206, "density_kg_m3": 7850}
 
+ORDINARY_RANGES = {"lengths_mm": (300, 12_000), "diameters_mm": (80, 1200), "springs": (100, 1e5)}
+ABSURD_RANGES = {"lengths_mm": (1, 100_000), "diameters_mm": (1, 10_000), "springs": (1, 1e9)}
+# The least and the most spans in a generated shaft, counting its two overhangs.
+SHORT_SPANS, LONG_SPANS, LONGEST_SPANS = (3, 8), (9, 32), (33, 33)
+
+WEIGHT_TOLERANCE_N = 0.501  # The total weight is only off by its rounding.
+FORCE_TOLERANCE_N = 1
+MOMENT_TOLERANCE_NM = 1
+SAG_TOLERANCE_UM = 0.1
+# An absurd shaft may be further out, by these parts of its largest load and its largest sag.
+ABSURD_LOAD_PART = 1e-8
+ABSURD_SAG_PART = 1e-6
+
 
 def solve_linear(rows):
     for column in range(len(rows)):
@@ -101,7 +114,7 @@ def reference_flanges(shaft, condition, loads_n):
     return [sections[at] for at in flanges_mm]
 
 
-def generate(rng, lengths_mm, diameters_mm, springs, spans=(3, 8)):
+def generate(rng, spans, lengths_mm, diameters_mm, springs):
     def between(low, high):
         return round(math.exp(rng.uniform(math.log(low), math.log(high))))
 
@@ -126,12 +139,25 @@ def generate(rng, lengths_mm, diameters_mm, springs, spans=(3, 8)):
     }
 
 
-def add_end_bearings(rng, shaft):
-    length_mm = sum(segment["length_mm"] for segment in shaft["segments"])
-    if rng.random() < 0.5:
-        shaft["bearings"].insert(0, {"name": "aft", "at_mm": 0})
-    if rng.random() < 0.5:
-        shaft["bearings"].append({"name": "forward", "at_mm": length_mm})
+def ordinary_shafts(rng, short, long=0, longest=0):
+    """Yields so many shafts of each size. The longest have 32 bearings."""
+    for spans in [SHORT_SPANS] * short + [LONG_SPANS] * long + [LONGEST_SPANS] * longest:
+        yield generate(rng, spans, **ORDINARY_RANGES)
+
+
+def absurd_shafts(rng, count):
+    for _ in range(count):
+        yield generate(rng, SHORT_SPANS, **ABSURD_RANGES)
+
+
+def with_end_bearings(rng, shafts):
+    for shaft in shafts:
+        length_mm = sum(segment["length_mm"] for segment in shaft["segments"])
+        if rng.random() < 0.5:
+            shaft["bearings"].insert(0, {"name": "aft", "at_mm": 0})
+        if rng.random() < 0.5:
+            shaft["bearings"].append({"name": "forward", "at_mm": length_mm})
+        yield shaft
 
 
 def plain_case(rng, shaft):
@@ -186,6 +212,45 @@ def add_bodies(rng, shaft, case):
         case["feet_um"].append([rng.randint(-2000, 2000), rng.randint(-2000, 2000)])
 
 
+def plain_trials(rng, shafts):
+    """A trial is a shaft and a case to solve."""
+    for shaft in shafts:
+        yield shaft, plain_case(rng, shaft)
+
+
+def full_trials(rng, shafts):
+    for shaft in shafts:
+        yield shaft, full_case(rng, shaft)
+
+
+def with_bodies(rng, trials):
+    for shaft, case in trials:
+        add_bodies(rng, shaft, case)
+        yield shaft, case
+
+
+def with_extreme_moduli(rng, trials):
+    for shaft, case in trials:
+        for segment in shaft["segments"]:
+            segment["modulus_gpa"] = rng.choice([1, 206, 10_000])
+        yield shaft, case
+
+
+def wire_and_drum():
+    """Rounding bends the wire sharply, which mustn't show in the drum."""
+    shaft = {
+        "segments": [
+            {"length_mm": 10_000, "diameter_mm": 1},
+            {"length_mm": 20_000, "diameter_mm": 10_000},
+        ],
+        "bearings": [{"name": str(at), "at_mm": at} for at in (0, 20_000, 29_000)],
+        "weights": [],
+    }
+    level = {"name": "level", "hull_um": [0, 0, 0], "loads": []}
+    case = {"conditions": [level], "shims_um": [0, 0, 0], "sag_at_mm": [15_000, 25_000, 30_000]}
+    return shaft, case
+
+
 def is_answered(client, shaft, case, load_part=0, sag_part=0):
     reply = client.call("define", shaft)
     if "result" in reply:
@@ -197,70 +262,58 @@ def is_answered(client, shaft, case, load_part=0, sag_part=0):
     [solution] = reply["result"]["conditions"]
     [condition] = case["conditions"]
     loads_n, sags_um = reference(shaft, condition, rises_um(shaft, case), case["sag_at_mm"])
-    assert abs(solution["total_weight_n"] - sum(loads_n)) <= 0.501, (shaft, case)
+    flanges = reference_flanges(shaft, condition, loads_n)
+    length_m = sum(segment["length_mm"] for segment in shaft["segments"]) / 1000
+    further_n = load_part * max(abs(each) for each in loads_n)
+    allowed_n = FORCE_TOLERANCE_N + further_n
+    allowed_nm = MOMENT_TOLERANCE_NM + further_n * length_m
+    allowed_um = SAG_TOLERANCE_UM + sag_part * max(abs(each) for each in sags_um)
+
+    assert abs(solution["total_weight_n"] - sum(loads_n)) <= WEIGHT_TOLERANCE_N, (shaft, case)
     for bearing, load_n in zip(solution["bearings"], loads_n, strict=True):
-        allowed_n = 1 + load_part * max(abs(each) for each in loads_n)
         assert abs(bearing["load_n"] - load_n) <= allowed_n, (shaft, case, bearing, float(load_n))
     for point, sag_um in zip(solution["sag"], sags_um, strict=True):
-        allowed_um = 0.1 + sag_part * max(abs(each) for each in sags_um)
         assert abs(point["sag_um"] - sag_um) <= allowed_um, (shaft, case, point, float(sag_um))
-    length_m = sum(segment["length_mm"] for segment in shaft["segments"]) / 1000
-    flanges = reference_flanges(shaft, condition, loads_n)
     for flange, (shear_n, moment_nm) in zip(solution["flanges"], flanges, strict=True):
-        error_n = load_part * max(abs(each) for each in loads_n)
-        assert abs(flange["shear_n"] - shear_n) <= 1 + error_n, (shaft, case, flange)
-        assert abs(flange["moment_nm"] - moment_nm) <= 1 + error_n * length_m, (shaft, case, flange)
+        assert abs(flange["shear_n"] - shear_n) <= allowed_n, (shaft, case, flange)
+        assert abs(flange["moment_nm"] - moment_nm) <= allowed_nm, (shaft, case, flange)
     return True
+
+
+def check_closely(client, trials):
+    for shaft, case in trials:
+        assert is_answered(client, shaft, case), shaft
+
+
+def check_loosely(client, trials, answers_over):
+    answered = sum(
+        is_answered(client, shaft, case, ABSURD_LOAD_PART, ABSURD_SAG_PART) for shaft, case in trials
+    )
+    assert answered > answers_over, answered
+
+
+def check_plain_shafts(client, rng):
+    check_closely(client, plain_trials(rng, ordinary_shafts(rng, short=200)))
+    shafts = list(absurd_shafts(rng, 600))
+    check_loosely(client, plain_trials(rng, shafts), answers_over=400)
+    check_closely(client, [wire_and_drum()])
+
+
+def check_every_field(client, rng):
+    check_closely(client, full_trials(rng, ordinary_shafts(rng, short=100, long=6, longest=2)))
+    shafts = with_end_bearings(rng, absurd_shafts(rng, 1000))
+    check_loosely(client, with_extreme_moduli(rng, full_trials(rng, shafts)), answers_over=700)
+
+
+def check_bodies(client, rng):
+    shafts = ordinary_shafts(rng, short=150, long=6, longest=1)
+    check_closely(client, with_bodies(rng, full_trials(rng, shafts)))
+    shafts = with_end_bearings(rng, absurd_shafts(rng, 200))
+    check_loosely(client, with_bodies(rng, full_trials(rng, shafts)), answers_over=140)
 
 
 with server():
     client, rng = Client(), random.Random(1)
-    for _ in range(200):
-        shaft = generate(rng, (300, 12_000), (80, 1200), (100, 100_000))
-        assert is_answered(client, shaft, plain_case(rng, shaft)), shaft
-
-    absurd = [generate(rng, (1, 100_000), (1, 10_000), (1, 1e9)) for _ in range(600)]
-    answered = sum(is_answered(client, shaft, plain_case(rng, shaft), 1e-8, 1e-6) for shaft in absurd)
-    assert answered > 400, answered
-
-    for spans in [(3, 8)] * 100 + [(9, 32)] * 6 + [(33, 33)] * 2:
-        shaft = generate(rng, (300, 12_000), (80, 1200), (100, 100_000), spans)
-        assert is_answered(client, shaft, full_case(rng, shaft)), shaft
-
-    # Rounding bends the wire sharply, which mustn't show in the drum.
-    wire_and_drum = {
-        "segments": [
-            {"length_mm": 10_000, "diameter_mm": 1},
-            {"length_mm": 20_000, "diameter_mm": 10_000},
-        ],
-        "bearings": [{"name": str(at), "at_mm": at} for at in (0, 20_000, 29_000)],
-        "weights": [],
-    }
-    level = {"name": "level", "hull_um": [0, 0, 0], "loads": []}
-    case = {"conditions": [level], "shims_um": [0, 0, 0], "sag_at_mm": [15_000, 25_000, 30_000]}
-    assert is_answered(client, wire_and_drum, case)
-
-    answered = 0
-    for _ in range(1000):
-        shaft = generate(rng, (1, 100_000), (1, 10_000), (1, 1e9))
-        add_end_bearings(rng, shaft)
-        case = full_case(rng, shaft)
-        for segment in shaft["segments"]:
-            segment["modulus_gpa"] = rng.choice([1, 206, 10_000])
-        answered += is_answered(client, shaft, case, 1e-8, 1e-6)
-    assert answered > 700, answered
-
-    for spans in [(3, 8)] * 150 + [(9, 32)] * 6 + [(33, 33)]:
-        shaft = generate(rng, (300, 12_000), (80, 1200), (100, 100_000), spans)
-        case = full_case(rng, shaft)
-        add_bodies(rng, shaft, case)
-        assert is_answered(client, shaft, case), shaft
-
-    answered = 0
-    for _ in range(200):
-        shaft = generate(rng, (1, 100_000), (1, 10_000), (1, 1e9))
-        add_end_bearings(rng, shaft)
-        case = full_case(rng, shaft)
-        add_bodies(rng, shaft, case)
-        answered += is_answered(client, shaft, case, 1e-8, 1e-6)
-    assert answered > 140, answered
+    check_plain_shafts(client, rng)
+    check_every_field(client, rng)
+    check_bodies(client, rng)
