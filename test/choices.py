@@ -5,11 +5,11 @@ def loads_in(reports):
     return [[bearing["load_n"] for bearing in report["bearings"]] for report in reports]
 
 
-def margin_of(params, reports):
+def margin_of(all_limits, reports):
     return min(
         min(load_n - limits.get("min_load_n", 0), limits["max_load_n"] - load_n)
         for loads_n in loads_in(reports)
-        for load_n, limits in zip(loads_n, params["limits"], strict=True)
+        for load_n, limits in zip(loads_n, all_limits, strict=True)
     )
 
 
@@ -27,4 +27,4 @@ def check_choice(params, choice):
         assert picked <= shim["count"]
 
     assert len(choice["conditions"]) == len(params["conditions"])
-    assert 0 <= choice["margin_n"] == margin_of(params, choice["conditions"])
+    assert 0 <= choice["margin_n"] == margin_of(params["limits"], choice["conditions"])
